@@ -1,0 +1,19 @@
+// The reasons why a case can't be calculated. Each one says what the officer has to put right.
+import time { Date }
+
+pub type Refusal =
+  | period_ends_before_it_starts(Date)
+  | period_starts_after_last_day(Date)
+  | not_employed_on_last_day
+  | last_day_too_late
+
+Refusal is Shown {
+  fn text(self) -> Text {
+    match self {
+      :period_ends_before_it_starts(from) => "the period from {from} ends before it starts"
+      :period_starts_after_last_day(from) => "the period from {from} starts after the last day"
+      :not_employed_on_last_day => "no employment period includes the last day"
+      :last_day_too_late => "the last day must be before 9999-12-31"
+    }
+  }
+}

@@ -1,0 +1,121 @@
+// Establishes continuous service from employment periods, which may overlap and come in any order.
+import time { Date, DayNumber }
+import ./refusal { Refusal }
+
+// Both days are included. A period with no end runs through the last day.
+pub data Period { from: Date, to: Date? = none }
+
+// A gap of up to `longest_days` between periods doesn't end continuous service.
+pub data BreakRule { longest_days: Size = 0, counts_as_service: Bool = false }
+
+pub data Service {
+  start: Date,         // the first day of continuous service
+  days_employed: Int,  // the days since then that at least one period covers
+  break_days: Int,     // the days since then that none does
+  counted_from: Date,  // `start`, moved later by any break days that don't count
+  years: Size,         // the whole years from `counted_from` through the last day
+}
+
+// A period in day numbers, cut off at the last day.
+data Span { first: DayNumber, last: DayNumber } where first <= last
+
+data Run { start: DayNumber, days_employed: Int }
+
+pub fn establish(periods: [Period], last_day: Date, rule: BreakRule) -> Service {
+  end = last_day.day_number()
+  spans = periods.map(period => span_of(period, end))
+  if not spans.any(span => span.last == end) { fail Refusal.not_employed_on_last_day }
+
+  run = latest_run(spans, end, rule.longest_days)
+  break_days = end + 1 - run.start - run.days_employed
+  uncounted_days = if rule.counts_as_service { 0 } else { break_days }
+  counted_from = Date.from_day_number(run.start + uncounted_days)
+  Service {
+    start: Date.from_day_number(run.start),
+    days_employed: run.days_employed,
+    break_days,
+    counted_from,
+    years: whole_years(counted_from, last_day),
+  }
+}
+
+// The whole years from the start of `first` to the end of `last`. In a common year, the anniversary
+// of February 29 is March 1.
+pub fn whole_years(first: Date, last: Date) -> Size {
+  require first <= last
+
+  day_after = last.plus_days(1) else fail Refusal.last_day_too_late
+  first.months_until(day_after) / 12
+}
+
+fn span_of(period: Period, end: DayNumber) -> Span {
+  first = period.from.day_number()
+  last = if period.to is some(to) { to.day_number() } else { end }
+  if first > end { fail Refusal.period_starts_after_last_day(period.from) }
+  if last < first { fail Refusal.period_ends_before_it_starts(period.from) }
+  Span { first, last: min(last, end) }
+}
+
+spec fn is_employed(spans: [Span], day: Int) -> Bool {
+  any span in spans { span.first <= day <= span.last }
+}
+
+spec fn is_bridged(spans: [Span], day: Int, longest_break: Int) -> Bool {
+  any span in spans { span.first - longest_break <= day <= span.last }
+}
+
+spec fn days_employed_in(spans: [Span], from: Int, until: Int) -> Int {
+  range_list(from, until).count(day => is_employed(spans, day))
+}
+
+// Walks back from `end` until a break is too long.
+fn latest_run(spans: [Span], end: DayNumber, longest_break: Size) -> Run {
+  require spans.all(span => span.last <= end), spans.any(span => span.last == end)
+
+  // Each day counts once, however many periods cover it.
+  claim result.days_employed == days_employed_in(spans, result.start, end + 1)
+
+  // Service starts on a day of work, and has no break that's too long.
+  claim is_employed(spans, result.start)
+  claim every day in result.start..=end { is_bridged(spans, day, longest_break) }
+
+  // A period is left out only if a break that's too long comes after it.
+  claim every span in spans {
+    span.first >= result.start or result.start - span.last - 1 > longest_break
+  }
+
+  latest_first = spans.sorted_by(span => -span.last)
+  var start: Int = end + 1, days_employed = 0
+  for at, span in latest_first {
+    invariant start == end + 1 or is_employed(spans, start)
+    invariant days_employed == days_employed_in(spans, start, end + 1)
+    invariant every done in latest_first[..at] { done.first >= start }
+    invariant every day in start..=end { is_bridged(spans, day, longest_break) }
+
+    if start - span.last - 1 > longest_break { break }
+    if span.first < start {
+      until = min(span.last + 1, start)
+      prove spans.has(span)
+      prove every other in latest_first { other.first >= start or other.last <= span.last }
+      prove every other in spans { other.first >= start or other.last <= span.last }
+      proof work_then_break(spans, span.first, until, start, end + 1)
+      days_employed += until - span.first
+      start = span.first
+    }
+  }
+
+  Run { start, days_employed }
+}
+
+// Going back over a break, and the work before it, adds just the days of that work.
+proof fn work_then_break(spans: [Span], first: Int, until: Int, start: Int, after: Int) {
+  require first <= until <= start <= after
+  require every day in first..until { is_employed(spans, day) }
+  require every day in until..start { not is_employed(spans, day) }
+
+  claim days_employed_in(spans, first, after)
+    == until - first + days_employed_in(spans, start, after)
+
+  range_list_join(first, until, after)
+  range_list_join(until, start, after)
+}
