@@ -6,6 +6,10 @@ pub type Refusal =
   | period_starts_after_last_day(Date)
   | not_employed_on_last_day
   | last_day_too_late
+  | week_ends_after_last_day(Date)
+  | weeks_overlap(Date, Date)
+  | only_leave_weeks
+  | too_large
 
 Refusal is Shown {
   fn text(self) -> Text {
@@ -14,6 +18,10 @@ Refusal is Shown {
       :period_starts_after_last_day(from) => "the period from {from} starts after the last day"
       :not_employed_on_last_day => "no employment period includes the last day"
       :last_day_too_late => "the last day must be before 9999-12-31"
+      :week_ends_after_last_day(ending) => "the pay week ending {ending} runs past the last day"
+      :weeks_overlap(earlier, later) => "the pay weeks ending {earlier} and {later} overlap"
+      :only_leave_weeks => "every pay week is leave, so supply earlier weeks that were worked"
+      :too_large => "a figure is too large to calculate exactly"
     }
   }
 }

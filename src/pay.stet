@@ -1,0 +1,110 @@
+// Works out a week's pay: the salary, plus variable pay averaged over representative weeks.
+import time { Date }
+import ./money { Amount }
+import ./refusal { Refusal }
+
+// The seven days through `ending`, and what they earned on top of any salary.
+pub data Week { ending: Date, variable: Amount = 0, is_leave: Bool = false }
+
+// The weeks may come in any order. There are none for someone who only has a salary.
+pub data Pay { weekly_salary: Amount = 0, weeks: List<Week> = [] }
+
+pub type WeekCount = Int where it >= 1
+
+pub data Average {
+  weeks: List<Week>,  // the weeks that were averaged, oldest first
+  total: Amount,
+  per_week: Amount,
+}
+
+pub data WeeksPay { salary: Amount, variable: Average, amount: Amount }
+
+// Averages the latest `count` weeks that aren't leave, or all of them if there are fewer.
+pub fn weeks_pay(pay: Pay, last_day: Date, count: WeekCount) -> WeeksPay {
+  claim if succeeds {
+    result.variable == average(pay.weeks.filter(week => not week.is_leave), count)
+      and result.amount.units == pay.weekly_salary.units + result.variable.per_week.units
+  }
+
+  // However much leave was taken, variable pay isn't put below the worst week of real work.
+  claim if succeeds and not pay.weeks.is_empty() {
+    any week in pay.weeks {
+      not week.is_leave and week.variable <= result.variable.per_week
+    }
+  }
+
+  check_dates(pay.weeks, last_day)
+  worked = pay.weeks.filter(week => not week.is_leave)
+
+  // An average of nothing would be zero, and then leave would have cost all of the variable pay.
+  if worked.is_empty() and not pay.weeks.is_empty() { fail Refusal.only_leave_weeks }
+
+  variable = average(worked, count)
+  WeeksPay {
+    salary: pay.weekly_salary,
+    variable,
+    amount: money.add(pay.weekly_salary, variable.per_week),
+  }
+}
+
+// Adding, removing or changing leave weeks makes no difference to a week's pay.
+pub proof fn leave_is_ignored(a: Pay, b: Pay, last_day: Date, count: WeekCount) {
+  require a.weekly_salary == b.weekly_salary
+  require a.weeks.filter(week => not week.is_leave) == b.weeks.filter(week => not week.is_leave)
+  require weeks_pay(a, last_day, count) succeeds, weeks_pay(b, last_day, count) succeeds
+
+  claim weeks_pay(a, last_day, count).amount == weeks_pay(b, last_day, count).amount
+}
+
+fn average(worked: [Week], count: WeekCount) -> Average {
+  // The latest weeks are the ones that are used.
+  claim if succeeds { result.weeks.size == min(count, worked.size) }
+  claim if succeeds {
+    every used in result.weeks { worked.has(used) }
+  }
+
+  claim if succeeds {
+    every week in worked {
+      result.weeks.has(week) or every used in result.weeks { week.ending <= used.ending }
+    }
+  }
+
+  // The mean is rounded up to a whole cent.
+  claim if succeeds and not worked.is_empty() {
+    result.per_week.units
+      == result.weeks.sum(week => week.variable.units).ceil_div(result.weeks.size)
+  }
+
+  claim if succeeds and not worked.is_empty() {
+    any week in worked { week.variable <= result.per_week }
+  }
+
+  if worked.is_empty() { return Average { weeks: [], total: 0, per_week: 0 } }
+  by_date = worked.sorted_by(week => week.ending)
+  weeks = by_date.last_items(count)
+  total = money.total(weeks.map(week => week.variable))
+  per_week = total.div(weeks.size, :ceiling)
+  proof some_week_is_at_most(weeks, per_week.units)
+  Average { weeks, total, per_week }
+}
+
+proof fn some_week_is_at_most(weeks: [Week], mean: Int) {
+  require weeks.size > 0, weeks.sum(week => week.variable.units) <= mean * weeks.size
+
+  claim any week in weeks { week.variable.units <= mean }
+
+  if every week in weeks { week.variable.units > mean } {
+    sum_bounds(weeks, week => week.variable.units, mean + 1, Int.max_value())
+  }
+}
+
+// A part week or a repeated one would distort the average.
+fn check_dates(weeks: [Week], last_day: Date) {
+  endings = weeks.map(week => week.ending).sorted()
+  for at, ending in endings {
+    if ending > last_day { fail Refusal.week_ends_after_last_day(ending) }
+    if at > 0 and time.days_between(endings[at - 1], ending) < 7 {
+      fail Refusal.weeks_overlap(endings[at - 1], ending)
+    }
+  }
+}
