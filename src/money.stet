@@ -1,8 +1,12 @@
-// Exact amounts of money, and the few sums that are done with them.
+// Exact amounts of money and of time, and the few sums that are done with them.
 import ./refusal { Refusal }
 
 pub type Money = Decimal(2)
 pub type Amount = Money where it >= 0
+
+// A number of weeks or days, which may have a fraction.
+pub type Fraction = Decimal(4)
+pub type Quantity = Fraction where it >= 0
 
 pub fn add(a: Amount, b: Amount) -> Amount {
   claim if succeeds { result.units == a.units + b.units }
@@ -16,4 +20,13 @@ pub fn total(amounts: [Amount]) -> Amount {
   var sum: Amount = 0
   for amount in amounts { sum = add(sum, amount) }
   sum
+}
+
+// What `weeks` are worth, rounded up to a whole cent.
+pub fn for_weeks(weekly_pay: Amount, weeks: Quantity) -> Amount {
+  claim if succeeds {
+    result.units == (weekly_pay.units * weeks.units).ceil_div(10_000)
+  }
+
+  weekly_pay.mul(weeks, :ceiling) else fail Refusal.too_large
 }

@@ -9,6 +9,7 @@ pub type Refusal =
   | week_ends_after_last_day(Date)
   | weeks_overlap(Date, Date)
   | only_leave_weeks
+  | repeated_band(Int)
   | too_large
 
 Refusal is Shown {
@@ -21,6 +22,7 @@ Refusal is Shown {
       :week_ends_after_last_day(ending) => "the pay week ending {ending} runs past the last day"
       :weeks_overlap(earlier, later) => "the pay weeks ending {earlier} and {later} overlap"
       :only_leave_weeks => "every pay week is leave, so supply earlier weeks that were worked"
+      :repeated_band(age) => "two age bands start at {age}"
       :too_large => "a figure is too large to calculate exactly"
     }
   }
