@@ -4,6 +4,7 @@ import time { Date }
 pub type Refusal =
   | period_ends_before_it_starts(Date)
   | period_starts_after_last_day(Date)
+  | period_starts_before_birth(Date)
   | not_employed_on_last_day
   | last_day_too_late
   | week_ends_after_last_day(Date)
@@ -17,6 +18,7 @@ Refusal is Shown {
     match self {
       :period_ends_before_it_starts(from) => "the period from {from} ends before it starts"
       :period_starts_after_last_day(from) => "the period from {from} starts after the last day"
+      :period_starts_before_birth(from) => "the period from {from} starts before the date of birth"
       :not_employed_on_last_day => "no employment period includes the last day"
       :last_day_too_late => "the last day must be before 9999-12-31"
       :week_ends_after_last_day(ending) => "the pay week ending {ending} runs past the last day"

@@ -1,0 +1,79 @@
+// Works out all that one formula gives one employee: severance, notice pay and leave pay.
+import time { Date }
+import ./money { Amount, Quantity }
+import ./notice { Notice }
+import ./pay { Pay, WeekCount, WeeksPay }
+import ./refusal { Refusal }
+import ./scale { Award, Scale }
+import ./service { BreakRule, Period, Service }
+
+pub type DaysPerWeek = Quantity where 0 < it <= 7
+
+pub data Employee {
+  born: Date,
+  last_day: Date,
+  periods: List<Period>,
+  pay: Pay,
+  notice_weeks_worked: Quantity = 0,
+  unused_leave_days: Quantity = 0,
+  days_per_week: DaysPerWeek = 5,
+}
+
+pub data Formula {
+  averaging_weeks: WeekCount,
+  severance: Scale,
+  breaks: BreakRule = BreakRule {},
+  notice: notice.Rule = notice.Rule {},
+}
+
+// The parts of a package.
+pub table Item | title: Str {
+  severance    | "Severance"
+  notice       | "Notice pay"
+  leave        | "Unused leave"
+}
+
+pub data Entitlement {
+  service: Service,
+  weeks_pay: WeeksPay,
+  severance: Award,
+  notice: Notice,
+  leave_pay: Amount,
+}
+
+pub fn Entitlement.amount(self, item: Item) -> Amount {
+  match item {
+    :severance => @severance.amount
+    :notice => @notice.amount
+    :leave => @leave_pay
+  }
+}
+
+pub fn Formula.apply(self, employee: Employee) -> Entitlement {
+  if employee.periods.first_where(period => period.from < employee.born) is some(early) {
+    fail Refusal.period_starts_before_birth(early.from)
+  }
+
+  served = service.establish(employee.periods, employee.last_day, @breaks)
+  age = service.whole_years(employee.born, employee.last_day)
+  weeks_pay = pay.weeks_pay(employee.pay, employee.last_day, @averaging_weeks)
+
+  // The scale's cap on a week's pay is for severance alone. Notice and leave are wages.
+  weekly = weeks_pay.amount
+  Entitlement {
+    service: served,
+    weeks_pay,
+    severance: scale.award(@severance, served.years, age, weekly),
+    notice: notice.pay_in_lieu(@notice, served.years, employee.notice_weeks_worked, weekly),
+    leave_pay: leave_pay(weekly, employee.unused_leave_days, employee.days_per_week),
+  }
+}
+
+// A day's pay isn't rounded on the way, so a week of leave is worth exactly a week's pay.
+fn leave_pay(weekly_pay: Amount, days: Quantity, days_per_week: DaysPerWeek) -> Amount {
+  claim if succeeds {
+    result.units == (weekly_pay.units * days.units).ceil_div(days_per_week.units)
+  }
+
+  weekly_pay.mul_div(days.units, days_per_week.units, :ceiling) else fail Refusal.too_large
+}

@@ -1,0 +1,30 @@
+import ./helpers { date, sample_employee, sample_statute }
+
+test "the cap on a week's pay limits severance, but not notice or leave" {
+  employee = Employee { ..sample_employee(), notice_weeks_worked: 4, unused_leave_days: 2.5 }
+  entitlement = sample_statute().apply(employee)
+  expect Item.all.map(item => entitlement.amount(item)) == [8750, 5400, 450]
+}
+
+fn age_in_last_year(born: Str, last_day: Str) -> Int? {
+  employee = Employee { ..sample_employee(), born: date(born), last_day: date(last_day) }
+  sample_statute().apply(employee).severance.years.last()?.age
+}
+
+test "a year earns the higher rate only if all of it was at the higher age" {
+  expect age_in_last_year("1985-01-01", "2026-12-31") == 41
+  expect age_in_last_year("1985-01-02", "2026-12-31") == 40
+  expect age_in_last_year("1984-02-29", "2026-02-28") == 41
+  expect age_in_last_year("1984-02-29", "2026-02-27") == 40
+}
+
+test "leave is rounded once, and not for each day" {
+  expect leave_pay(100, 3, 3) == 100
+  expect leave_pay(100, 1, 3) == 33.34
+}
+
+test "work before birth is refused" {
+  expect age_in_last_year("2017-01-02", "2026-12-31") fails :period_starts_before_birth(_)
+  expect age_in_last_year("2030-01-01", "2026-12-31") fails :period_starts_before_birth(_)
+  expect age_in_last_year("2017-01-01", "2026-12-31") == 9
+}
