@@ -1,0 +1,102 @@
+// The library's entry point: `calculate` turns a Case into an Offer, or fails with a Refusal.
+import ./formula { Employee, Entitlement, Formula, Item }
+import ./money { Amount }
+
+// The items in `exempt_items` share one allowance, and everything else is taxable.
+pub data TaxRule { exempt_limit: Amount, exempt_items: List<Item> = [:severance] }
+
+pub data Case { employee: Employee, statutory: Formula, employer: Formula? = none, tax: TaxRule }
+
+pub type Source = statutory | employer
+
+pub data Line { item: Item, source: Source, amount: Amount }
+
+pub data Offer {
+  statutory: Entitlement,
+  employer: Entitlement?,
+  lines: List<Line>,  // one for each Item
+  total: Amount,
+  exempt: Amount,
+  taxable: Amount,
+}
+
+// What the offer's lines pay for one item, in cents.
+spec fn paid_for(offer: Offer, item: Item) -> Int {
+  offer.lines.sum(line => if line.item == item { line.amount.units } else { 0 })
+}
+
+pub fn calculate(case: Case) -> Offer {
+  // The employee never gets less than the statutory formula gives, for any item or in all.
+  claim if succeeds { result.statutory == case.statutory.apply(case.employee) }
+  claim if succeeds {
+    every item: Item {
+      paid_for(result, item) >= result.statutory.amount(item).units
+    }
+  }
+
+  claim if succeeds {
+    result.total.units
+      >= result.statutory.severance.amount.units
+        + result.statutory.notice.amount.units
+        + result.statutory.leave_pay.units
+  }
+
+  // Each item is paid once, at the higher of the two formulas.
+  claim if succeeds {
+    if case.employer is some(own) {
+      result.employer == own.apply(case.employee)
+    } else {
+      result.employer is none
+    }
+  }
+
+  claim if succeeds {
+    every item: Item {
+      paid_for(result, item)
+        == max(result.statutory.amount(item).units, result.employer?.amount(item).units else 0)
+    }
+  }
+
+  // The lines add up to the package, and so do its two portions.
+  claim if succeeds {
+    result.total.units == result.lines.sum(line => line.amount.units)
+  }
+
+  claim if succeeds {
+    result.taxable.units + result.exempt.units == result.total.units
+  }
+
+  // As much is exempt as the tax rule allows, and no more.
+  claim if succeeds {
+    result.exempt.units
+      == min(
+        case.tax.exempt_limit.units,
+        result.lines.sum(line => if case.tax.exempt_items.has(line.item) {
+          line.amount.units
+        } else {
+          0
+        }),
+      )
+  }
+
+  statutory = case.statutory.apply(case.employee)
+  employer = case.employer.map(own => own.apply(case.employee))
+  lines = Item.all.map(item => better_line(item, statutory, employer))
+  total = money.total(lines.map(line => line.amount))
+  exempt = exempt_portion(lines, case.tax)
+  Offer { statutory, employer, lines, total, exempt, taxable: total - exempt }
+}
+
+// A tie is put down to the statute, since the employer's formula then adds nothing.
+fn better_line(item: Item, statutory: Entitlement, employer: Entitlement?) -> Line {
+  if employer is some(own) and own.amount(item) > statutory.amount(item) {
+    Line { item, source: :employer, amount: own.amount(item) }
+  } else {
+    Line { item, source: :statutory, amount: statutory.amount(item) }
+  }
+}
+
+fn exempt_portion(lines: [Line], rule: TaxRule) -> Amount {
+  eligible = lines.filter(line => rule.exempt_items.has(line.item))
+  min(money.total(eligible.map(line => line.amount)), rule.exempt_limit)
+}
