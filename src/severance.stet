@@ -1,4 +1,5 @@
 // The library's entry point: `calculate` turns a Case into an Offer, or fails with a Refusal.
+import json { Json }
 import ./formula { Employee, Entitlement, Formula, Item }
 import ./money { Amount }
 
@@ -19,6 +20,12 @@ pub data Offer {
   exempt: Amount,
   taxable: Amount,
 }
+
+pub Case is Json
+pub Offer is Json
+
+// A name that isn't known is an error, since a misspelled cap would otherwise be ignored.
+pub fn read_case(source: [u8]) -> Case { json.decode_strict<Case>(source) }
 
 // What the offer's lines pay for one item, in cents.
 spec fn paid_for(offer: Offer, item: Item) -> Int {
