@@ -5,11 +5,15 @@ import io
 import json
 import system
 import ./severance
+import ./statement
 
 // Calculates a severance offer from a case in JSON. With no FILE, reads standard input.
-data Options { file: cli.FileOrDash? }
+data Options {
+  file: cli.FileOrDash?,
+  as_json: Bool,  // print every figure as JSON, in place of the statement
+}
 
-Options is cli.Cli { file as "FILE" }
+Options is cli.Cli { file as "FILE", as_json as "--json" }
 
 fn report(exit_code: u8, message: Str) -> u8 {
   io.report(exit_code, "severance: {system.unquoted_line(message)}")
@@ -20,7 +24,12 @@ fn main() -> u8 {
   source = io.reader_or_stdin(options.file?.path()).read_all() catch e { return report(2, "{e}") }
   case = severance.read_case(source) catch e { return report(1, "{e}") }
   offer = severance.calculate(case) catch e { return report(1, "{e}") }
-  output = json.pretty(json.encode(offer)) + "\n"
+  output = if options.as_json {
+    json.pretty(json.encode(offer)) + "\n"
+  } else {
+    statement.explain(case, offer)
+  }
+
   io.with_stdout(add => add(output)) catch e { return report(3, "the output is incomplete: {e}") }
 
   0

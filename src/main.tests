@@ -2,18 +2,25 @@
 import server/scenarios { CommandResult, run_command, start_command }
 
 const example: Str = embed "../examples/redundancy.json"
+const example_statement: Str = embed "../examples/redundancy.txt"
 
 fn with_tool(scene: fn()) {
   scenarios.run(main, autostart: false, files: [("case.json", example)], scene)
 }
 
-test "the example's offer is printed as JSON, from a file or standard input" with scenarios {
+test "the example is explained, from a file or standard input" with scenarios {
   with_tool(() => {
-    result = run_command("case.json")
+    expect run_command("case.json") == CommandResult { stdout: example_statement }
+    expect run_command(each("", "-"), input: example) == CommandResult { stdout: example_statement }
+  })
+}
+
+test "--json prints the offer's figures" with scenarios {
+  with_tool(() => {
+    result = run_command("case.json --json")
     offer = json.decode<severance.Offer>(result.stdout)
     expect offer.lines.map(line => line.amount) == [32_786.25, 7371.52, 1217.78]
     expect (offer.total, offer.exempt, offer.taxable) == (41_375.55, 30_000, 11_375.55)
-    expect run_command(each("", "-"), input: example) == result
   })
 }
 

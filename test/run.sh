@@ -4,6 +4,9 @@ set -eu
 examples=$(dirname "$0")/../examples
 
 "$PROGRAM" "$examples/redundancy.json" > out
+diff "$examples/redundancy.txt" out
+
+"$PROGRAM" --json "$examples/redundancy.json" > out
 grep -qF '"total": 41375.55' out
 
 code=0

@@ -1,0 +1,144 @@
+// Explains an offer line by line, for the officer to go through with the employee.
+import unicode
+import ./formula { Employee, Entitlement, Formula, Item }
+import ./money { Amount, Quantity }
+import ./notice
+import ./pay { WeekCount, WeeksPay }
+import ./scale { Award, Scale }
+import ./service { BreakRule, Service }
+import ./severance { Case, Offer }
+
+// `offer` is the one that was calculated from `case`.
+pub fn explain(case: Case, offer: Offer) -> Text {
+  var sheet = Sheet {}
+  sheet.add("Severance offer: born {case.employee.born}, last day {case.employee.last_day}")
+  sheet.add_formula("STATUTORY FORMULA", case.statutory, case.employee, offer.statutory)
+  if case.employer is some(own) and offer.employer is some(entitlement) {
+    sheet.add_formula("EMPLOYER'S FORMULA", own, case.employee, entitlement)
+  }
+
+  sheet.add_offer(case, offer)
+  unicode.format_table(sheet.rows, [:left, :right])
+}
+
+// Each row has a label, and may have a figure.
+type Sheet { rows: List<List<Text>> = [] }
+
+fn Sheet.add(edit self, label: Str, figure: Str = "") { @rows.push([label, figure]) }
+
+fn Sheet.add_heading(edit self, heading: Str) {
+  @add("")
+  @add(heading)
+}
+
+fn Sheet.add_formula(edit self, title: Str, terms: Formula, employee: Employee, due: Entitlement) {
+  @add_heading(title)
+  @add_service(due.service, terms.breaks)
+  @add_weeks_pay(due.weeks_pay, terms.averaging_weeks, employee.pay.weeks.count(w => w.is_leave))
+  @add_severance(due.severance, terms.severance, due.service.years, due.weeks_pay.amount)
+
+  weekly = cash(due.weeks_pay.amount)
+  @add(Item.notice.title)
+  @add("  Due: {notice_terms(terms.notice, due.service.years)}", weeks(due.notice.weeks_due))
+  @add("  Worked", weeks(employee.notice_weeks_worked))
+  @add("  {weeks(due.notice.weeks_paid)} x {weekly}", cash(due.notice.amount))
+
+  @add(Item.leave.title)
+  leave = counted(employee.unused_leave_days, "day")
+  @add("  {leave} / {number(employee.days_per_week)} a week x {weekly}", cash(due.leave_pay))
+}
+
+fn Sheet.add_service(edit self, served: Service, rule: BreakRule) {
+  @add("Continuous service")
+  @add("  Employed since {served.start}, overlaps counted once", days(served.days_employed))
+  if served.break_days > 0 {
+    treatment = if rule.counts_as_service { "counted" } else { "not counted" }
+    @add("  Short breaks, {treatment} as service", days(served.break_days))
+  }
+
+  @add("  Whole years from {served.counted_from}", years(served.years))
+}
+
+fn Sheet.add_weeks_pay(edit self, weekly: WeeksPay, wanted: WeekCount, leave_weeks: Int) {
+  @add("A week's pay")
+  @add("  Salary", cash(weekly.salary))
+  used = weekly.variable.weeks
+  if not used.is_empty() {
+    for week in used {
+      @add("    Variable pay, week ending {week.ending}", cash(week.variable))
+    }
+
+    if leave_weeks > 0 {
+      @add("    Leave left out", leave_weeks.with_noun("week", "weeks"))
+    }
+
+    if used.size < wanted {
+      @add("    Supplied: only {used.size} of {wanted} working weeks")
+    }
+
+    mean = "{cash(weekly.variable.total)} / {used.size}"
+    @add("  Average variable pay, {mean}", cash(weekly.variable.per_week))
+  }
+
+  @add("  Total", cash(weekly.amount))
+}
+
+// A cap is mentioned only where it took something away.
+fn Sheet.add_severance(edit self, award: Award, terms: Scale, served: Size, weekly: Amount) {
+  @add(Item.severance.title)
+  if not terms.is_qualifying(served) {
+    return @add("  Needs {years(terms.minimum_years)} of service", cash(award.amount))
+  }
+
+  if award.years.size < served { @add("  Capped at the latest", years(award.years.size)) }
+  for run in award.years.chunks_by(year => year.weeks) {
+    first = run[0]
+    ages = if run.size == 1 { "{first.age}" } else { "{first.age} to {run[run.size - 1].age}" }
+    @add("  Aged {ages}: {years(run.size)} x {weeks(first.weeks)}", weeks(first.weeks * run.size))
+  }
+
+  if award.weeks_paid < award.weeks_earned {
+    @add("  {weeks(award.weeks_earned)} capped at", weeks(award.weeks_paid))
+  }
+
+  if award.weekly_pay < weekly { @add("  A week's pay capped at", cash(award.weekly_pay)) }
+  @add("  {weeks(award.weeks_paid)} x {cash(award.weekly_pay)}", cash(award.amount_earned))
+  if award.amount < award.amount_earned { @add("  Capped at", cash(award.amount)) }
+}
+
+fn Sheet.add_offer(edit self, case: Case, offer: Offer) {
+  @add_heading("OFFER")
+  for line in offer.lines {
+    source = match line.source {
+      :statutory => "the statutory formula"
+      :employer => "the employer's formula"
+    }
+
+    @add("  {line.item.title}, by {source}", cash(line.amount))
+  }
+
+  @add("Package", cash(offer.total))
+  items = Item.all.filter(item => case.tax.exempt_items.has(item))
+  names = items.map(item => item.title.lower_ascii()).join(" and ")
+  reason = if items.is_empty() { "" } else { ": {names} up to {cash(case.tax.exempt_limit)}" }
+  @add("  Exempt{reason}", cash(offer.exempt))
+  @add("  Taxable", cash(offer.taxable))
+}
+
+fn notice_terms(rule: notice.Rule, served: Size) -> Text {
+  if rule.weeks_per_year == 0 { return "a fixed period" }
+  var terms = "{years(served)} x {weeks(rule.weeks_per_year)}"
+  if rule.min_weeks > 0 { terms.add(", at least {number(rule.min_weeks)}") }
+  if rule.max_weeks is some(most) { terms.add(", at most {number(most)}") }
+  terms
+}
+
+fn cash(amount: Amount) -> Text { amount.text().with_commas() }
+fn number(quantity: Quantity) -> Text { quantity.text().without_trailing_zeros() }
+fn weeks(quantity: Quantity) -> Text { counted(quantity, "week") }
+fn days(count: Int) -> Text { count.with_noun("day", "days") }
+fn years(count: Int) -> Text { count.with_noun("year", "years") }
+
+fn counted(quantity: Quantity, unit: Str) -> Text {
+  if quantity == 1 { "1 {unit}" } else { "{number(quantity)} {unit}s" }
+}

@@ -1,0 +1,54 @@
+// main.tests has a whole statement. These are the lines that its example doesn't need.
+import ./helpers { date, sample_employee, sample_statute }
+import ./pay { Week }
+import ./severance { TaxRule }
+
+fn sample_case() -> Case {
+  Case {
+    employee: sample_employee(),
+    statutory: sample_statute(),
+    tax: TaxRule { exempt_limit: 0 },
+  }
+}
+
+// The statement's lines, without their padding.
+fn lines_of(case: Case) -> List<Text> {
+  explain(case, severance.calculate(case)).lines().map(line => line.words().list().join(" "))
+}
+
+test "a statement leaves out what doesn't apply" {
+  lines = lines_of(sample_case())
+  expect not lines.any(
+    line => line.contains("EMPLOYER") or line.contains("Variable") or line.contains("breaks")
+  )
+}
+
+test "service that's too short is given as the reason for no severance" {
+  var case = sample_case()
+  case.statutory.severance.minimum_years = 11
+  expect lines_of(case).has("Needs 11 years of service 0.00")
+}
+
+test "the caps on years and on the amount are shown" {
+  var case = sample_case()
+  case.statutory.severance.max_years = 2
+  case.statutory.severance.max_amount = 2000
+  lines = lines_of(case)
+  expect lines.has("Capped at the latest 2 years")
+  expect lines.has("3 weeks x 700.00 2,100.00")
+  expect lines.has("Capped at 2,000.00")
+}
+
+test "a short pay history is pointed out" {
+  var case = sample_case()
+  case.employee.pay.weeks = [Week { ending: date("2026-12-27"), variable: 10 }]
+  expect lines_of(case).has("Supplied: only 1 of 12 working weeks")
+}
+
+test "the exempt line names the items that the rule covers" {
+  var case = sample_case()
+  case.tax = TaxRule { exempt_limit: 500, exempt_items: [:leave, :severance] }
+  expect lines_of(case).has("Exempt: severance and unused leave up to 500.00 500.00")
+  case.tax.exempt_items = []
+  expect lines_of(case).has("Exempt 0.00")
+}
