@@ -1,0 +1,183 @@
+// Compares whole offers with a slow model, which works in cents and calls none of the library.
+import time { Date }
+import ./formula { Employee, Formula }
+import ./helpers { date, days_after }
+import ./money { Fraction, Money, Quantity }
+import ./notice
+import ./pay { Pay, Week }
+import ./scale { Band, Scale }
+import ./service { BreakRule, Period }
+import ./severance { Case, TaxRule }
+
+type Few = Int where 0 <= it <= 6
+type Some = Int where 0 <= it <= 40
+type Days = Int where 0 <= it <= 2000
+type Cents = Int where 0 <= it <= 200_000
+type Jobs = List<(Days, Days)> where it.size <= 4
+
+data Person {
+  leaves_after: Few,  // days from February 25, so that leap days turn up
+  born_after: Days,
+  current_job: Days,
+  earlier_jobs: Jobs,  // how long ago each ended, and how long it lasted
+  salary: Cents,
+  payslips: List<(Cents, Bool)>,  // variable pay and whether it was leave, latest first
+  notice_worked: Few,
+  leave_days: Some,
+  days_off: Few,
+}
+
+// Weeks are in quarters.
+data Terms {
+  longest_break: Days,
+  breaks_count: Bool,
+  extra_averaging_weeks: Few,
+  rates: [Few; 3],  // from 40, 43 and 45
+  minimum_years: Few,
+  max_years: Few?,
+  max_weeks: Some?,
+  max_weekly_pay: Cents?,
+  max_amount: Cents?,
+  notice_per_year: Few,
+  min_notice: Few,
+  notice_range: Few?,
+}
+
+fn Person.last_day(self) -> Date { days_after(date("2028-02-25"), @leaves_after) }
+fn Person.born(self) -> Date { days_after(date("1980-02-25"), @born_after) }
+fn quarters(count: Size) -> Quantity { Fraction.units(count * 2500) }
+
+fn Person.employee(self) -> Employee {
+  last_day = @last_day()
+  var periods: List<Period> = [Period { from: days_after(last_day, -@current_job) }]
+  for (ended, length) in @earlier_jobs {
+    to = days_after(last_day, -ended)
+    periods.push(Period { from: days_after(to, -length), to })
+  }
+
+  var weeks = List<Week>()
+  for ago, (cents, is_leave) in @payslips {
+    weeks.push(Week {
+      ending: days_after(last_day, -7 * ago),
+      variable: Money.units(cents),
+      is_leave,
+    })
+  }
+
+  Employee {
+    born: @born(),
+    last_day,
+    periods,
+    pay: Pay { weekly_salary: Money.units(@salary), weeks },
+    notice_weeks_worked: quarters(@notice_worked),
+    unused_leave_days: Fraction(@leave_days),
+    days_per_week: Fraction(7 - @days_off),
+  }
+}
+
+fn Terms.formula(self) -> Formula {
+  Formula {
+    averaging_weeks: 1 + @extra_averaging_weeks,
+    breaks: BreakRule { longest_days: @longest_break, counts_as_service: @breaks_count },
+    severance: Scale {
+      bands: [
+        Band { from_age: 43, weeks: quarters(@rates[1]) },
+        Band { from_age: 45, weeks: quarters(@rates[2]) },
+        Band { from_age: 40, weeks: quarters(@rates[0]) },
+      ],
+      minimum_years: @minimum_years,
+      max_years: @max_years,
+      max_weeks: @max_weeks.map(count => quarters(count)),
+      max_weekly_pay: @max_weekly_pay.map(cents => Money.units(cents)),
+      max_amount: @max_amount.map(cents => Money.units(cents)),
+    },
+    notice: notice.Rule {
+      weeks_per_year: quarters(@notice_per_year),
+      min_weeks: quarters(@min_notice),
+      max_weeks: @notice_range.map(range => quarters(@min_notice + range)),
+    },
+  }
+}
+
+fn anniversaries(since: Date, by: Date) -> Int {
+  by.year - since.year - if (by.month, by.day) < (since.month, since.day) { 1 } else { 0 }
+}
+
+fn model_days_served(person: Person, terms: Terms) -> Int {
+  var served = 0, idle = 0
+  for ago in 0..=4000 {
+    if ago <= person.current_job
+        or person.earlier_jobs.any(((ended, length)) => ended <= ago <= ended + length) {
+      served += 1 + if terms.breaks_count { idle } else { 0 }
+      idle = 0
+    } else {
+      idle += 1
+      if idle > terms.longest_break { break }
+    }
+  }
+
+  served
+}
+
+fn model_weekly_pay(person: Person, terms: Terms) -> Int {
+  var total = 0, count = 0
+  for (cents, is_leave) in person.payslips {
+    if not is_leave and count <= terms.extra_averaging_weeks {
+      total += cents
+      count += 1
+    }
+  }
+
+  person.salary + if count == 0 { 0 } else { total.ceil_div(count) }
+}
+
+fn at_most(value: Int, cap: Int?) -> Int { min(value, cap else value) }
+
+// Severance, notice pay and leave pay.
+fn model_items(person: Person, terms: Terms) -> [Int; 3] {
+  gone = days_after(person.last_day(), 1)
+  years = anniversaries(days_after(gone, -model_days_served(person, terms)), gone)
+  weekly = model_weekly_pay(person, terms)
+
+  var earned = 0
+  for back in 1..=at_most(years, terms.max_years) {
+    age = anniversaries(person.born(), gone) - back
+    for band, from_age in [40, 43, 45] {
+      if from_age <= age < [43, 45, 200][band] and years >= terms.minimum_years {
+        earned += terms.rates[band]
+      }
+    }
+  }
+
+  for_service = at_most(earned, terms.max_weeks) * at_most(weekly, terms.max_weekly_pay)
+  above_minimum = max(years * terms.notice_per_year - terms.min_notice, 0)
+  notice_due = terms.min_notice + at_most(above_minimum, terms.notice_range)
+  [
+    at_most(for_service.ceil_div(4), terms.max_amount),
+    (max(notice_due - person.notice_worked, 0) * weekly).ceil_div(4),
+    (person.leave_days * weekly).ceil_div(7 - person.days_off),
+  ]
+}
+
+test "an offer agrees with the model" (person: Person, law: Terms, own: Terms, limit: Cents) {
+  case = Case {
+    employee: person.employee(),
+    statutory: law.formula(),
+    employer: own.formula(),
+    tax: TaxRule { exempt_limit: Money.units(limit) },
+  }
+
+  if not person.payslips.is_empty() and person.payslips.all(((_, is_leave)) => is_leave) {
+    expect severance.calculate(case) fails :only_leave_weeks
+    return
+  }
+
+  by_law = model_items(person, law)
+  by_own = model_items(person, own)
+  items = [0, 1, 2].map(at => max(by_law[at], by_own[at]))
+  exempt = min(items[0], limit)
+
+  offer = severance.calculate(case)
+  expect offer.lines.map(line => line.amount.units) == items
+  expect (offer.exempt.units, offer.taxable.units) == (exempt, items.sum() - exempt)
+}
