@@ -1,0 +1,27 @@
+#!/bin/sh
+# Runs the longest career that the calendar allows, with a period and a payslip for most weeks of it
+# and a band for every age.
+set -eu
+
+awk 'BEGIN {
+  printf "{\"employee\": {\"born\": \"0000-01-01\", \"last_day\": \"9998-12-31\", \"periods\": ["
+  for (year = 9998; year >= 0; year--) for (month = 1; month <= 12; month++) {
+    printf "{\"from\": \"%04d-%02d-01\", \"to\": \"%04d-12-31\"},\n", year, month, year
+  }
+  printf "{\"from\": \"9998-01-01\"}], \"pay\": {\"weeks\": ["
+  for (year = 9998; year >= 0; year--) for (month = 1; month <= 12; month++) {
+    printf "{\"ending\": \"%04d-%02d-07\", \"variable\": 100},\n", year, month
+    printf "{\"ending\": \"%04d-%02d-14\", \"is_leave\": true},\n", year, month
+    printf "{\"ending\": \"%04d-%02d-21\", \"variable\": 300},\n", year, month
+  }
+  printf "{\"ending\": \"9998-12-28\", \"variable\": 200}]}},"
+  printf "\"statutory\": {\"averaging_weeks\": 1000000, \"severance\": {\"bands\": ["
+  for (age = 1; age <= 9998; age++) printf "{\"from_age\": %d, \"weeks\": %d},\n", age, age % 2
+  printf "{\"from_age\": 0, \"weeks\": 1}]}}, \"tax\": {\"exempt_limit\": 30000}}"
+}' > case.json
+
+# The 4,999 odd ages and age 0 each earn a week, at 200.
+"$PROGRAM" case.json > out
+grep -q '^Package  *1,000,000.00$' out
+"$PROGRAM" --json case.json > out
+grep -qF '"taxable": 970000.00' out
