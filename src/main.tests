@@ -37,6 +37,23 @@ test "a mistake in a case is named, and no offer is printed" with scenarios {
       == "the period from 2014-03-03 ends before it starts"
     expect refusal_of("2026-11-29", "2026-11-28")
       == "the pay weeks ending 2026-11-22 and 2026-11-28 overlap"
+    expect refusal_of("2019-07-01", "2029-07-01")
+      == "the period from 2029-07-01 starts after the last day"
+    expect refusal_of("2008-09-01", "1908-09-01")
+      == "the period from 1908-09-01 starts before the date of birth"
+    expect refusal_of(`"2019-07-01"`, `"2019-07-01", "to": "2026-12-30"`)
+      == "no employment period includes the last day"
+    expect refusal_of("2026-12-31", "9999-12-31") == "the last day must be before 9999-12-31"
+    expect refusal_of("2026-12-27", "2027-01-03")
+      == "the pay week ending 2027-01-03 runs past the last day"
+    expect refusal_of(`"variable"`, `"is_leave": true, "variable"`)
+      == "every pay week is leave, so supply earlier weeks that were worked"
+    expect refusal_of(`"from_age": 22`, `"from_age": 41`) == "two age bands start at 41"
+
+    too_large = "a figure is too large to calculate exactly"
+    expect refusal_of("6.5", "900000000000000") == too_large
+    expect refusal_of(`"weeks_per_year": 1`, `"weeks_per_year": 900000000000000`) == too_large
+
     expect refusal_of("max_years", "max_yaers").contains("max_yaers")
     expect refusal_of("780", each("-780", "780.001", "1e30")).contains("employee.pay.weekly_salary")
     expect refusal_of("1980-06-15", "1980-02-30").contains("employee.born")

@@ -18,7 +18,8 @@ type Jobs = List<(Days, Days)> where it.size <= 4
 data Person {
   leaves_after: Few,  // days from February 25, so that leap days turn up
   born_after: Days,
-  current_job: Days,
+  current_years: Few,
+  current_days: Days,
   earlier_jobs: Jobs,  // how long ago each ended, and how long it lasted
   salary: Cents,
   payslips: List<(Cents, Bool)>,  // variable pay and whether it was leave, latest first
@@ -45,11 +46,15 @@ data Terms {
 
 fn Person.last_day(self) -> Date { days_after(date("2028-02-25"), @leaves_after) }
 fn Person.born(self) -> Date { days_after(date("1980-02-25"), @born_after) }
+
+// How many days ago the current job began. This is often within a day of an anniversary.
+fn Person.current_job(self) -> Int { max(365 * @current_years + @current_days - 2, 0) }
+
 fn quarters(count: Size) -> Quantity { Fraction.units(count * 2500) }
 
 fn Person.employee(self) -> Employee {
   last_day = @last_day()
-  var periods: List<Period> = [Period { from: days_after(last_day, -@current_job) }]
+  var periods: List<Period> = [Period { from: days_after(last_day, -@current_job()) }]
   for (ended, length) in @earlier_jobs {
     to = days_after(last_day, -ended)
     periods.push(Period { from: days_after(to, -length), to })
@@ -105,8 +110,8 @@ fn anniversaries(since: Date, by: Date) -> Int {
 
 fn model_days_served(person: Person, terms: Terms) -> Int {
   var served = 0, idle = 0
-  for ago in 0..=4000 {
-    if ago <= person.current_job
+  for ago in 0..=4200 {
+    if ago <= person.current_job()
         or person.earlier_jobs.any(((ended, length)) => ended <= ago <= ended + length) {
       served += 1 + if terms.breaks_count { idle } else { 0 }
       idle = 0
