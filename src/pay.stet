@@ -92,10 +92,6 @@ proof fn some_week_is_at_most(weeks: [Week], mean: Int) {
   require weeks.size > 0, weeks.sum(week => week.variable.units) <= mean * weeks.size
 
   claim any week in weeks { week.variable.units <= mean }
-
-  if every week in weeks { week.variable.units > mean } {
-    sum_bounds(weeks, week => week.variable.units, mean + 1, Int.max_value())
-  }
 }
 
 // A part week or a repeated one would distort the average.

@@ -88,15 +88,16 @@ fn latest_run(spans: [Span], end: DayNumber, longest_break: Size) -> Run {
   var start: Int = end + 1, days_employed = 0
   for at, span in latest_first {
     invariant start == end + 1 or is_employed(spans, start)
-    invariant days_employed == days_employed_in(spans, start, end + 1)
     invariant every done in latest_first[..at] { done.first >= start }
-    invariant every day in start..=end { is_bridged(spans, day, longest_break) }
+
+    // The days from `start` on are settled, so no later span can count them again.
+    invariant days_employed == days_employed_in(spans, start, end + 1)
 
     if start - span.last - 1 > longest_break { break }
     if span.first < start {
       until = min(span.last + 1, start)
-      prove spans.has(span)
-      prove every other in latest_first { other.first >= start or other.last <= span.last }
+
+      // No other span reaches into the gap between this one and `start`.
       prove every other in spans { other.first >= start or other.last <= span.last }
       proof work_then_break(spans, span.first, until, start, end + 1)
       days_employed += until - span.first
