@@ -17,3 +17,19 @@ SPEC.md names no country, so every rate, cap and limit is input. These choices a
 4. Each year of my service earns the weeks for my age in that year, and only a cap takes any away.
 5. My taxable and exempt portions add up to my package, to the cent.
 6. No more of my package is called exempt than the tax rule allows.
+
+## Other rules that a user would notice
+- A period that runs past the last day counts through the last day. One that starts after it, or
+  before birth, is refused, and so is a case in which no period includes the last day.
+- Only whole years earn severance or notice. In a common year, February 29's anniversary is March 1.
+- Breaks that don't count move the start of service later. They don't change the age for any year.
+- A year below the lowest age band earns nothing. Two bands that start at one age are refused.
+- Pay weeks are taken as supplied: a missing week isn't a zero, a week of zero that isn't leave
+  counts, and a week needn't fall inside a period. Weeks that overlap or end after the last day are
+  refused.
+- If there are too few working weeks, those that were supplied are averaged, and the statement says
+  so. If every week is leave, the case is refused.
+- The cap on a week's pay applies to severance only. Notice and leave are paid at the full rate.
+- Notice that was worked beyond what's due isn't deducted from anything.
+- If the two formulas tie on an item, the statement credits the statutory one.
+- A figure that doesn't fit in 64 bits is refused, even if a cap would have brought it down.
