@@ -36,9 +36,9 @@ pub fn calculate(case: Case) -> Offer {
   // The employee never gets less than the statutory formula gives, for any item or in all.
   claim if succeeds { result.statutory == case.statutory.apply(case.employee) }
   claim if succeeds {
-    every item: Item {
-      paid_for(result, item) >= result.statutory.amount(item).units
-    }
+    paid_for(result, :severance) >= result.statutory.severance.amount.units
+      and paid_for(result, :notice) >= result.statutory.notice.amount.units
+      and paid_for(result, :leave) >= result.statutory.leave_pay.units
   }
 
   claim if succeeds {
