@@ -88,6 +88,8 @@ fn latest_run(spans: [Span], end: DayNumber, longest_break: Size) -> Run {
   var start: Int = end + 1, days_employed = 0
   for at, span in latest_first {
     invariant start == end + 1 or is_employed(spans, start)
+
+    // No span that has been passed reaches back beyond `start`.
     invariant every done in latest_first[..at] { done.first >= start }
 
     // The days from `start` on are settled, so no later span can count them again.
