@@ -19,6 +19,22 @@ pub data Average {
 
 pub data WeeksPay { salary: Amount, variable: Average, amount: Amount }
 
+// No week runs past the last day, and no two weeks share a day.
+spec fn has_good_dates(weeks: [Week], last_day: Date) -> Bool {
+  (every week in weeks { week.ending <= last_day }) and every i, a in weeks {
+    every j, b in weeks { i == j or are_apart(a, b) }
+  }
+}
+
+spec fn are_apart(a: Week, b: Week) -> Bool {
+  not -7 < time.epoch_day(a.ending) - time.epoch_day(b.ending) < 7
+}
+
+pub spec fn Pay.is_usable(self, last_day: Date) -> Bool {
+  has_good_dates(@weeks, last_day)
+    and (@weeks.is_empty() or any week in @weeks { not week.is_leave })
+}
+
 // Averages the latest `count` weeks that aren't leave, or all of them if there are fewer.
 pub fn weeks_pay(pay: Pay, last_day: Date, count: WeekCount) -> WeeksPay {
   claim if succeeds {
@@ -32,6 +48,10 @@ pub fn weeks_pay(pay: Pay, last_day: Date, count: WeekCount) -> WeeksPay {
       not week.is_leave and week.variable <= result.variable.per_week
     }
   }
+
+  // Bad dates are always refused, and a usable history only if a figure is too large.
+  claim if succeeds { pay.is_usable(last_day) }
+  claim if pay.is_usable(last_day) { succeeds or fails Refusal.too_large }
 
   check_dates(pay.weeks, last_day)
   worked = pay.weeks.filter(week => not week.is_leave)
@@ -57,6 +77,8 @@ pub proof fn leave_is_ignored(a: Pay, b: Pay, last_day: Date, count: WeekCount) 
 }
 
 fn average(worked: [Week], count: WeekCount) -> Average {
+  claim succeeds or fails Refusal.too_large
+
   // The latest weeks are the ones that are used.
   claim if succeeds { result.weeks.size == min(count, worked.size) }
   claim if succeeds {
@@ -96,6 +118,8 @@ proof fn some_week_is_at_most(weeks: [Week], mean: Int) {
 
 // A part week or a repeated one would distort the average.
 fn check_dates(weeks: [Week], last_day: Date) {
+  claim succeeds == has_good_dates(weeks, last_day)
+
   endings = weeks.map(week => week.ending).sorted()
   for at, ending in endings {
     if ending > last_day { fail Refusal.week_ends_after_last_day(ending) }

@@ -46,6 +46,13 @@ test "weeks that can't give a fair average are refused" {
   expect averaged([worked(0, most), worked(1, 0.01)], 12) fails :too_large
 }
 
+test "a week may end on the last day, but not a day later" {
+  expect averaged([Week { ending: last_day(), variable: 10 }], 12) == 10
+
+  late = Week { ending: days_after(last_day(), each(1..=7)), is_leave: each(false, true) }
+  expect averaged([late, worked(2, 10)], 12) fails :week_ends_after_last_day(_)
+}
+
 type FewWeeks = Int where 1 <= it <= 5
 
 test "the average agrees with walking back through the payslips" (
