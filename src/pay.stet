@@ -30,6 +30,13 @@ spec fn are_apart(a: Week, b: Week) -> Bool {
   not -7 < time.epoch_day(a.ending) - time.epoch_day(b.ending) < 7
 }
 
+// Each week ends after all those before it in the list, so none is there twice.
+spec fn is_oldest_first(weeks: [Week]) -> Bool {
+  every at, week in weeks {
+    every before in 0..at { weeks[before].ending < week.ending }
+  }
+}
+
 pub spec fn Pay.is_usable(self, last_day: Date) -> Bool {
   has_good_dates(@weeks, last_day)
     and (@weeks.is_empty() or any week in @weeks { not week.is_leave })
@@ -39,6 +46,7 @@ pub spec fn Pay.is_usable(self, last_day: Date) -> Bool {
 pub fn weeks_pay(pay: Pay, last_day: Date, count: WeekCount) -> WeeksPay {
   claim if succeeds {
     result.variable == average(pay.weeks.filter(week => not week.is_leave), count)
+      and result.salary == pay.weekly_salary
       and result.amount.units == pay.weekly_salary.units + result.variable.per_week.units
   }
 
@@ -48,6 +56,9 @@ pub fn weeks_pay(pay: Pay, last_day: Date, count: WeekCount) -> WeeksPay {
       not week.is_leave and week.variable <= result.variable.per_week
     }
   }
+
+  // No week is averaged twice.
+  claim if succeeds { is_oldest_first(result.variable.weeks) }
 
   // Bad dates are always refused, and a usable history only if a figure is too large.
   claim if succeeds { pay.is_usable(last_day) }
@@ -59,6 +70,8 @@ pub fn weeks_pay(pay: Pay, last_day: Date, count: WeekCount) -> WeeksPay {
   // An average of nothing would be zero, and then leave would have cost all of the variable pay.
   if worked.is_empty() and not pay.weeks.is_empty() { fail Refusal.only_leave_weeks }
 
+  prove pay.weeks.all_distinct(week => week.ending)
+  prove worked.all_distinct(week => week.ending)
   variable = average(worked, count)
   WeeksPay {
     salary: pay.weekly_salary,
@@ -79,6 +92,9 @@ pub proof fn leave_is_ignored(a: Pay, b: Pay, last_day: Date, count: WeekCount) 
 fn average(worked: [Week], count: WeekCount) -> Average {
   claim succeeds or fails Refusal.too_large
 
+  // No week is used twice, and the oldest comes first.
+  claim if succeeds and worked.all_distinct(week => week.ending) { is_oldest_first(result.weeks) }
+
   // The latest weeks are the ones that are used.
   claim if succeeds { result.weeks.size == min(count, worked.size) }
   claim if succeeds {
@@ -90,6 +106,12 @@ fn average(worked: [Week], count: WeekCount) -> Average {
       result.weeks.has(week) or every used in result.weeks { week.ending <= used.ending }
     }
   }
+
+  claim if succeeds {
+    result.total.units == result.weeks.sum(week => week.variable.units)
+  }
+
+  claim if worked.is_empty() { succeeds and result.per_week == 0 }
 
   // The mean is rounded up to a whole cent.
   claim if succeeds and not worked.is_empty() {
