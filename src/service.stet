@@ -1,5 +1,5 @@
 // Establishes continuous service from employment periods, which may overlap and come in any order.
-import time { Date, DayNumber }
+import time { Date, DayNumber, epoch_day }
 import ./refusal { Refusal }
 
 // Both days are included. A period with no end runs through the last day.
@@ -44,8 +44,26 @@ pub fn establish(periods: [Period], last_day: Date, rule: BreakRule) -> Service 
 pub fn whole_years(first: Date, last: Date) -> Size {
   require first <= last
 
+  claim succeeds == is_before_calendar_ends(last)
+  claim if succeeds {
+    result == anniversaries(first, last)
+  } else {
+    fails Refusal.last_day_too_late
+  }
+
   day_after = last.plus_days(1) else fail Refusal.last_day_too_late
   first.months_until(day_after) / 12
+}
+
+// How many anniversaries of `first` have come by the morning after `last`.
+pub spec fn anniversaries(first: Date, last: Date) -> Int {
+  next = time.date_of_epoch_day(epoch_day(last) + 1)
+  is_still_to_come = next.month < first.month or next.month == first.month and next.day < first.day
+  next.year - first.year - if is_still_to_come { 1 } else { 0 }
+}
+
+spec fn is_before_calendar_ends(day: Date) -> Bool {
+  not (day.year == 9999 and day.month == 12 and day.day == 31)
 }
 
 fn span_of(period: Period, end: DayNumber) -> Span {
