@@ -21,12 +21,79 @@ data Span { first: DayNumber, last: DayNumber } where first <= last
 
 data Run { start: DayNumber, days_employed: Int }
 
+// Whether the period covers a day that's no later than the last day.
+spec fn Period.covers(self, day: Int) -> Bool { epoch_day(@from) <= day and @lasts_until(day) }
+
+spec fn Period.lasts_until(self, day: Int) -> Bool {
+  if @to is some(to) { day <= epoch_day(to) } else { true }
+}
+
+spec fn has_job(periods: [Period], day: Int) -> Bool {
+  any period in periods { period.covers(day) }
+}
+
+pub spec fn are_usable(periods: [Period], last_day: Date) -> Bool {
+  is_before_calendar_ends(last_day)
+    and has_job(periods, epoch_day(last_day))
+    and every period in periods {
+      period.from <= last_day and period.lasts_until(epoch_day(period.from))
+    }
+}
+
 pub fn establish(periods: [Period], last_day: Date, rule: BreakRule) -> Service {
+  spec last = epoch_day(last_day)
+
+  claim succeeds == are_usable(periods, last_day)
+
+  // Each day since the start counts once, as a day of work or of a break.
+  claim if succeeds {
+    result.days_employed
+        == range_list(epoch_day(result.start), last + 1).count(day => has_job(periods, day))
+      and result.days_employed + result.break_days == last + 1 - epoch_day(result.start)
+  }
+
+  // Service starts on a day of work, and after that the next job is never too far off.
+  claim if succeeds {
+    result.start <= last_day and has_job(periods, epoch_day(result.start))
+  }
+
+  claim if succeeds {
+    every day in epoch_day(result.start)..=last {
+      any period in periods {
+        epoch_day(period.from) - rule.longest_days <= day and period.lasts_until(day)
+      }
+    }
+  }
+
+  // No service is lost: the time before the start, with no job, is too long to be bridged.
+  claim if succeeds {
+    every day in epoch_day(result.start) - rule.longest_days - 1..epoch_day(result.start) {
+      not has_job(periods, day)
+    }
+  }
+
+  // The years are counted over the days of work, and the breaks too if the rule says so.
+  claim if succeeds {
+    last + 1 - epoch_day(result.counted_from)
+      == result.days_employed + if rule.counts_as_service { result.break_days } else { 0 }
+  }
+
+  claim if succeeds { result.years == anniversaries(result.counted_from, last_day) }
+
   end = last_day.day_number()
   spans = periods.map(period => span_of(period, end))
   if not spans.any(span => span.last == end) { fail Refusal.not_employed_on_last_day }
 
   run = latest_run(spans, end, rule.longest_days)
+  prove every day in run.start - rule.longest_days - 1..=end {
+    has_job(periods, day) == is_employed(spans, day)
+  }
+
+  proof count_same(
+    range_list(run.start, end + 1),
+    day => has_job(periods, day),
+    day => is_employed(spans, day),
+  )
   break_days = end + 1 - run.start - run.days_employed
   uncounted_days = if rule.counts_as_service { 0 } else { break_days }
   counted_from = Date.from_day_number(run.start + uncounted_days)
