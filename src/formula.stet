@@ -50,6 +50,55 @@ pub fn Entitlement.amount(self, item: Item) -> Amount {
 }
 
 pub fn Formula.apply(self, employee: Employee) -> Entitlement {
+  // Each step is given the employee's own facts, this formula's terms and the earlier steps'
+  // results.
+  claim if succeeds {
+    result.service == service.establish(employee.periods, employee.last_day, @breaks)
+      and result.weeks_pay == pay.weeks_pay(employee.pay, employee.last_day, @averaging_weeks)
+  }
+
+  claim if succeeds {
+    result.severance == scale.award(
+      @severance,
+      result.service.years,
+      service.whole_years(employee.born, employee.last_day),
+      result.weeks_pay.amount,
+    )
+  }
+
+  claim if succeeds {
+    result.notice == notice.pay_in_lieu(
+      @notice, result.service.years, employee.notice_weeks_worked, result.weeks_pay.amount,
+    )
+  }
+
+  // Leave is paid in full for the employee's own working week, and rounding adds less than a cent.
+  claim if succeeds {
+    0
+      <= result.leave_pay.units * employee.days_per_week.units
+        - result.weeks_pay.amount.units * employee.unused_leave_days.units
+      < employee.days_per_week.units
+  }
+
+  // Only a cap in the formula keeps a year of service from earning severance or notice.
+  claim if succeeds
+      and @severance.max_years is none
+      and result.service.years >= @severance.minimum_years {
+    result.severance.years.size == result.service.years
+  }
+
+  claim if succeeds and @notice.max_weeks is none {
+    result.notice.weeks_due.units >= result.service.years * @notice.weeks_per_year.units
+  }
+
+  // The last year began a year before the employee's age on leaving, and so on back.
+  claim if succeeds {
+    every at, year in result.severance.years {
+      year.age + result.severance.years.size - at
+        == service.anniversaries(employee.born, employee.last_day)
+    }
+  }
+
   if employee.periods.first_where(period => period.from < employee.born) is some(early) {
     fail Refusal.period_starts_before_birth(early.from)
   }

@@ -18,6 +18,17 @@ test "a year earns the higher rate only if all of it was at the higher age" {
   expect age_in_last_year("1984-02-29", "2026-02-27") == 40
 }
 
+test "notice is due for every year of a long career" {
+  employee = Employee { ..sample_employee(), periods: [Period { from: date("1997-01-01") }] }
+  terms = Formula { ..sample_statute(), notice: notice.Rule { weeks_per_year: 0.5 } }
+  expect terms.apply(employee).notice == Notice { weeks_due: 15, weeks_paid: 15, amount: 13_500 }
+}
+
+test "a working week may have part of a day" {
+  employee = Employee { ..sample_employee(), unused_leave_days: 5, days_per_week: 2.5 }
+  expect sample_statute().apply(employee).leave_pay == 1800
+}
+
 test "leave is rounded once, and not for each day" {
   expect leave_pay(100, 3, 3) == 100
   expect leave_pay(100, 1, 3) == 33.34

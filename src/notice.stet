@@ -21,6 +21,14 @@ pub fn pay_in_lieu(rule: Rule, years: Size, weeks_worked: Quantity, weekly_pay: 
     rule.min_weeks <= result.weeks_due <= (rule.max_weeks else result.weeks_due)
   }
 
+  // Every year of service earns notice, and only the rule's limits change the total.
+  spec for_service = max(years * rule.weeks_per_year.units, rule.min_weeks.units)
+  claim if succeeds {
+    result.weeks_due.units == min(for_service, rule.max_weeks?.units else for_service)
+  } else {
+    fails Refusal.too_large
+  }
+
   earned = rule.weeks_per_year.units.checked_mul(years) else fail Refusal.too_large
   at_least = max(Fraction.units(earned), rule.min_weeks)
   weeks_due = min(at_least, rule.max_weeks else at_least)
