@@ -49,7 +49,17 @@ pub fn Entitlement.amount(self, item: Item) -> Amount {
   }
 }
 
+pub spec fn Formula.can_apply_to(self, employee: Employee) -> Bool {
+  @severance.is_usable()
+    and employee.pay.is_usable(employee.last_day)
+    and service.are_usable(employee.periods, employee.last_day)
+    and every period in employee.periods { employee.born <= period.from }
+}
+
 pub fn Formula.apply(self, employee: Employee) -> Entitlement {
+  claim if succeeds { @can_apply_to(employee) }
+  claim if @can_apply_to(employee) { succeeds or fails Refusal.too_large }
+
   // Each step is given the employee's own facts, this formula's terms and the earlier steps'
   // results.
   claim if succeeds {

@@ -30,6 +30,9 @@ pub data Award {
 pub fn award(scale: Scale, years_served: Size, age: Size, weekly_pay: Amount) -> Award {
   require years_served <= age
 
+  claim if succeeds { scale.is_usable() }
+  claim if scale.is_usable() { succeeds or fails Refusal.too_large }
+
   // Each of the latest years is listed once, with the weeks for the age at which it began.
   claim if succeeds {
     result.years.size
@@ -86,6 +89,8 @@ pub fn award(scale: Scale, years_served: Size, age: Size, weekly_pay: Amount) ->
   }
 }
 
+pub spec fn Scale.is_usable(self) -> Bool { @bands.all_distinct(band => band.from_age) }
+
 pub fn Scale.is_qualifying(self, years_served: Size) -> Bool { years_served >= @minimum_years }
 
 fn years_counted(scale: Scale, years_served: Size) -> Size {
@@ -114,8 +119,14 @@ fn rate_at(bands: [Band], age: Size) -> Quantity {
 }
 
 fn check_bands(bands: [Band]) {
+  claim succeeds == bands.all_distinct(band => band.from_age)
+
   var seen = Set<Int>()
-  for band in bands {
+  for at, band in bands {
+    invariant every age in seen {
+      any done in bands[..at] { done.from_age == age }
+    }
+
     if seen.has(band.from_age) { fail Refusal.repeated_band(band.from_age) }
     seen.add(band.from_age)
   }

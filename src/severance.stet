@@ -2,6 +2,7 @@
 import json { Json }
 import ./formula { Employee, Entitlement, Formula, Item }
 import ./money { Amount }
+import ./refusal { Refusal }
 
 // The items in `exempt_items` share one allowance, and everything else is taxable.
 pub data TaxRule { exempt_limit: Amount, exempt_items: List<Item> = [:severance] }
@@ -32,7 +33,16 @@ spec fn paid_for(offer: Offer, item: Item) -> Int {
   offer.lines.sum(line => if line.item == item { line.amount.units } else { 0 })
 }
 
+spec fn Case.is_usable(self) -> Bool {
+  @statutory.can_apply_to(@employee)
+    and if @employer is some(own) { own.can_apply_to(@employee) } else { true }
+}
+
 pub fn calculate(case: Case) -> Offer {
+  // A case with a mistake is always refused, and any other only if a figure is too large.
+  claim if succeeds { case.is_usable() }
+  claim if case.is_usable() { succeeds or fails Refusal.too_large }
+
   // The employee never gets less than the statutory formula gives, for any item or in all.
   claim if succeeds { result.statutory == case.statutory.apply(case.employee) }
   claim if succeeds {
