@@ -134,5 +134,7 @@ fn leave_pay(weekly_pay: Amount, days: Quantity, days_per_week: DaysPerWeek) -> 
     result.units == (weekly_pay.units * days.units).ceil_div(days_per_week.units)
   }
 
+  claim fails == (weekly_pay.units * days.units > Int.max_value() * days_per_week.units)
+
   weekly_pay.mul_div(days.units, days_per_week.units, :ceiling) else fail Refusal.too_large
 }

@@ -10,12 +10,14 @@ pub type Quantity = Fraction where it >= 0
 
 pub fn add(a: Amount, b: Amount) -> Amount {
   claim if succeeds { result.units == a.units + b.units }
+  claim fails == (a.units + b.units > Int.max_value())
 
   a.checked_add(b) else fail Refusal.too_large
 }
 
 pub fn total(amounts: [Amount]) -> Amount {
   claim if succeeds { result.units == amounts.sum(amount => amount.units) }
+  claim fails == (amounts.sum(amount => amount.units) > Int.max_value())
 
   var sum: Amount = 0
   for amount in amounts { sum = add(sum, amount) }
@@ -27,6 +29,8 @@ pub fn for_weeks(weekly_pay: Amount, weeks: Quantity) -> Amount {
   claim if succeeds {
     result.units == (weekly_pay.units * weeks.units).ceil_div(10_000)
   }
+
+  claim fails == (weekly_pay.units * weeks.units > Int.max_value() * 10_000)
 
   weekly_pay.mul(weeks, :ceiling) else fail Refusal.too_large
 }

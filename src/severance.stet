@@ -39,6 +39,8 @@ spec fn Case.is_usable(self) -> Bool {
 }
 
 pub fn calculate(case: Case) -> Offer {
+  claim never panics
+
   // A case with a mistake is always refused, and any other only if a figure is too large.
   claim if succeeds { case.is_usable() }
   claim if case.is_usable() { succeeds or fails Refusal.too_large }

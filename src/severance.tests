@@ -49,3 +49,17 @@ test "a package that doesn't fit is refused" {
   case.employee.pay.weekly_salary = Money.units(Int.max_value() / 15)
   expect calculate(case) fails :too_large
 }
+
+test "the largest package that fits is offered, and a cent more is refused" {
+  var case = Case { ..sample_case(), statutory: flat(0.1) }
+  case.employee.unused_leave_days = 0
+  case.employee.pay.weekly_salary = Money.units(Int.max_value())
+  expect calculate(case).total.units == Int.max_value()
+
+  case.statutory.severance.max_amount = Money.units(Int.max_value() / 2 + 1)
+  case.statutory.notice.min_weeks = 0.5
+  expect calculate(case) fails :too_large
+
+  case.statutory.severance.max_amount = Money.units(Int.max_value() / 2)
+  expect calculate(case).total.units == Int.max_value()
+}
