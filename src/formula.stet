@@ -42,6 +42,11 @@ pub data Entitlement {
 }
 
 pub fn Entitlement.amount(self, item: Item) -> Amount {
+  // The claims on an offer call this too, so they wouldn't notice a slip here.
+  claim if item == :severance { result == @severance.amount }
+  claim if item == :notice { result == @notice.amount }
+  claim if item == :leave { result == @leave_pay }
+
   match item {
     :severance => @severance.amount
     :notice => @notice.amount

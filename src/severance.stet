@@ -76,6 +76,17 @@ pub fn calculate(case: Case) -> Offer {
     }
   }
 
+  // The employer is credited with a line only where its formula adds something.
+  claim if succeeds {
+    result.lines.map(line => line.item) == [:severance, :notice, :leave]
+  }
+
+  claim if succeeds {
+    every line in result.lines {
+      (line.source == :employer) == (line.amount > result.statutory.amount(line.item))
+    }
+  }
+
   // The lines add up to the package, and so do its two portions.
   claim if succeeds {
     result.total.units == result.lines.sum(line => line.amount.units)
