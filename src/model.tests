@@ -1,8 +1,8 @@
 // Compares whole offers with a slow model, which works in cents and calls none of the library.
 import time { Date }
-import ./formula { Employee, Formula }
+import ./formula { Employee, Formula, Item }
 import ./helpers { date, days_after }
-import ./money { Fraction, Money, Quantity }
+import ./money { Fraction, Money }
 import ./notice
 import ./pay { Pay, Week }
 import ./scale { Band, Scale }
@@ -13,7 +13,16 @@ type Few = Int where 0 <= it <= 6
 type Some = Int where 0 <= it <= 40
 type Days = Int where 0 <= it <= 2000
 type Cents = Int where 0 <= it <= 200_000
+type PartDay = Int where 0 <= it < 10_000
+type BandGap = Int where 0 <= it <= 18
 type Jobs = List<(Days, Days)> where it.size <= 4
+
+// The step in which weeks and days are counted, in ten-thousandths.
+table Step | units: Int {
+  whole    | 10_000
+  quarter  | 2500
+  third    | 3333
+}
 
 data Person {
   leaves_after: Few,  // days from February 25, so that leap days turn up
@@ -21,52 +30,66 @@ data Person {
   current_years: Few,
   current_days: Days,
   earlier_jobs: Jobs,  // how long ago each ended, and how long it lasted
+  added_years: Some,   // moves all of that back, and lengthens the current job to match
   salary: Cents,
   payslips: List<(Cents, Bool)>,  // variable pay and whether it was leave, latest first
+  days_since_payslip: Few,
+  step: Step,
   notice_worked: Few,
   leave_days: Some,
   days_off: Few,
+  part_day_off: PartDay,
 }
 
-// Weeks are in quarters.
+// Weeks are in steps.
 data Terms {
+  step: Step,
   longest_break: Days,
   breaks_count: Bool,
   extra_averaging_weeks: Few,
-  rates: [Few; 3],  // from 40, 43 and 45
-  minimum_years: Few,
-  max_years: Few?,
+  band_gaps: [BandGap; 3],  // places the bands, from the oldest down
+  rates: [Few; 3],
+  minimum_years: Some,
+  max_years: Some?,
   max_weeks: Some?,
   max_weekly_pay: Cents?,
   max_amount: Cents?,
   notice_per_year: Few,
   min_notice: Few,
-  notice_range: Few?,
+  notice_range: Some?,
 }
 
 fn Person.last_day(self) -> Date { days_after(date("2028-02-25"), @leaves_after) }
-fn Person.born(self) -> Date { days_after(date("1980-02-25"), @born_after) }
+fn Person.born(self) -> Date { days_after(date("1968-02-25"), @born_after) }
+
+fn Person.added_days(self) -> Int { 365 * @added_years + @added_years / 4 }
 
 // How many days ago the current job began. This is often within a day of an anniversary.
-fn Person.current_job(self) -> Int { max(365 * @current_years + @current_days - 2, 0) }
+fn Person.current_job(self) -> Int {
+  @added_days() + max(365 * @current_years + @current_days - 2, 0)
+}
 
-fn quarters(count: Size) -> Quantity { Fraction.units(count * 2500) }
+fn Person.week_ending(self, weeks_ago: Int) -> Date {
+  days_after(@last_day(), -@days_since_payslip - 7 * weeks_ago)
+}
+
+fn Person.working_week(self) -> Int { (7 - @days_off) * 10_000 - @part_day_off }
+
+fn Step.times(self, count: Int) -> Fraction { Fraction.units(count * @units) }
+
+fn Terms.band_age(self, band: Int) -> Int { 58 - band - @band_gaps[..band + 1].sum() }
 
 fn Person.employee(self) -> Employee {
   last_day = @last_day()
   var periods: List<Period> = [Period { from: days_after(last_day, -@current_job()) }]
   for (ended, length) in @earlier_jobs {
-    to = days_after(last_day, -ended)
+    to = days_after(last_day, -@added_days() - ended)
     periods.push(Period { from: days_after(to, -length), to })
   }
 
   var weeks = List<Week>()
   for ago, (cents, is_leave) in @payslips {
-    weeks.push(Week {
-      ending: days_after(last_day, -7 * ago),
-      variable: Money.units(cents),
-      is_leave,
-    })
+    weeks.push(Week { ending: @week_ending(ago), variable: Money.units(cents), is_leave })
   }
 
   Employee {
@@ -74,9 +97,9 @@ fn Person.employee(self) -> Employee {
     last_day,
     periods,
     pay: Pay { weekly_salary: Money.units(@salary), weeks },
-    notice_weeks_worked: quarters(@notice_worked),
-    unused_leave_days: Fraction(@leave_days),
-    days_per_week: Fraction(7 - @days_off),
+    notice_weeks_worked: @step.times(@notice_worked),
+    unused_leave_days: @step.times(@leave_days),
+    days_per_week: Fraction.units(@working_week()),
   }
 }
 
@@ -85,21 +108,17 @@ fn Terms.formula(self) -> Formula {
     averaging_weeks: 1 + @extra_averaging_weeks,
     breaks: BreakRule { longest_days: @longest_break, counts_as_service: @breaks_count },
     severance: Scale {
-      bands: [
-        Band { from_age: 43, weeks: quarters(@rates[1]) },
-        Band { from_age: 45, weeks: quarters(@rates[2]) },
-        Band { from_age: 40, weeks: quarters(@rates[0]) },
-      ],
+      bands: [1, 0, 2].map(at => Band { from_age: @band_age(at), weeks: @step.times(@rates[at]) }),
       minimum_years: @minimum_years,
       max_years: @max_years,
-      max_weeks: @max_weeks.map(count => quarters(count)),
+      max_weeks: @max_weeks.map(count => @step.times(count)),
       max_weekly_pay: @max_weekly_pay.map(cents => Money.units(cents)),
       max_amount: @max_amount.map(cents => Money.units(cents)),
     },
     notice: notice.Rule {
-      weeks_per_year: quarters(@notice_per_year),
-      min_weeks: quarters(@min_notice),
-      max_weeks: @notice_range.map(range => quarters(@min_notice + range)),
+      weeks_per_year: @step.times(@notice_per_year),
+      min_weeks: @step.times(@min_notice),
+      max_weeks: @notice_range.map(range => @step.times(@min_notice + range)),
     },
   }
 }
@@ -109,9 +128,9 @@ fn anniversaries(since: Date, by: Date) -> Int {
 }
 
 fn model_days_served(person: Person, terms: Terms) -> Int {
-  var served = 0, idle = 0
+  var served = person.added_days(), idle = 0
   for ago in 0..=4200 {
-    if ago <= person.current_job()
+    if person.added_days() + ago <= person.current_job()
         or person.earlier_jobs.any(((ended, length)) => ended <= ago <= ended + length) {
       served += 1 + if terms.breaks_count { idle } else { 0 }
       idle = 0
@@ -147,29 +166,35 @@ fn model_items(person: Person, terms: Terms) -> [Int; 3] {
   var earned = 0
   for back in 1..=at_most(years, terms.max_years) {
     age = anniversaries(person.born(), gone) - back
-    for band, from_age in [40, 43, 45] {
-      if from_age <= age < [43, 45, 200][band] and years >= terms.minimum_years {
-        earned += terms.rates[band]
-      }
+    if [0, 1, 2].find_where(band => age >= terms.band_age(band)) is some(band)
+        and years >= terms.minimum_years {
+      earned += terms.rates[band]
     }
   }
 
-  for_service = at_most(earned, terms.max_weeks) * at_most(weekly, terms.max_weekly_pay)
+  step = terms.step.units
+  for_service = at_most(earned, terms.max_weeks) * step * at_most(weekly, terms.max_weekly_pay)
   above_minimum = max(years * terms.notice_per_year - terms.min_notice, 0)
-  notice_due = terms.min_notice + at_most(above_minimum, terms.notice_range)
+  notice_due = (terms.min_notice + at_most(above_minimum, terms.notice_range)) * step
   [
-    at_most(for_service.ceil_div(4), terms.max_amount),
-    (max(notice_due - person.notice_worked, 0) * weekly).ceil_div(4),
-    (person.leave_days * weekly).ceil_div(7 - person.days_off),
+    at_most(for_service.ceil_div(10_000), terms.max_amount),
+    (max(notice_due - person.notice_worked * person.step.units, 0) * weekly).ceil_div(10_000),
+    (person.leave_days * person.step.units * weekly).ceil_div(person.working_week()),
   ]
 }
 
-test "an offer agrees with the model" (person: Person, law: Terms, own: Terms, limit: Cents) {
+test "an offer agrees with the model" (
+  person: Person,
+  law: Terms,
+  own: Terms?,
+  limit: Cents,
+  exempt_items: List<Item>,
+) {
   case = Case {
     employee: person.employee(),
     statutory: law.formula(),
-    employer: own.formula(),
-    tax: TaxRule { exempt_limit: Money.units(limit) },
+    employer: own?.formula(),
+    tax: TaxRule { exempt_limit: Money.units(limit), exempt_items },
   }
 
   if not person.payslips.is_empty() and person.payslips.all(((_, is_leave)) => is_leave) {
@@ -178,9 +203,9 @@ test "an offer agrees with the model" (person: Person, law: Terms, own: Terms, l
   }
 
   by_law = model_items(person, law)
-  by_own = model_items(person, own)
+  by_own = model_items(person, own else law)
   items = [0, 1, 2].map(at => max(by_law[at], by_own[at]))
-  exempt = min(items[0], limit)
+  exempt = min(Item.all.filter(item => exempt_items.has(item)).sum(item => items[Int(item)]), limit)
 
   offer = severance.calculate(case)
   expect offer.lines.map(line => line.amount.units) == items
