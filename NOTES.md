@@ -29,6 +29,7 @@ SPEC.md names no country, so every rate, cap and limit is input. These choices a
   refused.
 - If there are too few working weeks, those that were supplied are averaged, and the statement says
   so. If every week is leave, the case is refused.
+- The statement's "Leave left out" counts every leave week that was supplied, however old.
 - The cap on a week's pay applies to severance only. Notice and leave are paid at the full rate.
 - Notice that was worked beyond what's due isn't deducted from anything.
 - If the two formulas tie on an item, the statement credits the statutory one.

@@ -18,13 +18,13 @@ type BandGap = Int where 0 <= it <= 18
 type Jobs = List<(Days, Days)> where it.size <= 4
 
 // The step in which weeks and days are counted, in ten-thousandths.
-table Step | units: Int {
-  whole    | 10_000
-  quarter  | 2500
-  third    | 3333
+pub table Step | units: Int {
+  whole        | 10_000
+  quarter      | 2500
+  third        | 3333
 }
 
-data Person {
+pub data Person {
   leaves_after: Few,  // days from February 25, so that leap days turn up
   born_after: Days,
   current_years: Few,
@@ -42,7 +42,7 @@ data Person {
 }
 
 // Weeks are in steps.
-data Terms {
+pub data Terms {
   step: Step,
   longest_break: Days,
   breaks_count: Bool,
@@ -59,8 +59,8 @@ data Terms {
   notice_range: Some?,
 }
 
-fn Person.last_day(self) -> Date { days_after(date("2028-02-25"), @leaves_after) }
-fn Person.born(self) -> Date { days_after(date("1968-02-25"), @born_after) }
+pub fn Person.last_day(self) -> Date { days_after(date("2028-02-25"), @leaves_after) }
+pub fn Person.born(self) -> Date { days_after(date("1968-02-25"), @born_after) }
 
 fn Person.added_days(self) -> Int { 365 * @added_years + @added_years / 4 }
 
@@ -73,7 +73,7 @@ fn Person.week_ending(self, weeks_ago: Int) -> Date {
   days_after(@last_day(), -@days_since_payslip - 7 * weeks_ago)
 }
 
-fn Person.working_week(self) -> Int { (7 - @days_off) * 10_000 - @part_day_off }
+pub fn Person.working_week(self) -> Int { (7 - @days_off) * 10_000 - @part_day_off }
 
 fn Step.times(self, count: Int) -> Fraction { Fraction.units(count * @units) }
 
@@ -127,12 +127,35 @@ fn anniversaries(since: Date, by: Date) -> Int {
   by.year - since.year - if (by.month, by.day) < (since.month, since.day) { 1 } else { 0 }
 }
 
-fn model_days_served(person: Person, terms: Terms) -> Int {
-  var served = person.added_days(), idle = 0
+// Every figure that one formula uses. Money is in cents, and weeks in ten-thousandths.
+pub data Working {
+  start: Date,
+  days_employed: Int,
+  break_days: Int,
+  counted_from: Date,
+  years: Int,
+  payslips: List<(Date, Int)>,  // the ones that are averaged, oldest first
+  variable_total: Int,
+  variable_mean: Int,
+  weekly: Int,
+  awards: List<(Int, Int)>,  // the age and the weeks of each year that counts, earliest first
+  weeks_earned: Int,
+  weeks_paid: Int,
+  capped_weekly: Int,
+  amount_earned: Int,
+  notice_due: Int,
+  notice_paid: Int,
+  items: [Int; 3],  // severance, notice pay and leave pay
+}
+
+// The days of work and of breaks in continuous service.
+fn model_days(person: Person, terms: Terms) -> (Int, Int) {
+  var employed = person.added_days(), breaks = 0, idle = 0
   for ago in 0..=4200 {
     if person.added_days() + ago <= person.current_job()
         or person.earlier_jobs.any(((ended, length)) => ended <= ago <= ended + length) {
-      served += 1 + if terms.breaks_count { idle } else { 0 }
+      employed += 1
+      breaks += idle
       idle = 0
     } else {
       idle += 1
@@ -140,74 +163,117 @@ fn model_days_served(person: Person, terms: Terms) -> Int {
     }
   }
 
-  served
+  (employed, breaks)
 }
 
-fn model_weekly_pay(person: Person, terms: Terms) -> Int {
-  var total = 0, count = 0
-  for (cents, is_leave) in person.payslips {
-    if not is_leave and count <= terms.extra_averaging_weeks {
-      total += cents
-      count += 1
+fn model_payslips(person: Person, terms: Terms) -> List<(Date, Int)> {
+  var used = List<(Date, Int)>()
+  for ago, (cents, is_leave) in person.payslips {
+    if not is_leave and used.size <= terms.extra_averaging_weeks {
+      used.insert(0, (person.week_ending(ago), cents))
     }
   }
 
-  person.salary + if count == 0 { 0 } else { total.ceil_div(count) }
+  used
+}
+
+fn model_awards(terms: Terms, years: Int, final_age: Int) -> List<(Int, Int)> {
+  if years < terms.minimum_years { return [] }
+  var awards = List<(Int, Int)>()
+  for back in 1..=at_most(years, terms.max_years) {
+    age = final_age - back
+    reached = [0, 1, 2].find_where(band => age >= terms.band_age(band))
+    awards.insert(0, (age, reached.map(band => terms.rates[band] * terms.step.units) else 0))
+  }
+
+  awards
 }
 
 fn at_most(value: Int, cap: Int?) -> Int { min(value, cap else value) }
 
-// Severance, notice pay and leave pay.
-fn model_items(person: Person, terms: Terms) -> [Int; 3] {
+pub fn work_out(person: Person, terms: Terms) -> Working {
   gone = days_after(person.last_day(), 1)
-  years = anniversaries(days_after(gone, -model_days_served(person, terms)), gone)
-  weekly = model_weekly_pay(person, terms)
+  (days_employed, break_days) = model_days(person, terms)
+  start = days_after(gone, -days_employed - break_days)
+  counted_from = if terms.breaks_count { start } else { days_after(gone, -days_employed) }
+  years = anniversaries(counted_from, gone)
 
-  var earned = 0
-  for back in 1..=at_most(years, terms.max_years) {
-    age = anniversaries(person.born(), gone) - back
-    if [0, 1, 2].find_where(band => age >= terms.band_age(band)) is some(band)
-        and years >= terms.minimum_years {
-      earned += terms.rates[band]
-    }
-  }
+  payslips = model_payslips(person, terms)
+  variable_total = payslips.sum(((_, cents)) => cents)
+  variable_mean = if payslips.is_empty() { 0 } else { variable_total.ceil_div(payslips.size) }
+  weekly = person.salary + variable_mean
 
   step = terms.step.units
-  for_service = at_most(earned, terms.max_weeks) * step * at_most(weekly, terms.max_weekly_pay)
+  awards = model_awards(terms, years, anniversaries(person.born(), gone))
+  weeks_earned = awards.sum(((_, weeks)) => weeks)
+  weeks_paid = at_most(weeks_earned, terms.max_weeks.map(count => count * step))
+  capped_weekly = at_most(weekly, terms.max_weekly_pay)
+  amount_earned = (weeks_paid * capped_weekly).ceil_div(10_000)
+
   above_minimum = max(years * terms.notice_per_year - terms.min_notice, 0)
   notice_due = (terms.min_notice + at_most(above_minimum, terms.notice_range)) * step
-  [
-    at_most(for_service.ceil_div(10_000), terms.max_amount),
-    (max(notice_due - person.notice_worked * person.step.units, 0) * weekly).ceil_div(10_000),
-    (person.leave_days * person.step.units * weekly).ceil_div(person.working_week()),
-  ]
+  notice_paid = max(notice_due - person.notice_worked * person.step.units, 0)
+  Working {
+    start,
+    days_employed,
+    break_days,
+    counted_from,
+    years,
+    payslips,
+    variable_total,
+    variable_mean,
+    weekly,
+    awards,
+    weeks_earned,
+    weeks_paid,
+    capped_weekly,
+    amount_earned,
+    notice_due,
+    notice_paid,
+    items: [
+      at_most(amount_earned, terms.max_amount),
+      (notice_paid * weekly).ceil_div(10_000),
+      (person.leave_days * person.step.units * weekly).ceil_div(person.working_week()),
+    ],
+  }
 }
 
-test "an offer agrees with the model" (
-  person: Person,
-  law: Terms,
-  own: Terms?,
-  limit: Cents,
-  exempt_items: List<Item>,
-) {
-  case = Case {
-    employee: person.employee(),
-    statutory: law.formula(),
-    employer: own?.formula(),
-    tax: TaxRule { exempt_limit: Money.units(limit), exempt_items },
-  }
+pub data Sample { person: Person, law: Terms, own: Terms?, limit: Cents, exempt_items: List<Item> }
 
-  if not person.payslips.is_empty() and person.payslips.all(((_, is_leave)) => is_leave) {
-    expect severance.calculate(case) fails :only_leave_weeks
+pub fn Sample.case(self) -> Case {
+  Case {
+    employee: @person.employee(),
+    statutory: @law.formula(),
+    employer: @own?.formula(),
+    tax: TaxRule { exempt_limit: Money.units(@limit), exempt_items: @exempt_items },
+  }
+}
+
+pub fn Sample.has_only_leave(self) -> Bool {
+  not @person.payslips.is_empty() and @person.payslips.all(((_, is_leave)) => is_leave)
+}
+
+// What's paid for each item.
+pub fn Sample.items(self) -> List<Int> {
+  by_law = work_out(@person, @law).items
+  by_own = work_out(@person, @own else @law).items
+  [0, 1, 2].map(at => max(by_law[at], by_own[at]))
+}
+
+pub fn Sample.exempt(self) -> Int {
+  items = @items()
+  min(Item.all.filter(item => @exempt_items.has(item)).sum(item => items[Int(item)]), @limit)
+}
+
+test "an offer agrees with the model" (sample: Sample) {
+  if sample.has_only_leave() {
+    expect severance.calculate(sample.case()) fails :only_leave_weeks
     return
   }
 
-  by_law = model_items(person, law)
-  by_own = model_items(person, own else law)
-  items = [0, 1, 2].map(at => max(by_law[at], by_own[at]))
-  exempt = min(Item.all.filter(item => exempt_items.has(item)).sum(item => items[Int(item)]), limit)
-
-  offer = severance.calculate(case)
+  items = sample.items()
+  exempt = sample.exempt()
+  offer = severance.calculate(sample.case())
   expect offer.lines.map(line => line.amount.units) == items
   expect (offer.exempt.units, offer.taxable.units) == (exempt, items.sum() - exempt)
 }

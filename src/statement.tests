@@ -1,4 +1,5 @@
-// main.tests has a whole statement. These are the lines that its example doesn't need.
+// main.tests has a whole statement, and model_statement.tests checks generated ones. These are the
+// lines that the example doesn't need, written out by hand.
 import ./helpers { date, sample_employee, sample_statute }
 import ./pay { Week }
 import ./severance { TaxRule }
@@ -51,4 +52,23 @@ test "the exempt line names the items that the rule covers" {
   expect lines_of(case).has("Exempt: severance and unused leave up to 500.00 500.00")
   case.tax.exempt_items = []
   expect lines_of(case).has("Exempt 0.00")
+}
+
+test "the leave line has the employee's own working week" {
+  var case = sample_case()
+  case.employee.unused_leave_days = 1
+  case.employee.days_per_week = 2.5
+  expect lines_of(case).has("1 day / 2.5 a week x 900.00 360.00")
+}
+
+test "the notice line has the minimum that raised it" {
+  var case = sample_case()
+  case.statutory.notice = notice.Rule { weeks_per_year: 0.25, min_weeks: 4 }
+  expect lines_of(case).has("Due: 10 years x 0.25 weeks, at least 4 4 weeks")
+}
+
+test "two years at one rate have both their ages" {
+  var case = sample_case()
+  case.statutory.severance.max_years = 2
+  expect lines_of(case).has("Aged 44 to 45: 2 years x 1.5 weeks 3 weeks")
 }

@@ -1,0 +1,170 @@
+// Checks that every line of a statement has the figures that the model used. The model writes them
+// from plain integers, with none of the statement's own helpers.
+import ./model { Person, Sample, Terms, Working, work_out }
+import ./severance
+import ./statement
+
+fn cash(cents: Int) -> Text { "{(cents / 100).with_commas()}.{(cents % 100).zero_pad(2)}" }
+
+// Writes ten-thousandths with as few places as they need.
+fn number(units: Int) -> Text {
+  var text = "{units / 10_000}.{(units % 10_000).zero_pad(4)}"
+  while text.ends_with("0") { _ = text.pop() }
+  text.trim_suffix(".")
+}
+
+fn counted(figure: Str, unit: Str) -> Text {
+  if figure == "1" { "1 {unit}" } else { "{figure} {unit}s" }
+}
+
+fn weeks(units: Int) -> Text { counted(number(units), "week") }
+fn whole(count: Int, unit: Str) -> Text { counted(count.with_commas(), unit) }
+
+fn service_lines(terms: Terms, work: Working) -> List<Text> {
+  var lines: List<Text> = ["Continuous service"]
+  lines.push(
+    "Employed since {work.start}, overlaps counted once {whole(work.days_employed, "day")}"
+  )
+  if work.break_days > 0 {
+    treatment = if terms.breaks_count { "counted" } else { "not counted" }
+    lines.push("Short breaks, {treatment} as service {whole(work.break_days, "day")}")
+  }
+
+  lines + ["Whole years from {work.counted_from} {whole(work.years, "year")}"]
+}
+
+fn pay_lines(person: Person, terms: Terms, work: Working) -> List<Text> {
+  var lines: List<Text> = ["A week's pay", "Salary {cash(person.salary)}"]
+  for (ending, cents) in work.payslips {
+    lines.push("Variable pay, week ending {ending} {cash(cents)}")
+  }
+
+  leave = person.payslips.count(((_, is_leave)) => is_leave)
+  if leave > 0 { lines.push("Leave left out {whole(leave, "week")}") }
+
+  used = work.payslips.size
+  wanted = 1 + terms.extra_averaging_weeks
+  if 0 < used < wanted {
+    lines.push("Supplied: only {used} of {wanted} working weeks")
+  }
+
+  if used > 0 {
+    sum = "{cash(work.variable_total)} / {used}"
+    lines.push("Average variable pay, {sum} {cash(work.variable_mean)}")
+  }
+
+  lines + ["Total {cash(work.weekly)}"]
+}
+
+// There's a line for each run of years that earned the same rate.
+fn award_lines(awards: [(Int, Int)]) -> List<Text> {
+  var lines = List<Text>(), count = 0
+  for at, (age, rate) in awards {
+    count += 1
+    if at + 1 < awards.size and awards[at + 1].1 == rate { continue }
+    ages = if count == 1 { "{age}" } else { "{age - count + 1} to {age}" }
+    lines.push("Aged {ages}: {whole(count, "year")} x {weeks(rate)} {weeks(count * rate)}")
+    count = 0
+  }
+
+  lines
+}
+
+fn severance_lines(terms: Terms, work: Working) -> List<Text> {
+  if work.years < terms.minimum_years {
+    return ["Severance", "Needs {whole(terms.minimum_years, "year")} of service 0.00"]
+  }
+
+  var lines: List<Text> = ["Severance"]
+  if terms.max_years is some(most) and most < work.years {
+    lines.push("Capped at the latest {whole(most, "year")}")
+  }
+
+  lines += award_lines(work.awards)
+  if work.weeks_paid != work.weeks_earned {
+    lines.push("{weeks(work.weeks_earned)} capped at {weeks(work.weeks_paid)}")
+  }
+
+  if terms.max_weekly_pay is some(most) and most < work.weekly {
+    lines.push("A week's pay capped at {cash(most)}")
+  }
+
+  lines.push("{weeks(work.weeks_paid)} x {cash(work.capped_weekly)} {cash(work.amount_earned)}")
+  if terms.max_amount is some(most) and most < work.amount_earned {
+    lines.push("Capped at {cash(most)}")
+  }
+
+  lines
+}
+
+fn notice_lines(person: Person, terms: Terms, work: Working) -> List<Text> {
+  step = terms.step.units
+  var reason = "a fixed period"
+  if terms.notice_per_year > 0 {
+    reason = "{whole(work.years, "year")} x {weeks(terms.notice_per_year * step)}"
+    if terms.min_notice > 0 { reason += ", at least {number(terms.min_notice * step)}" }
+    if terms.notice_range is some(range) {
+      reason += ", at most {number((terms.min_notice + range) * step)}"
+    }
+  }
+
+  [
+    "Notice pay",
+    "Due: {reason} {weeks(work.notice_due)}",
+    "Worked {weeks(person.notice_worked * person.step.units)}",
+    "{weeks(work.notice_paid)} x {cash(work.weekly)} {cash(work.items[1])}",
+  ]
+}
+
+fn leave_lines(person: Person, work: Working) -> List<Text> {
+  days = counted(number(person.leave_days * person.step.units), "day")
+  sum = "{days} / {number(person.working_week())} a week x {cash(work.weekly)}"
+  ["Unused leave", "{sum} {cash(work.items[2])}"]
+}
+
+fn formula_lines(title: Str, person: Person, terms: Terms) -> List<Text> {
+  work = work_out(person, terms)
+  heading: List<Text> = ["", title]
+  heading
+    + service_lines(terms, work)
+    + pay_lines(person, terms, work)
+    + severance_lines(terms, work)
+    + notice_lines(person, terms, work)
+    + leave_lines(person, work)
+}
+
+fn offer_lines(sample: Sample) -> List<Text> {
+  items = sample.items()
+  by_law = work_out(sample.person, sample.law).items
+  var lines: List<Text> = ["", "OFFER"], exempt_names = List<Text>()
+  for at, title in ["Severance", "Notice pay", "Unused leave"] {
+    source = if items[at] == by_law[at] { "statutory" } else { "employer's" }
+    lines.push("{title}, by the {source} formula {cash(items[at])}")
+    if sample.exempt_items.any(item => Int(item) == at) { exempt_names.push(title.lower_ascii()) }
+  }
+
+  exempt = sample.exempt()
+  lines + [
+    "Package {cash(items.sum())}",
+    if exempt_names.is_empty() {
+      "Exempt 0.00"
+    } else {
+      "Exempt: {exempt_names.join(" and ")} up to {cash(sample.limit)} {cash(exempt)}"
+    },
+    "Taxable {cash(items.sum() - exempt)}",
+  ]
+}
+
+test "each line of a statement has the figures that were used" (sample: Sample) {
+  if sample.has_only_leave() { return }  // model.tests expects these to be refused.
+
+  person = sample.person
+  var expected: List<Text> = ["Severance offer: born {person.born()}, last day {person.last_day()}"]
+  expected += formula_lines("STATUTORY FORMULA", person, sample.law)
+  if sample.own is some(own) { expected += formula_lines("EMPLOYER'S FORMULA", person, own) }
+  expected += offer_lines(sample)
+
+  case = sample.case()
+  printed = statement.explain(case, severance.calculate(case))
+  expect printed.lines().map(line => line.words().list().join(" ")) == expected
+}
