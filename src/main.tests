@@ -19,6 +19,7 @@ test "--json prints the offer's figures" with scenarios {
   with_tool(() => {
     result = run_command("case.json --json")
     offer = json.decode<severance.Offer>(result.stdout)
+    expect offer == severance.calculate(severance.read_case(example))
     expect offer.lines.map(line => line.amount) == [32_786.25, 7371.52, 1217.78]
     expect (offer.total, offer.exempt, offer.taxable) == (41_375.55, 30_000, 11_375.55)
   })

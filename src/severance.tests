@@ -1,6 +1,9 @@
-import ./helpers { sample_employee, sample_statute }
+import ./helpers { date, sample_employee, sample_statute }
 import ./money { Money, Quantity }
+import ./notice
+import ./pay { Pay, Week }
 import ./scale { Band, Scale }
+import ./service { BreakRule, Period }
 
 // By statute this gives 8,750 of severance, 9,000 for notice and 450 for leave.
 fn sample_case() -> Case {
@@ -62,4 +65,118 @@ test "the largest package that fits is offered, and a cent more is refused" {
 
   case.statutory.severance.max_amount = Money.units(Int.max_value() / 2)
   expect calculate(case).total.units == Int.max_value()
+}
+
+// No two of its numbers are the same.
+const every_field: Str = `
+  {
+    "employee": {
+      "born": "1980-06-15",
+      "last_day": "2026-12-31",
+      "periods": [{"from": "2017-01-01", "to": "2027-03-31"}],
+      "pay": {
+        "weekly_salary": 900.01,
+        "weeks": [{"ending": "2026-12-27", "variable": 2.02, "is_leave": true}]
+      },
+      "notice_weeks_worked": 3.0003,
+      "unused_leave_days": 4.0004,
+      "days_per_week": 2.5
+    },
+    "statutory": {
+      "averaging_weeks": 6,
+      "breaks": {"longest_days": 7, "counts_as_service": true},
+      "severance": {
+        "bands": [{"from_age": 8, "weeks": 9.0009}],
+        "minimum_years": 10,
+        "max_years": 11,
+        "max_weeks": 12.5,
+        "max_weekly_pay": 13.13,
+        "max_amount": 14.14
+      },
+      "notice": {"weeks_per_year": 15.5, "min_weeks": 16.5, "max_weeks": 17.5}
+    },
+    "employer": {"averaging_weeks": 12, "severance": {"bands": [{"from_age": 0, "weeks": 18}]}},
+    "tax": {"exempt_limit": 19.19, "exempt_items": ["leave", "notice", "severance"]}
+  }
+  `
+
+test "every field that README.md lists is read under its name" {
+  expect read_case(every_field) == Case {
+    employee: Employee {
+      born: date("1980-06-15"),
+      last_day: date("2026-12-31"),
+      periods: [Period { from: date("2017-01-01"), to: date("2027-03-31") }],
+      pay: Pay {
+        weekly_salary: 900.01,
+        weeks: [Week { ending: date("2026-12-27"), variable: 2.02, is_leave: true }],
+      },
+      notice_weeks_worked: 3.0003,
+      unused_leave_days: 4.0004,
+      days_per_week: 2.5,
+    },
+    statutory: Formula {
+      averaging_weeks: 6,
+      breaks: BreakRule { longest_days: 7, counts_as_service: true },
+      severance: Scale {
+        bands: [Band { from_age: 8, weeks: 9.0009 }],
+        minimum_years: 10,
+        max_years: 11,
+        max_weeks: 12.5,
+        max_weekly_pay: 13.13,
+        max_amount: 14.14,
+      },
+      notice: notice.Rule { weeks_per_year: 15.5, min_weeks: 16.5, max_weeks: 17.5 },
+    },
+    employer: flat(18),
+    tax: TaxRule { exempt_limit: 19.19, exempt_items: [:leave, :notice, :severance] },
+  }
+}
+
+test "no number may be negative" {
+  numbers = "900.01 2.02 3.0003 4.0004 2.5 6 7 8 9.0009 10 11 12.5 13.13 14.14 15.5 16.5 17.5 19.19"
+  for number in numbers.words() {
+    expect read_case(every_field.replace(": {number}", ": -1")) fails
+  }
+}
+
+test "money has two decimal places at most, and weeks and days have four" {
+  amount = each("900.01", "2.02", "13.13", "14.14", "19.19")
+  expect read_case(every_field.replace(amount, "1.001")) fails
+  expect read_case(every_field.replace("4.0004", "4.00004")) fails
+}
+
+test "a working week is at most seven days" {
+  expect read_case(every_field.replace(": 2.5", ": 7")).employee.days_per_week == 7
+  expect read_case(every_field.replace(": 2.5", ": 7.0001")) fails
+}
+
+test "a field that's left out has the default that README.md gives" {
+  source = `
+    {
+      "employee": {"born": "1980-06-15", "last_day": "2026-12-31", "periods": [], "pay": {}},
+      "statutory": {"averaging_weeks": 1, "severance": {"bands": []}},
+      "tax": {"exempt_limit": 0}
+    }
+    `
+  case = read_case(source)
+  employee = case.employee
+  expect employee.pay == Pay { weekly_salary: 0, weeks: [] }
+  expect employee.notice_weeks_worked == 0 and employee.unused_leave_days == 0
+  expect employee.days_per_week == 5
+  expect case.statutory == Formula {
+    averaging_weeks: 1,
+    breaks: BreakRule { longest_days: 0, counts_as_service: false },
+    severance: Scale {
+      bands: [],
+      minimum_years: 0,
+      max_years: none,
+      max_weeks: none,
+      max_weekly_pay: none,
+      max_amount: none,
+    },
+    notice: notice.Rule { weeks_per_year: 0, min_weeks: 0, max_weeks: none },
+  }
+
+  expect case.employer is none
+  expect case.tax.exempt_items == [:severance]
 }
