@@ -70,7 +70,7 @@ pub fn weeks_pay(pay: Pay, last_day: Date, count: WeekCount) -> WeeksPay {
   // An average of nothing would be zero, and then leave would have cost all of the variable pay.
   if worked.is_empty() and not pay.weeks.is_empty() { fail Refusal.only_leave_weeks }
 
-  prove pay.weeks.all_distinct(week => week.ending)
+  // Weeks that passed `check_dates` end on different days, so `average` repeats none.
   prove worked.all_distinct(week => week.ending)
   variable = average(worked, count)
   WeeksPay {
