@@ -13,6 +13,7 @@ type Few = Int where 0 <= it <= 6
 type Some = Int where 0 <= it <= 40
 type Days = Int where 0 <= it <= 2000
 type Cents = Int where 0 <= it <= 200_000
+type LumpSum = Int where 0 <= it <= 100_000_000
 type PartDay = Int where 0 <= it < 10_000
 type BandGap = Int where 0 <= it <= 18
 type Jobs = List<(Days, Days)> where it.size <= 4
@@ -53,7 +54,7 @@ pub data Terms {
   max_years: Some?,
   max_weeks: Some?,
   max_weekly_pay: Cents?,
-  max_amount: Cents?,
+  max_amount: LumpSum?,
   notice_per_year: Few,
   min_notice: Few,
   notice_range: Some?,
@@ -238,7 +239,13 @@ pub fn work_out(person: Person, terms: Terms) -> Working {
   }
 }
 
-pub data Sample { person: Person, law: Terms, own: Terms?, limit: Cents, exempt_items: List<Item> }
+pub data Sample {
+  person: Person,
+  law: Terms,
+  own: Terms?,
+  limit: LumpSum,
+  exempt_items: List<Item>,
+}
 
 pub fn Sample.case(self) -> Case {
   Case {
