@@ -1,5 +1,5 @@
 #!/bin/sh
-# Runs the built program, $PROGRAM, on the example and on a case that it must refuse.
+# Runs the built program, $PROGRAM, on the example, a case that it must refuse and a full disk.
 set -eu
 examples=$(dirname "$0")/../examples
 
@@ -14,3 +14,11 @@ echo '{}' | "$PROGRAM" > out 2> err || code=$?
 [ "$code" = 1 ]
 [ ! -s out ]
 grep -q '^severance: .*employee' err
+
+# An offer that couldn't be written mustn't look like a success.
+if [ -c /dev/full ]; then
+  code=0
+  "$PROGRAM" "$examples/redundancy.json" > /dev/full 2> err || code=$?
+  [ "$code" = 3 ]
+  grep -q '^severance: the output is incomplete' err
+fi
