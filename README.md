@@ -70,20 +70,37 @@ fn explain_with_more_leave(source: [u8]) -> Text {
 ```
 
 ## What's proved, and what's tested
-These are proved for every offer that's made:
+The proofs start at a `Case` and stop at its `Offer`. These hold for every offer that's made:
 - The employee gets at least what the statutory formula works out to, for each item and in total.
-  Each item is paid once, at the higher of the two formulas.
+  Each item is paid once, at the higher of the two formulas, and is credited to the employer's only
+  if that gives more.
 - The taxable and exempt portions add up to the package exactly. The exempt portion is the exempt
   items' total or the limit, whichever is less.
-- A day counts once however many periods cover it, and continuous service reaches back to the latest
-  break that's too long. Turning dates into days, and days into whole years, is only tested.
-- Leave weeks make no difference to a week's pay. Variable pay is the mean of the latest working
-  weeks, rounded up, and is never below the worst of the working weeks.
-- Given the age and the years served, each year that counts earns its band's weeks, and the caps
-  take away no more than they must. Working out the age is only tested.
-- Each week of notice that's due is worked or paid, and never both. How many are due is only tested,
-  apart from its limits.
+- A day counts once however many of the given periods cover it, and continuous service reaches back
+  to the latest break that's too long. Shorter breaks count only if the formula says so. Years of
+  service and of age are the anniversaries that have come by the morning after the last day.
+- Leave weeks make no difference to a week's pay, which is the salary plus variable pay. Variable
+  pay is the mean of the latest working weeks, each used once, rounded up. It's never below the
+  worst of the working weeks.
+- Each year that counts earns the weeks of the band for the employee's age in that year, and the
+  caps take away no more than they must.
+- The notice that's due is the rate for every year of service, within the formula's limits. Each
+  week of it is worked or paid, and never both.
+- Notice and unused leave are paid at the uncapped week's pay, and leave goes by the employee's own
+  working week. Rounding either of them adds less than a cent.
 
-The rest is tested: that each formula hands the right figures from one step to the next, which cases
-are refused, reading JSON, and the statement. Whole offers are compared with a separate, slow model
-on generated cases. Arithmetic is checked at run time, and a figure that's too large is refused.
+It's also proved that `calculate` never panics, and which cases it refuses: those with one of the
+mistakes that NOTES.md lists in their periods, pay weeks or age bands, or a last day of 9999-12-31.
+The only other refusal is that a figure is too large. For a single sum of money that's proved to
+happen only beyond 64 bits, but that a whole case isn't refused as too large without cause is only
+tested.
+
+These are only tested:
+- **The statement.** On generated cases, every line is compared with a separate, slow model, which
+  also checks the offer's amounts. Its people serve up to 51 years, and may work part days. The
+  layout of the columns is checked on the example alone.
+- **JSON.** Each field's name, default and range, and that `--json` prints the whole offer.
+- **The command.** Which mistake a refusal names, each exit code, and a 9,999-year career.
+
+These are checked at run time: the range of each field as a case is read, and that each figure fits
+in 64 bits. Nothing checks that the offer you pass to `explain` came from the case that you pass.
