@@ -24,6 +24,35 @@ test "a year that ends on the eve of a leap day goes by the age on that leap day
   expect age_in_last_year("1984-03-01", "2028-02-29") == 43
 }
 
+// Worked from 31 to 39, was away for five years, and came back at 45.
+fn returner() -> Employee {
+  Employee {
+    ..sample_employee(),
+    born: date("1981-01-01"),
+    periods: [
+      Period { from: date("2012-01-01"), to: date("2020-12-31") },
+      Period { from: date("2026-01-01") },
+    ],
+  }
+}
+
+test "the years before a break that doesn't count earn the rate for the age they were worked at" {
+  var terms = Formula { ..sample_statute(), breaks: BreakRule { longest_days: 2000 } }
+  award = terms.apply(returner()).severance
+  expect award.years.map(year => year.age) == [31, 32, 33, 34, 35, 36, 37, 38, 39, 45]
+  expect award.amount == 7350
+
+  // Where the rate falls with age, the later ages would cost the employee money.
+  terms.severance.bands[0].weeks = 2
+  expect terms.apply(returner()).severance.amount == 13_650
+}
+
+test "the years of a break that counts earn the rate for the age during the break" {
+  breaks = BreakRule { longest_days: 2000, counts_as_service: true }
+  award = Formula { ..sample_statute(), breaks }.apply(returner()).severance
+  expect award.years.map(year => year.age) == List.filled_by(15, at => 31 + at)
+}
+
 test "notice is due for every year of a long career" {
   employee = Employee { ..sample_employee(), periods: [Period { from: date("1997-01-01") }] }
   terms = Formula { ..sample_statute(), notice: notice.Rule { weeks_per_year: 0.5 } }
