@@ -61,6 +61,13 @@ pub spec fn Formula.can_apply_to(self, employee: Employee) -> Bool {
     and every period in employee.periods { employee.born <= period.from }
 }
 
+spec fn Employee.had_job_at(self, age: Int) -> Bool {
+  any day in time.epoch_day(@born)..=time.epoch_day(@last_day) {
+    service.has_job(@periods, day)
+      and service.anniversaries_by(@born, time.date_of_epoch_day(day)) == age
+  }
+}
+
 pub fn Formula.apply(self, employee: Employee) -> Entitlement {
   claim if succeeds { @can_apply_to(employee) }
   claim if @can_apply_to(employee) { succeeds or fails Refusal.too_large }
@@ -112,6 +119,11 @@ pub fn Formula.apply(self, employee: Employee) -> Entitlement {
       year.age + result.severance.years.size - at
         == service.anniversaries(employee.born, employee.last_day)
     }
+  }
+
+  // Unless breaks count, no year is paid at an age at which the employee had no job.
+  claim if succeeds and not @breaks.counts_as_service {
+    every year in result.severance.years { employee.had_job_at(year.age) }
   }
 
   if employee.periods.first_where(period => period.from < employee.born) is some(early) {

@@ -1,4 +1,5 @@
 // Compares whole offers with a slow model, which works in cents and calls none of the library.
+import arrays
 import time { Date }
 import ./formula { Employee, Formula, Item }
 import ./helpers { date, days_after }
@@ -149,12 +150,16 @@ pub data Working {
   items: [Int; 3],  // severance, notice pay and leave pay
 }
 
+fn Person.had_job(self, days_ago: Int) -> Bool {
+  days_ago <= @current_job()
+    or @earlier_jobs.any(((ended, length)) => ended <= days_ago - @added_days() <= ended + length)
+}
+
 // The days of work and of breaks in continuous service.
 fn model_days(person: Person, terms: Terms) -> (Int, Int) {
   var employed = person.added_days(), breaks = 0, idle = 0
   for ago in 0..=4200 {
-    if person.added_days() + ago <= person.current_job()
-        or person.earlier_jobs.any(((ended, length)) => ended <= ago <= ended + length) {
+    if person.had_job(person.added_days() + ago) {
       employed += 1
       breaks += idle
       idle = 0
@@ -178,11 +183,27 @@ fn model_payslips(person: Person, terms: Terms) -> List<(Date, Int)> {
   used
 }
 
-fn model_awards(terms: Terms, years: Int, final_age: Int) -> List<(Int, Int)> {
+// The age at which each year began, latest first. This walks back through the real days, and winds
+// a calendar back by a day for each one that counts. A year begins whenever that shows an
+// anniversary.
+fn model_ages(person: Person, terms: Terms, days_since_start: Int) -> List<Int> {
+  gone = days_after(person.last_day(), 1)
+  var ages = List<Int>(), calendar = gone
+  for ago in 0..days_since_start {
+    if not terms.breaks_count and not person.had_job(ago) { continue }
+    calendar = days_after(calendar, -1)
+    if anniversaries(gone, calendar) != anniversaries(gone, days_after(calendar, -1)) {
+      ages.push(anniversaries(person.born(), days_after(gone, -1 - ago)))
+    }
+  }
+
+  ages
+}
+
+fn model_awards(terms: Terms, years: Int, ages: [Int]) -> List<(Int, Int)> {
   if years < terms.minimum_years { return [] }
   var awards = List<(Int, Int)>()
-  for back in 1..=at_most(years, terms.max_years) {
-    age = final_age - back
+  for age in ages[..at_most(years, terms.max_years)] {
     reached = [0, 1, 2].find_where(band => age >= terms.band_age(band))
     awards.insert(0, (age, reached.map(band => terms.rates[band] * terms.step.units) else 0))
   }
@@ -205,7 +226,7 @@ pub fn work_out(person: Person, terms: Terms) -> Working {
   weekly = person.salary + variable_mean
 
   step = terms.step.units
-  awards = model_awards(terms, years, anniversaries(person.born(), gone))
+  awards = model_awards(terms, years, model_ages(person, terms, days_employed + break_days))
   weeks_earned = awards.sum(((_, weeks)) => weeks)
   weeks_paid = at_most(weeks_earned, terms.max_weeks.map(count => count * step))
   capped_weekly = at_most(weekly, terms.max_weekly_pay)
@@ -283,4 +304,29 @@ test "an offer agrees with the model" (sample: Sample) {
   offer = severance.calculate(sample.case())
   expect offer.lines.map(line => line.amount.units) == items
   expect (offer.exempt.units, offer.taxable.units) == (exempt, items.sum() - exempt)
+}
+
+type Months = Int where 1 <= it <= 16
+
+// A Sample seldom has whole years of work before a break that's bridged, so this one always does.
+test "a career with breaks earns the years that the model gives" (
+  anyone: Person,
+  any_terms: Terms,
+  months: [Months; 4],
+) {
+  [current, latest_break, middle, earlier_break] = arrays.map(months, count => 30 * count)
+  person = Person {
+    ..anyone,
+    current_years: 0,
+    current_days: current,
+    earlier_jobs: [
+      (current + latest_break, middle),
+      (current + latest_break + middle + earlier_break, 2000),
+    ],
+    payslips: [],
+  }
+
+  terms = Terms { ..any_terms, longest_break: 2000, minimum_years: 0, max_years: none }
+  years = terms.formula().apply(person.employee()).severance.years
+  expect years.map(year => (Int(year.age), year.weeks.units)) == work_out(person, terms).awards
 }

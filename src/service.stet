@@ -28,7 +28,7 @@ spec fn Period.lasts_until(self, day: Int) -> Bool {
   if @to is some(to) { day <= epoch_day(to) } else { true }
 }
 
-spec fn has_job(periods: [Period], day: Int) -> Bool {
+pub spec fn has_job(periods: [Period], day: Int) -> Bool {
   any period in periods { period.covers(day) }
 }
 
@@ -124,9 +124,12 @@ pub fn whole_years(first: Date, last: Date) -> Size {
 
 // How many anniversaries of `first` have come by the morning after `last`.
 pub spec fn anniversaries(first: Date, last: Date) -> Int {
-  next = time.date_of_epoch_day(epoch_day(last) + 1)
-  is_still_to_come = next.month < first.month or next.month == first.month and next.day < first.day
-  next.year - first.year - if is_still_to_come { 1 } else { 0 }
+  anniversaries_by(first, time.date_of_epoch_day(epoch_day(last) + 1))
+}
+
+pub spec fn anniversaries_by(first: Date, day: Date) -> Int {
+  is_still_to_come = day.month < first.month or day.month == first.month and day.day < first.day
+  day.year - first.year - if is_still_to_come { 1 } else { 0 }
 }
 
 spec fn is_before_calendar_ends(day: Date) -> Bool {
