@@ -8,7 +8,8 @@ SPEC.md names no country, so every rate, cap and limit is input. These choices a
 - **Are the formulas compared in total, or item by item?** Item by item. Severance, notice pay and
   leave pay are each the higher of the two, so generous severance can't make up for short notice.
 - **Which age decides a year's award?** The age that the employee had reached when that year began.
-  Years are counted back from the last day.
+  Years are counted back from the last day, passing over any break that doesn't count. The
+  alternative is to treat all the years as if they had run unbroken up to the last day.
 
 ## Rules that must always hold
 1. I never get less than the statutory formula gives me.
@@ -22,9 +23,7 @@ SPEC.md names no country, so every rate, cap and limit is input. These choices a
 - A period that runs past the last day counts through the last day. One that starts after it, or
   before birth, is refused, and so is a case in which no period includes the last day.
 - Only whole years earn severance or notice. In a common year, February 29's anniversary is March 1.
-- The last year's age is one less than the age on the morning after the last day, and so on back.
-  That holds even if that morning is February 29, when a March 1 birthday hasn't yet come.
-- Breaks that don't count move the start of service later. They don't change the age for any year.
+- Breaks that don't count move the start of service later, by their number of days.
 - A year below the lowest age band earns nothing. Two bands that start at one age are refused.
 - Pay weeks are taken as supplied: a missing week isn't a zero, a week of zero that isn't leave
   counts, and a week needn't fall inside a period. Weeks that overlap or end after the last day are

@@ -78,12 +78,13 @@ The proofs start at a `Case` and stop at its `Offer`. These hold for every offer
   items' total or the limit, whichever is less.
 - A day counts once however many of the given periods cover it, and continuous service reaches back
   to the latest break that's too long. Shorter breaks count only if the formula says so. Years of
-  service and of age are the anniversaries that have come by the morning after the last day.
+  service are the anniversaries that have come by the morning after the last day.
 - Leave weeks make no difference to a week's pay, which is the salary plus variable pay. Variable
   pay is the mean of the latest working weeks, each used once, rounded up. It's never below the
   worst of the working weeks.
-- Each year that counts earns the weeks of the band for the employee's age in that year, and the
-  caps take away no more than they must.
+- Each year that counts earns the weeks of the band for the employee's age on the day it began, and
+  the caps take away no more than they must. Years are counted back from the last day. Unless breaks
+  count as service, no year is paid at an age at which the employee had no job.
 - The notice that's due is the rate for every year of service, within the formula's limits. Each
   week of it is worked or paid, and never both.
 - Notice and unused leave are paid at the uncapped week's pay, and leave goes by the employee's own

@@ -82,8 +82,7 @@ pub fn Formula.apply(self, employee: Employee) -> Entitlement {
   claim if succeeds {
     result.severance == scale.award(
       @severance,
-      result.service.years,
-      service.whole_years(employee.born, employee.last_day),
+      result.service.year_starts.map(began => service.age_on(employee.born, began)),
       result.weeks_pay.amount,
     )
   }
@@ -113,11 +112,11 @@ pub fn Formula.apply(self, employee: Employee) -> Entitlement {
     result.notice.weeks_due.units >= result.service.years * @notice.weeks_per_year.units
   }
 
-  // The last year began a year before the employee's age on leaving, and so on back.
+  // Each year goes by the employee's age on the day that it began.
   claim if succeeds {
     every at, year in result.severance.years {
-      year.age + result.severance.years.size - at
-        == service.anniversaries(employee.born, employee.last_day)
+      began = result.service.year_starts[result.service.years - result.severance.years.size + at]
+      year.age == service.anniversaries_by(employee.born, began)
     }
   }
 
@@ -131,7 +130,11 @@ pub fn Formula.apply(self, employee: Employee) -> Entitlement {
   }
 
   served = service.establish(employee.periods, employee.last_day, @breaks)
-  age = service.whole_years(employee.born, employee.last_day)
+  ages = served.year_starts.map(began => service.age_on(employee.born, began))
+  prove if not @breaks.counts_as_service {
+    every age in ages { employee.had_job_at(age) }
+  }
+
   weeks_pay = pay.weeks_pay(employee.pay, employee.last_day, @averaging_weeks)
 
   // The scale's cap on a week's pay is for severance alone. Notice and leave are wages.
@@ -139,7 +142,7 @@ pub fn Formula.apply(self, employee: Employee) -> Entitlement {
   Entitlement {
     service: served,
     weeks_pay,
-    severance: scale.award(@severance, served.years, age, weekly),
+    severance: scale.award(@severance, ages, weekly),
     notice: notice.pay_in_lieu(@notice, served.years, employee.notice_weeks_worked, weekly),
     leave_pay: leave_pay(weekly, employee.unused_leave_days, employee.days_per_week),
   }

@@ -18,9 +18,10 @@ test "a year earns the higher rate only if all of it was at the higher age" {
   expect age_in_last_year("1984-02-29", "2026-02-27") == 40
 }
 
-test "a year that ends on the eve of a leap day goes by the age on that leap day" {
+test "a year that ends on the eve of a leap day began on March 1" {
   expect age_in_last_year("1984-02-29", "2028-02-28") == 43
-  expect age_in_last_year("1984-03-01", "2028-02-28") == 42
+  expect age_in_last_year("1984-03-01", "2028-02-28") == 43
+  expect age_in_last_year("1984-03-02", "2028-02-28") == 42
   expect age_in_last_year("1984-03-01", "2028-02-29") == 43
 }
 

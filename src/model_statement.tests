@@ -62,7 +62,8 @@ fn award_lines(awards: [(Int, Int)]) -> List<Text> {
   for at, (age, rate) in awards {
     count += 1
     if at + 1 < awards.size and awards[at + 1].1 == rate { continue }
-    ages = if count == 1 { "{age}" } else { "{age - count + 1} to {age}" }
+    youngest = awards[at + 1 - count].0
+    ages = if youngest == age { "{age}" } else { "{youngest} to {age}" }
     lines.push("Aged {ages}: {whole(count, "year")} x {weeks(rate)} {weeks(count * rate)}")
     count = 0
   }

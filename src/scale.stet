@@ -26,26 +26,25 @@ pub data Award {
   amount: Amount,
 }
 
-// `age` is the employee's age once the last day is over, so the last year began at `age - 1`.
-pub fn award(scale: Scale, years_served: Size, age: Size, weekly_pay: Amount) -> Award {
-  require years_served <= age
-
+// `ages` has the age at which each year of service began, earliest first.
+pub fn award(scale: Scale, ages: [Size], weekly_pay: Amount) -> Award {
   claim if succeeds { scale.is_usable() }
   claim if scale.is_usable() { succeeds or fails Refusal.too_large }
 
   // Each of the latest years is listed once, with the weeks for the age at which it began.
   claim if succeeds {
     result.years.size
-      == if years_served < scale.minimum_years {
+      == if ages.size < scale.minimum_years {
         0
       } else {
-        min(years_served, scale.max_years else years_served)
+        min(ages.size, scale.max_years else ages.size)
       }
   }
 
   claim if succeeds {
     every at, year in result.years {
-      year.age == age - result.years.size + at and is_rate_at(scale.bands, year.age, year.weeks)
+      year.age == ages[ages.size - result.years.size + at]
+        and is_rate_at(scale.bands, year.age, year.weeks)
     }
   }
 
@@ -68,11 +67,11 @@ pub fn award(scale: Scale, years_served: Size, age: Size, weekly_pay: Amount) ->
   }
 
   check_bands(scale.bands)
-  counted = years_counted(scale, years_served)
+  counted = years_counted(scale, ages.size)
   var years = List<Year>(), weeks_earned: Quantity = 0
-  for year_age in age - counted..age {
-    weeks = rate_at(scale.bands, year_age)
-    years.push(Year { age: year_age, weeks })
+  for age in ages.last_items(counted) {
+    weeks = rate_at(scale.bands, age)
+    years.push(Year { age, weeks })
     weeks_earned = weeks_earned.checked_add(weeks) else fail Refusal.too_large
   }
 

@@ -13,8 +13,13 @@ fn banded() -> Scale {
   }
 }
 
+// The ages at which each year of unbroken service began.
+fn ages_until(age: Size, years_served: Size) -> List<Size> {
+  List.filled_by(years_served, at => Size(age - years_served + at))
+}
+
 fn weeks_for(age: Size, years_served: Size) -> Quantity {
-  award(banded(), years_served, age, 100).weeks_paid
+  award(banded(), ages_until(age, years_served), 100).weeks_paid
 }
 
 test "each year earns the rate for the age at which it began" {
@@ -33,24 +38,27 @@ test "short service earns nothing, and long service keeps its latest years" {
 
 test "a year below the lowest band earns nothing" {
   scale = Scale { bands: [Band { from_age: 18, weeks: 1 }] }
-  expect award(scale, 2, 19, 100).years == [Year { age: 17, weeks: 0 }, Year { age: 18, weeks: 1 }]
-  expect award(Scale { bands: [] }, 2, 19, 100).amount == 0
+  expect award(scale, ages_until(19, 2), 100).years
+    == [Year { age: 17, weeks: 0 }, Year { age: 18, weeks: 1 }]
+  expect award(Scale { bands: [] }, ages_until(19, 2), 100).amount == 0
 }
 
 test "weeks and weekly pay are capped before the amount is" {
   scale = Scale { ..banded(), max_weeks: 26, max_weekly_pay: 700, max_amount: 18_000 }
-  result = award(scale, 20, 61, 900)
+  result = award(scale, ages_until(61, 20), 900)
   expect (result.weeks_earned, result.weeks_paid, result.weekly_pay) == (30, 26, 700)
   expect (result.amount_earned, result.amount) == (18_200, 18_000)
 }
 
-test "half a cent goes to the employee" { expect award(banded(), 2, 23, 0.01).amount == 0.02 }
+test "half a cent goes to the employee" {
+  expect award(banded(), ages_until(23, 2), 0.01).amount == 0.02
+}
 
 test "an ambiguous scale and figures that don't fit are refused" {
   twice = Scale { bands: [Band { from_age: 30, weeks: 1 }, Band { from_age: 30, weeks: 2 }] }
-  expect award(twice, 2, 40, 100) fails :repeated_band(30)
-  expect award(banded(), 2, 40, Money.units(Int.max_value())) fails :too_large
+  expect award(twice, ages_until(40, 2), 100) fails :repeated_band(30)
+  expect award(banded(), ages_until(40, 2), Money.units(Int.max_value())) fails :too_large
 
   huge = Scale { bands: [Band { from_age: 0, weeks: Fraction.units(Int.max_value()) }] }
-  expect award(huge, 2, 40, 0) fails :too_large
+  expect award(huge, ages_until(40, 2), 0) fails :too_large
 }

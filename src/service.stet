@@ -9,17 +9,21 @@ pub data Period { from: Date, to: Date? = none }
 pub data BreakRule { longest_days: Size = 0, counts_as_service: Bool = false }
 
 pub data Service {
-  start: Date,         // the first day of continuous service
-  days_employed: Int,  // the days since then that at least one period covers
-  break_days: Int,     // the days since then that none does
-  counted_from: Date,  // `start`, moved later by any break days that don't count
-  years: Size,         // the whole years from `counted_from` through the last day
+  start: Date,              // the first day of continuous service
+  days_employed: Int,       // the days since then that at least one period covers
+  break_days: Int,          // the days since then that none does
+  counted_from: Date,       // `start`, moved later by any break days that don't count
+  years: Size,              // the whole years from `counted_from` through the last day
+  year_starts: List<Date>,  // the day on which each of those really began, earliest first
 }
 
 // A period in day numbers, cut off at the last day.
 data Span { first: DayNumber, last: DayNumber } where first <= last
 
-data Run { start: DayNumber, days_employed: Int }
+data Run {
+  start: DayNumber,
+  days: List<DayNumber>,  // the days of work since `start`, latest first
+}
 
 // Whether the period covers a day that's no later than the last day.
 spec fn Period.covers(self, day: Int) -> Bool { epoch_day(@from) <= day and @lasts_until(day) }
@@ -32,11 +36,33 @@ pub spec fn has_job(periods: [Period], day: Int) -> Bool {
   any period in periods { period.covers(day) }
 }
 
+spec fn days_with_job(periods: [Period], from: Int, until: Int) -> Int {
+  range_list(from, until).count(day => has_job(periods, day))
+}
+
 pub spec fn are_usable(periods: [Period], last_day: Date) -> Bool {
   is_before_calendar_ends(last_day)
     and has_job(periods, epoch_day(last_day))
     and every period in periods {
       period.from <= last_day and period.lasts_until(epoch_day(period.from))
+    }
+}
+
+// Service from `day` through the last day is as long as unbroken service from `unbroken` would be.
+spec fn is_as_far_back(
+  periods: [Period],
+  last_day: Date,
+  rule: BreakRule,
+  day: Date,
+  unbroken: Date,
+) -> Bool {
+  after = epoch_day(last_day) + 1
+  day <= last_day
+    and if rule.counts_as_service {
+      day == unbroken
+    } else {
+      has_job(periods, epoch_day(day))
+        and days_with_job(periods, epoch_day(day), after) == after - epoch_day(unbroken)
     }
 }
 
@@ -47,8 +73,7 @@ pub fn establish(periods: [Period], last_day: Date, rule: BreakRule) -> Service 
 
   // Each day since the start counts once, as a day of work or of a break.
   claim if succeeds {
-    result.days_employed
-        == range_list(epoch_day(result.start), last + 1).count(day => has_job(periods, day))
+    result.days_employed == days_with_job(periods, epoch_day(result.start), last + 1)
       and result.days_employed + result.break_days == last + 1 - epoch_day(result.start)
   }
 
@@ -80,6 +105,15 @@ pub fn establish(periods: [Period], last_day: Date, rule: BreakRule) -> Service 
 
   claim if succeeds { result.years == anniversaries(result.counted_from, last_day) }
 
+  // Years are counted back from the last day, passing over any break that doesn't count.
+  claim if succeeds { result.year_starts.size == result.years }
+  claim if succeeds {
+    every at, began in result.year_starts {
+      result.start <= began
+        and is_as_far_back(periods, last_day, rule, began, years_back(last_day, result.years - at))
+    }
+  }
+
   end = last_day.day_number()
   spans = periods.map(period => span_of(period, end))
   if not spans.any(span => span.last == end) { fail Refusal.not_employed_on_last_day }
@@ -94,21 +128,67 @@ pub fn establish(periods: [Period], last_day: Date, rule: BreakRule) -> Service 
     day => has_job(periods, day),
     day => is_employed(spans, day),
   )
-  break_days = end + 1 - run.start - run.days_employed
+  break_days = end + 1 - run.start - run.days.size
   uncounted_days = if rule.counts_as_service { 0 } else { break_days }
+  start = Date.from_day_number(run.start)
   counted_from = Date.from_day_number(run.start + uncounted_days)
-  Service {
-    start: Date.from_day_number(run.start),
-    days_employed: run.days_employed,
-    break_days,
-    counted_from,
-    years: whole_years(counted_from, last_day),
+  years = whole_years(counted_from, last_day)
+
+  var year_starts = List<Date>()
+  for at in 0..years {
+    invariant year_starts.size == at
+    invariant every done, day in year_starts {
+      start <= day
+        and is_as_far_back(periods, last_day, rule, day, years_back(last_day, years - done))
+    }
+
+    unbroken = years_back(last_day, years - at)
+    prove counted_from <= unbroken <= last_day
+    began = if rule.counts_as_service {
+      unbroken
+    } else {
+      Date.from_day_number(run.days[end - unbroken.day_number()])
+    }
+
+    proof count_same(
+      range_list(epoch_day(began), end + 1),
+      day => has_job(periods, day),
+      day => is_employed(spans, day),
+    )
+    prove start <= began and is_as_far_back(periods, last_day, rule, began, unbroken)
+    year_starts.push(began)
   }
+
+  Service { start, days_employed: run.days.size, break_days, counted_from, years, year_starts }
+}
+
+// The first day of the `count` years that end with `last`.
+fn years_back(last: Date, count: Size) -> Date {
+  spec next = time.date_of_epoch_day(epoch_day(last) + 1)
+
+  claim result.year == next.year - count
+  claim if Date.of(result.year, next.month, next.day) is some(same) {
+    result == same
+  } else {
+    result.month == 3 and result.day == 1
+  }
+
+  day_after = Date.from_day_number(last.day_number() + 1)
+  year = day_after.year - count
+  Date.of(year, day_after.month, day_after.day) else Date { year, month: 3, day: 1 }
+}
+
+pub fn age_on(born: Date, day: Date) -> Size {
+  require born <= day
+
+  claim result == anniversaries_by(born, day)
+
+  born.months_until(day) / 12
 }
 
 // The whole years from the start of `first` to the end of `last`. In a common year, the anniversary
 // of February 29 is March 1.
-pub fn whole_years(first: Date, last: Date) -> Size {
+fn whole_years(first: Date, last: Date) -> Size {
   require first <= last
 
   claim succeeds == is_before_calendar_ends(last)
@@ -123,7 +203,7 @@ pub fn whole_years(first: Date, last: Date) -> Size {
 }
 
 // How many anniversaries of `first` have come by the morning after `last`.
-pub spec fn anniversaries(first: Date, last: Date) -> Int {
+spec fn anniversaries(first: Date, last: Date) -> Int {
   anniversaries_by(first, time.date_of_epoch_day(epoch_day(last) + 1))
 }
 
@@ -156,12 +236,22 @@ spec fn days_employed_in(spans: [Span], from: Int, until: Int) -> Int {
   range_list(from, until).count(day => is_employed(spans, day))
 }
 
+// `days` goes back from `end` through the days of work, and skips none.
+spec fn are_latest_days(days: [DayNumber], spans: [Span], start: Int, end: Int) -> Bool {
+  every at, day in days {
+    start <= day <= end
+      and is_employed(spans, day)
+      and days_employed_in(spans, day, end + 1) == at + 1
+  }
+}
+
 // Walks back from `end` until a break is too long.
 fn latest_run(spans: [Span], end: DayNumber, longest_break: Size) -> Run {
   require spans.all(span => span.last <= end), spans.any(span => span.last == end)
 
   // Each day counts once, however many periods cover it.
-  claim result.days_employed == days_employed_in(spans, result.start, end + 1)
+  claim result.days.size == days_employed_in(spans, result.start, end + 1)
+  claim are_latest_days(result.days, spans, result.start, end)
 
   // Service starts on a day of work, and has no break that's too long.
   claim is_employed(spans, result.start)
@@ -173,7 +263,7 @@ fn latest_run(spans: [Span], end: DayNumber, longest_break: Size) -> Run {
   }
 
   latest_first = spans.sorted_by(span => -span.last)
-  var start: Int = end + 1, days_employed = 0
+  var start: Int = end + 1, days = List<DayNumber>()
   for at, span in latest_first {
     invariant start == end + 1 or is_employed(spans, start)
 
@@ -181,7 +271,8 @@ fn latest_run(spans: [Span], end: DayNumber, longest_break: Size) -> Run {
     invariant every done in latest_first[..at] { done.first >= start }
 
     // The days from `start` on are settled, so no later span can count them again.
-    invariant days_employed == days_employed_in(spans, start, end + 1)
+    invariant days.size == days_employed_in(spans, start, end + 1)
+    invariant are_latest_days(days, spans, start, end)
 
     if start - span.last - 1 > longest_break { break }
     if span.first < start {
@@ -190,12 +281,12 @@ fn latest_run(spans: [Span], end: DayNumber, longest_break: Size) -> Run {
       // No other span reaches into the gap between this one and `start`.
       prove every other in spans { other.first >= start or other.last <= span.last }
       proof work_then_break(spans, span.first, until, start, end + 1)
-      days_employed += until - span.first
+      for day in reverse span.first..until { days.push(day) }
       start = span.first
     }
   }
 
-  Run { start, days_employed }
+  Run { start, days }
 }
 
 // Going back over a break, and the work before it, adds just the days of that work.

@@ -41,6 +41,17 @@ test "a break is bridged up to its limit, and counts only if the rule says so" {
   expect (counted.counted_from, counted.years) == (date("2017-01-01"), 10)
 }
 
+test "years are counted back from the last day, over a break only if it counts" {
+  periods = [period("2023-01-01", "2025-11-30"), period("2026-01-01", "2026-12-31")]
+  last_day = date("2026-12-31")
+
+  skipped = establish(periods, last_day, BreakRule { longest_days: 31 })
+  expect skipped.year_starts == ["2023-12-01", "2024-12-01", "2026-01-01"].map(day => date(day))
+
+  counted = establish(periods, last_day, BreakRule { longest_days: 31, counts_as_service: true })
+  expect counted.year_starts == [2023, 2024, 2025, 2026].map(year => date("{year}-01-01"))
+}
+
 test "a contract that was to run longer counts through the last day" {
   service = establish([period("2026-01-01", "9999-12-31")], date("2026-12-31"), BreakRule {})
   expect (service.days_employed, service.years) == (365, 1)
@@ -99,5 +110,6 @@ test "service agrees with ticking off days on a calendar" (
     break_days: earliest + 1 - days,
     counted_from: days_after(last_day, 1 - days),
     years: 0,
+    year_starts: [],
   }
 }

@@ -93,7 +93,8 @@ fn Sheet.add_severance(edit self, award: Award, terms: Scale, served: Size, week
   if award.years.size < served { @add("  Capped at the latest", years(award.years.size)) }
   for run in award.years.chunks_by(year => year.weeks) {
     first = run[0]
-    ages = if run.size == 1 { "{first.age}" } else { "{first.age} to {run[run.size - 1].age}" }
+    last = run[run.size - 1]
+    ages = if first.age == last.age { "{first.age}" } else { "{first.age} to {last.age}" }
     @add("  Aged {ages}: {years(run.size)} x {weeks(first.weeks)}", weeks(first.weeks * run.size))
   }
 

@@ -72,3 +72,12 @@ test "two years at one rate have both their ages" {
   case.statutory.severance.max_years = 2
   expect lines_of(case).has("Aged 44 to 45: 2 years x 1.5 weeks 3 weeks")
 }
+
+test "two years that began at one age name it once" {
+  // They began on March 1, 2023 and February 29, 2024.
+  var case = sample_case()
+  case.employee.born = date("1984-03-01")
+  case.employee.last_day = date("2028-02-28")
+  case.statutory.severance.max_years = 5
+  expect lines_of(case).has("Aged 39: 2 years x 1 week 2 weeks")
+}
