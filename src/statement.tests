@@ -81,3 +81,16 @@ test "two years that began at one age name it once" {
   case.statutory.severance.max_years = 5
   expect lines_of(case).has("Aged 39: 2 years x 1 week 2 weeks")
 }
+
+test "a case that has changed since its offer is explained with figures that add up" {
+  var case = sample_case()
+  case.tax.exempt_limit = 30_000
+  offer = severance.calculate(case)
+  expect (offer.exempt, offer.statutory.leave_pay) == (8750, 0)
+
+  case.tax.exempt_limit = 100
+  case.employee.unused_leave_days = 2
+  lines = explain(case, offer).lines().map(line => line.words().list().join(" "))
+  expect lines.has("2 days / 5 a week x 900.00 360.00")
+  expect lines.has("Exempt: severance up to 100.00 100.00")
+}
