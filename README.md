@@ -64,10 +64,11 @@ import ./statement
 fn explain_with_more_leave(source: [u8]) -> Text {
   var case = severance.read_case(source)  // may fail with a json.Error
   case.employee.unused_leave_days += 2
-  offer = severance.calculate(case)  // may fail with a Refusal
-  statement.explain(case, offer)
+  statement.explain(case)  // may fail with a Refusal
 }
 ```
+
+For the figures behind that statement, `severance.calculate(case)` returns an `Offer`.
 
 ## What's proved, and what's tested
 The proofs start at a `Case` and stop at its `Offer`. These hold for every offer that's made:
@@ -104,4 +105,4 @@ These are only tested:
 - **The command.** Which mistake a refusal names, each exit code, and a 9,999-year career.
 
 These are checked at run time: the range of each field as a case is read, and that each figure fits
-in 64 bits. Nothing checks that the offer you pass to `explain` came from the case that you pass.
+in 64 bits.

@@ -4,7 +4,7 @@ import cli
 import io
 import json
 import system
-import ./severance
+import ./severance { Case }
 import ./statement
 
 // Calculates a severance offer from a case in JSON. With no FILE, reads standard input.
@@ -19,17 +19,19 @@ fn report(exit_code: u8, message: Str) -> u8 {
   io.report(exit_code, "severance: {system.unquoted_line(message)}")
 }
 
+fn describe(case: Case, as_json: Bool) -> Text {
+  if as_json {
+    json.pretty(json.encode(severance.calculate(case))) + "\n"
+  } else {
+    statement.explain(case)
+  }
+}
+
 fn main() -> u8 {
   options = cli.read<Options>("severance") catch e { return cli.report(e) }
   source = io.reader_or_stdin(options.file?.path()).read_all() catch e { return report(2, "{e}") }
   case = severance.read_case(source) catch e { return report(1, "{e}") }
-  offer = severance.calculate(case) catch e { return report(1, "{e}") }
-  output = if options.as_json {
-    json.pretty(json.encode(offer)) + "\n"
-  } else {
-    statement.explain(case, offer)
-  }
-
+  output = describe(case, options.as_json) catch e { return report(1, "{e}") }
   io.with_stdout(add => add(output)) catch e { return report(3, "the output is incomplete: {e}") }
 
   0

@@ -29,6 +29,7 @@ test "--json prints the offer's figures" with scenarios {
 fn refusal_of(correct: Str, mistake: Str) -> Text {
   result = run_command("", input: example.replace(correct, mistake))
   expect (result.exit_code, result.stdout) == (1, "")
+  expect run_command("--json", input: example.replace(correct, mistake)) == result
   result.stderr.trim_prefix("severance: ").trim()
 }
 

@@ -1,7 +1,6 @@
 // Checks that every line of a statement has the figures that the model used. The model writes them
 // from plain integers, with none of the statement's own helpers.
 import ./model { Person, Sample, Terms, Working, work_out }
-import ./severance
 import ./statement
 
 fn cash(cents: Int) -> Text { "{(cents / 100).with_commas()}.{(cents % 100).zero_pad(2)}" }
@@ -165,7 +164,6 @@ test "each line of a statement has the figures that were used" (sample: Sample) 
   if sample.own is some(own) { expected += formula_lines("EMPLOYER'S FORMULA", person, own) }
   expected += offer_lines(sample)
 
-  case = sample.case()
-  printed = statement.explain(case, severance.calculate(case))
+  printed = statement.explain(sample.case())
   expect printed.lines().map(line => line.words().list().join(" ")) == expected
 }

@@ -8,8 +8,9 @@ import ./scale { Award, Scale }
 import ./service { BreakRule, Service }
 import ./severance { Case, Offer }
 
-// `offer` is the one that was calculated from `case`.
-pub fn explain(case: Case, offer: Offer) -> Text {
+// This calculates the offer itself, so the terms and the figures always come from the same case.
+pub fn explain(case: Case) -> Text {
+  offer = severance.calculate(case)
   var sheet = Sheet {}
   sheet.add("Severance offer: born {case.employee.born}, last day {case.employee.last_day}")
   sheet.add_formula("STATUTORY FORMULA", case.statutory, case.employee, offer.statutory)

@@ -14,7 +14,7 @@ fn sample_case() -> Case {
 
 // The statement's lines, without their padding.
 fn lines_of(case: Case) -> List<Text> {
-  explain(case, severance.calculate(case)).lines().map(line => line.words().list().join(" "))
+  explain(case).lines().map(line => line.words().list().join(" "))
 }
 
 test "a statement leaves out what doesn't apply" {
@@ -90,7 +90,7 @@ test "a case that has changed since its offer is explained with figures that add
 
   case.tax.exempt_limit = 100
   case.employee.unused_leave_days = 2
-  lines = explain(case, offer).lines().map(line => line.words().list().join(" "))
+  lines = lines_of(case)
   expect lines.has("2 days / 5 a week x 900.00 360.00")
   expect lines.has("Exempt: severance up to 100.00 100.00")
 }
