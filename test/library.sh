@@ -1,0 +1,59 @@
+#!/bin/sh
+# Adds the library to a new project, which builds a case by hand, reads one, and has one refused.
+set -eu
+project=$(cd "$(dirname "$0")/.." && pwd)
+caller=$(mktemp -d)
+trap 'rm -rf "$caller"' EXIT
+cd "$caller"
+
+stet new . tool empty
+stet add "$project" acme/severance
+cp "$project/examples/redundancy.json" src/
+cat > src/main.stet <<'END'
+import acme/severance { Case, TaxRule }
+import acme/severance/formula { Employee, Formula }
+import acme/severance/money { Amount }
+import acme/severance/notice
+import acme/severance/pay { Pay }
+import acme/severance/refusal { Refusal }
+import acme/severance/scale { Band, Scale }
+import acme/severance/service { Period }
+import acme/severance/statement
+import time { Date }
+
+const example: Str = embed "redundancy.json"
+
+fn ten_years_on(weekly_salary: Amount) -> Case {
+  Case {
+    employee: Employee {
+      born: Date { year: 1980, month: 6, day: 15 },
+      last_day: Date { year: 2026, month: 12, day: 31 },
+      periods: [Period { from: Date { year: 2017, month: 1, day: 1 } }],
+      pay: Pay { weekly_salary },
+    },
+    statutory: Formula {
+      averaging_weeks: 12,
+      severance: Scale { bands: [Band { from_age: 0, weeks: 1 }] },
+      notice: notice.Rule { min_weeks: 4 },
+    },
+    tax: TaxRule { exempt_limit: 0 },
+  }
+}
+
+fn main() {
+  Console.print(statement.explain(severance.read_case(example)).trim_end())
+
+  var case = ten_years_on(900)
+  Console.print("{severance.calculate(case).total}")
+
+  case.employee.periods = []
+  _ = severance.calculate(case) catch Refusal(reason) { Console.print("{reason}") }
+}
+END
+
+stet run > out
+{
+  cat "$project/examples/redundancy.txt"
+  echo 12600.00
+  echo no employment period includes the last day
+} | diff - out
