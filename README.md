@@ -54,12 +54,13 @@ Nothing may be negative, and an unknown field is refused. Part of a cent is roun
 [NOTES.md](NOTES.md) has the finer rules, and the choices that the spec left open.
 
 ## The library
-Everything in src/ but main.stet is the library, which does no input or output. A `Case` is a plain
-record with the fields above, so you can build it, or read it from JSON and change it.
+Add this folder to your project with `stet add DIR acme/severance`, using any scope for `acme`. The
+library does no input or output. A `Case` is a plain record with the fields above, so you can build
+it, as [test/library.sh](test/library.sh) does, or read it from JSON and change it.
 
 ```stet
-import ./severance
-import ./statement
+import acme/severance
+import acme/severance/statement
 
 fn explain_with_more_leave(source: [u8]) -> Text {
   var case = severance.read_case(source)  // may fail with a json.Error
@@ -102,6 +103,7 @@ These are only tested:
   also checks the offer's amounts. Its people serve up to 51 years, and may work part days. The
   layout of the columns is checked on the example alone.
 - **JSON.** Each field's name, default and range, and that `--json` prints the whole offer.
+- **The package.** Another project can add the library and call it.
 - **The command.** Which mistake a refusal names, each exit code, and a 9,999-year career.
 
 These are checked at run time: the range of each field as a case is read, and that each figure fits

@@ -4,8 +4,8 @@ import cli
 import io
 import json
 import system
-import ./severance { Case }
-import ./statement
+import ../severance { Case }
+import ../statement
 
 // Calculates a severance offer from a case in JSON. With no FILE, reads standard input.
 data Options {

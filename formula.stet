@@ -1,4 +1,7 @@
 // Works out all that one formula gives one employee: severance, notice pay and leave pay.
+
+pub module
+
 import time { Date }
 import ./money { Amount, Quantity }
 import ./notice { Notice }
@@ -68,7 +71,7 @@ spec fn Employee.had_job_at(self, age: Int) -> Bool {
   }
 }
 
-pub fn Formula.apply(self, employee: Employee) -> Entitlement {
+pub fn Formula.apply(self, employee: Employee) -> Entitlement fails Refusal {
   claim if succeeds { @can_apply_to(employee) }
   claim if @can_apply_to(employee) { succeeds or fails Refusal.too_large }
 

@@ -1,4 +1,7 @@
 // The reasons why a case can't be calculated. Each one says what the officer has to put right.
+
+pub module
+
 import time { Date }
 
 pub type Refusal =

@@ -1,4 +1,7 @@
 // The library's entry point: `calculate` turns a Case into an Offer, or fails with a Refusal.
+
+pub module
+
 import json { Json }
 import ./formula { Employee, Entitlement, Formula, Item }
 import ./money { Amount }
@@ -26,7 +29,7 @@ pub Case is Json
 pub Offer is Json
 
 // A name that isn't known is an error, since a misspelled cap would otherwise be ignored.
-pub fn read_case(source: [u8]) -> Case { json.decode_strict<Case>(source) }
+pub fn read_case(source: [u8]) -> Case fails json.Error { json.decode_strict<Case>(source) }
 
 // What the offer's lines pay for one item, in cents.
 spec fn paid_for(offer: Offer, item: Item) -> Int {
@@ -38,7 +41,7 @@ spec fn Case.is_usable(self) -> Bool {
     and if @employer is some(own) { own.can_apply_to(@employee) } else { true }
 }
 
-pub fn calculate(case: Case) -> Offer {
+pub fn calculate(case: Case) -> Offer fails Refusal {
   claim never panics
 
   // A case with a mistake is always refused, and any other only if a figure is too large.

@@ -1,4 +1,7 @@
 // Pay in place of the notice that wasn't worked.
+
+pub module
+
 import ./money { Amount, Fraction, Quantity }
 import ./refusal { Refusal }
 
@@ -7,7 +10,8 @@ pub data Rule { weeks_per_year: Quantity = 0, min_weeks: Quantity = 0, max_weeks
 
 pub data Notice { weeks_due: Quantity, weeks_paid: Quantity, amount: Amount }
 
-pub fn pay_in_lieu(rule: Rule, years: Size, weeks_worked: Quantity, weekly_pay: Amount) -> Notice {
+pub fn pay_in_lieu(rule: Rule, years: Size, weeks_worked: Quantity, weekly_pay: Amount) -> Notice
+    fails Refusal {
   // Every week that's due is either worked or paid, and none is both.
   claim if succeeds {
     result.weeks_paid.units + min(weeks_worked, result.weeks_due).units == result.weeks_due.units

@@ -1,4 +1,7 @@
 // Exact amounts of money and of time, and the few sums that are done with them.
+
+pub module
+
 import ./refusal { Refusal }
 
 pub type Money = Decimal(2)
@@ -8,14 +11,14 @@ pub type Amount = Money where it >= 0
 pub type Fraction = Decimal(4)
 pub type Quantity = Fraction where it >= 0
 
-pub fn add(a: Amount, b: Amount) -> Amount {
+pub fn add(a: Amount, b: Amount) -> Amount fails Refusal {
   claim if succeeds { result.units == a.units + b.units }
   claim fails == (a.units + b.units > Int.max_value())
 
   a.checked_add(b) else fail Refusal.too_large
 }
 
-pub fn total(amounts: [Amount]) -> Amount {
+pub fn total(amounts: [Amount]) -> Amount fails Refusal {
   claim if succeeds { result.units == amounts.sum(amount => amount.units) }
   claim fails == (amounts.sum(amount => amount.units) > Int.max_value())
 
@@ -25,7 +28,7 @@ pub fn total(amounts: [Amount]) -> Amount {
 }
 
 // What `weeks` are worth, rounded up to a whole cent.
-pub fn for_weeks(weekly_pay: Amount, weeks: Quantity) -> Amount {
+pub fn for_weeks(weekly_pay: Amount, weeks: Quantity) -> Amount fails Refusal {
   claim if succeeds {
     result.units == (weekly_pay.units * weeks.units).ceil_div(10_000)
   }

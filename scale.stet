@@ -1,4 +1,7 @@
 // Awards weeks of pay for each year of service by age, and applies the caps.
+
+pub module
+
 import ./money { Amount, Quantity }
 import ./refusal { Refusal }
 
@@ -27,7 +30,7 @@ pub data Award {
 }
 
 // `ages` has the age at which each year of service began, earliest first.
-pub fn award(scale: Scale, ages: [Size], weekly_pay: Amount) -> Award {
+pub fn award(scale: Scale, ages: [Size], weekly_pay: Amount) -> Award fails Refusal {
   claim if succeeds { scale.is_usable() }
   claim if scale.is_usable() { succeeds or fails Refusal.too_large }
 

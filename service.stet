@@ -1,4 +1,7 @@
 // Establishes continuous service from employment periods, which may overlap and come in any order.
+
+pub module
+
 import time { Date, DayNumber, epoch_day }
 import ./refusal { Refusal }
 
@@ -66,7 +69,7 @@ spec fn is_as_far_back(
     }
 }
 
-pub fn establish(periods: [Period], last_day: Date, rule: BreakRule) -> Service {
+pub fn establish(periods: [Period], last_day: Date, rule: BreakRule) -> Service fails Refusal {
   spec last = epoch_day(last_day)
 
   claim succeeds == are_usable(periods, last_day)
@@ -178,7 +181,7 @@ fn years_back(last: Date, count: Size) -> Date {
   Date.of(year, day_after.month, day_after.day) else Date { year, month: 3, day: 1 }
 }
 
-pub fn age_on(born: Date, day: Date) -> Size {
+internal fn age_on(born: Date, day: Date) -> Size {
   require born <= day
 
   claim result == anniversaries_by(born, day)

@@ -1,4 +1,7 @@
 // Works out a week's pay: the salary, plus variable pay averaged over representative weeks.
+
+pub module
+
 import time { Date }
 import ./money { Amount }
 import ./refusal { Refusal }
@@ -43,7 +46,7 @@ pub spec fn Pay.is_usable(self, last_day: Date) -> Bool {
 }
 
 // Averages the latest `count` weeks that aren't leave, or all of them if there are fewer.
-pub fn weeks_pay(pay: Pay, last_day: Date, count: WeekCount) -> WeeksPay {
+pub fn weeks_pay(pay: Pay, last_day: Date, count: WeekCount) -> WeeksPay fails Refusal {
   claim if succeeds {
     result.variable == average(pay.weeks.filter(week => not week.is_leave), count)
       and result.salary == pay.weekly_salary

@@ -1,15 +1,19 @@
 // Explains an offer line by line, for the officer to go through with the employee.
+
+pub module
+
 import unicode
 import ./formula { Employee, Entitlement, Formula, Item }
 import ./money { Amount, Quantity }
 import ./notice
 import ./pay { WeekCount, WeeksPay }
+import ./refusal { Refusal }
 import ./scale { Award, Scale }
 import ./service { BreakRule, Service }
 import ./severance { Case, Offer }
 
 // This calculates the offer itself, so the terms and the figures always come from the same case.
-pub fn explain(case: Case) -> Text {
+pub fn explain(case: Case) -> Text fails Refusal {
   offer = severance.calculate(case)
   var sheet = Sheet {}
   sheet.add("Severance offer: born {case.employee.born}, last day {case.employee.last_day}")
