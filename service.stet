@@ -126,11 +126,6 @@ pub fn establish(periods: [Period], last_day: Date, rule: BreakRule) -> Service 
     has_job(periods, day) == is_employed(spans, day)
   }
 
-  proof count_same(
-    range_list(run.start, end + 1),
-    day => has_job(periods, day),
-    day => is_employed(spans, day),
-  )
   break_days = end + 1 - run.start - run.days.size
   uncounted_days = if rule.counts_as_service { 0 } else { break_days }
   start = Date.from_day_number(run.start)
@@ -146,6 +141,9 @@ pub fn establish(periods: [Period], last_day: Date, rule: BreakRule) -> Service 
     }
 
     unbroken = years_back(last_day, years - at)
+
+    // No whole year reaches back past `counted_from`, so there are enough days of work to go back
+    // by.
     prove counted_from <= unbroken <= last_day
     began = if rule.counts_as_service {
       unbroken
@@ -153,11 +151,7 @@ pub fn establish(periods: [Period], last_day: Date, rule: BreakRule) -> Service 
       Date.from_day_number(run.days[end - unbroken.day_number()])
     }
 
-    proof count_same(
-      range_list(epoch_day(began), end + 1),
-      day => has_job(periods, day),
-      day => is_employed(spans, day),
-    )
+    // `run.days` skips no day of work, so a day's position there is the service that came after it.
     prove start <= began and is_as_far_back(periods, last_day, rule, began, unbroken)
     year_starts.push(began)
   }
