@@ -10,6 +10,16 @@ SPEC.md names no country, so every rate, cap and limit is input. These choices a
 - **Which age decides a year's award?** The age that the employee had reached when that year began.
   Years are counted back from the last day, passing over any break that doesn't count. The
   alternative is to treat all the years as if they had run unbroken up to the last day.
+- **Should a leap day in a break cost a year?** It can. A break that doesn't count moves the start
+  later by its days, so one-year contracts from 2023-02-01 and 2024-03-01 count as service from
+  2023-03-02, a day short of two years. The alternative is to add up the periods' years and months.
+- **Is a pay week averaged if the employee had no job in it?** Yes, unless it's marked as leave. Two
+  empty weeks from a break halve a four-week average, and a week misdated by years is used if there
+  are too few others. The alternative is to refuse such weeks, or to leave them out.
+- **Should a weekend between two jobs end continuous service?** It does if `breaks` is left out, so
+  a move from a Friday to a Monday can lose twenty years. The statement gives the new start, and
+  doesn't mention the earlier periods. The alternative is to require `breaks`, or to list them.
+- **Is a case with no pay at all refused?** No. `"pay": {}` gives an offer of 0.00.
 
 ## Rules that must always hold
 1. I never get less than the statutory formula gives me.
@@ -20,14 +30,12 @@ SPEC.md names no country, so every rate, cap and limit is input. These choices a
 6. No more of my package is called exempt than the tax rule allows.
 
 ## Other rules that a user would notice
-- A period that runs past the last day counts through the last day. One that starts after it, or
-  before birth, is refused, and so is a case in which no period includes the last day.
+- A period that runs past the last day counts through the last day. One that starts after it or
+  before birth, or ends before it starts, is refused. So is a case with no period on the last day.
 - Only whole years earn severance or notice. In a common year, February 29's anniversary is March 1.
-- Breaks that don't count move the start of service later, by their number of days.
 - A year below the lowest age band earns nothing. Two bands that start at one age are refused.
-- Pay weeks are taken as supplied: a missing week isn't a zero, a week of zero that isn't leave
-  counts, and a week needn't fall inside a period. Weeks that overlap or end after the last day are
-  refused.
+- Pay weeks are taken as supplied: a missing week isn't a zero, and a week of zero that isn't leave
+  counts. Weeks that overlap or end after the last day are refused.
 - If there are too few working weeks, those that were supplied are averaged, and the statement says
   so. If every week is leave, the case is refused.
 - The statement's "Leave left out" counts every leave week that was supplied, however old.

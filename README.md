@@ -79,11 +79,12 @@ The proofs start at a `Case` and stop at its `Offer`. These hold for every offer
 - The taxable and exempt portions add up to the package exactly. The exempt portion is the exempt
   items' total or the limit, whichever is less.
 - A day counts once however many of the given periods cover it, and continuous service reaches back
-  to the latest break that's too long. Shorter breaks count only if the formula says so. Years of
-  service are the anniversaries that have come by the morning after the last day.
+  to the latest break that's too long. Shorter breaks count only if the formula says so, and
+  otherwise move the start later by their days. Years of service are the anniversaries of that start
+  that have come by the morning after the last day.
 - Leave weeks make no difference to a week's pay, which is the salary plus variable pay. Variable
   pay is the mean of the latest working weeks, each used once, rounded up. It's never below the
-  worst of the working weeks.
+  worst of them. A working week is any that isn't marked as leave, even one outside every period.
 - Each year that counts earns the weeks of the band for the employee's age on the day it began, and
   the caps take away no more than they must. Years are counted back from the last day. Unless breaks
   count as service, no year is paid at an age at which the employee had no job.
