@@ -1,5 +1,4 @@
 // Compares whole offers with a slow model, which works in cents and calls none of the library.
-import arrays
 import time { Date }
 import ./formula { Employee, Formula, Item }
 import ./helpers { date, days_after }
@@ -306,15 +305,15 @@ test "an offer agrees with the model" (sample: Sample) {
   expect (offer.exempt.units, offer.taxable.units) == (exempt, items.sum() - exempt)
 }
 
-type Months = Int where 1 <= it <= 16
+type Stretch = Int where 1 <= it <= 480
 
 // A Sample seldom has whole years of work before a break that's bridged, so this one always does.
 test "a career with breaks earns the years that the model gives" (
   anyone: Person,
   any_terms: Terms,
-  months: [Months; 4],
+  days: [Stretch; 4],
 ) {
-  [current, latest_break, middle, earlier_break] = arrays.map(months, count => 30 * count)
+  [current, latest_break, middle, earlier_break] = days
   person = Person {
     ..anyone,
     current_years: 0,
