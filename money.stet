@@ -21,6 +21,7 @@ pub fn add(a: Amount, b: Amount) -> Amount fails Refusal {
 pub fn total(amounts: [Amount]) -> Amount fails Refusal {
   claim if succeeds { result.units == amounts.sum(amount => amount.units) }
   claim fails == (amounts.sum(amount => amount.units) > Int.max_value())
+  claim succeeds or fails Refusal.too_large
 
   var sum: Amount = 0
   for amount in amounts { sum = add(sum, amount) }

@@ -130,6 +130,8 @@ fn better_line(item: Item, statutory: Entitlement, employer: Entitlement?) -> Li
 }
 
 fn exempt_portion(lines: [Line], rule: TaxRule) -> Amount {
+  claim succeeds or fails Refusal.too_large
+
   eligible = lines.filter(line => rule.exempt_items.has(line.item))
   min(money.total(eligible.map(line => line.amount)), rule.exempt_limit)
 }
