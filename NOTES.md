@@ -3,16 +3,6 @@
 ## Open questions
 SPEC.md names no country, so every rate, cap and limit is input. These choices are ours:
 
-- **Is a well-paid leave week left out too?** Yes. A leave week counts neither way, so a commission
-  that arrived during leave doesn't raise the average. To count it, don't mark that week as leave.
-- **Are the formulas compared in total, or item by item?** Item by item. Severance, notice pay and
-  leave pay are each the higher of the two, so generous severance can't make up for short notice.
-- **Which age decides a year's award?** The age that the employee had reached when that year began.
-  Years are counted back from the last day, passing over any break that doesn't count. The
-  alternative is to treat all the years as if they had run unbroken up to the last day.
-- **Should a leap day in a break cost a year?** It can. A break that doesn't count moves the start
-  later by its days, so one-year contracts from 2023-02-01 and 2024-03-01 count as service from
-  2023-03-02, a day short of two years. The alternative is to add up the periods' years and months.
 - **Is a pay week averaged if the employee had no job in it?** Yes, unless it's marked as leave. Two
   empty weeks from a break halve a four-week average, and a week misdated by years is used if there
   are too few others. The alternative is to refuse such weeks, or to leave them out.
@@ -33,13 +23,20 @@ SPEC.md names no country, so every rate, cap and limit is input. These choices a
 - A period that runs past the last day counts through the last day. One that starts after it or
   before birth, or ends before it starts, is refused. So is a case with no period on the last day.
 - Only whole years earn severance or notice. In a common year, February 29's anniversary is March 1.
+- A year earns the rate for the age on the day that it really began. Years are counted back from the
+  last day, passing over any break that doesn't count.
+- A break that doesn't count moves the start later by its days, even where a leap day then costs a
+  year.
 - A year below the lowest age band earns nothing. Two bands that start at one age are refused.
 - Pay weeks are taken as supplied: a missing week isn't a zero, and a week of zero that isn't leave
   counts. Weeks that overlap or end after the last day are refused.
+- A well-paid leave week is left out too, so a commission that arrived during leave doesn't raise the
+  average. To count it, don't mark that week as leave.
 - If there are too few working weeks, those that were supplied are averaged, and the statement says
   so. If every week is leave, the case is refused.
 - The statement's "Leave left out" counts every leave week that was supplied, however old.
 - The cap on a week's pay applies to severance only. Notice and leave are paid at the full rate.
 - Notice that was worked beyond what's due isn't deducted from anything.
+- The formulas are compared item by item, so generous severance can't make up for short notice.
 - If the two formulas tie on an item, the statement credits the statutory one.
 - A figure that doesn't fit in 64 bits is refused, even if a cap would have brought it down.

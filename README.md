@@ -51,7 +51,11 @@ Nothing may be negative, and an unknown field is refused. Part of a cent is roun
 | `severance.max_years`, `.max_weeks`, `.max_weekly_pay`, `.max_amount` | caps, in that order. The latest years are kept | none |
 | `notice.weeks_per_year`, `.min_weeks`, `.max_weeks` | the notice that's due | 0, 0, none |
 
-[NOTES.md](NOTES.md) has the finer rules, and the choices that the spec left open.
+**A leap day in a break can cost a year.** A break that doesn't count as service moves the start later
+by its days. So one-year contracts from 2023-02-01 and 2024-03-01 count as service from 2023-03-02,
+which is a day short of two years.
+
+[NOTES.md](NOTES.md) has the finer rules.
 
 ## The library
 Add this folder to your project with `stet add DIR acme/severance`, using any scope for `acme`. The

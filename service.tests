@@ -52,6 +52,12 @@ test "years are counted back from the last day, over a break only if it counts" 
   expect counted.year_starts == [2023, 2024, 2025, 2026].map(year => date("{year}-01-01"))
 }
 
+test "a leap day in a break that doesn't count can cost a year" {
+  periods = [period("2023-02-01", "2024-01-31"), period("2024-03-01", "2025-02-28")]
+  service = establish(periods, date("2025-02-28"), BreakRule { longest_days: 30 })
+  expect (service.counted_from, service.years) == (date("2023-03-02"), 1)
+}
+
 test "a contract that was to run longer counts through the last day" {
   service = establish([period("2026-01-01", "9999-12-31")], date("2026-12-31"), BreakRule {})
   expect (service.days_employed, service.years) == (365, 1)
