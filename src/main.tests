@@ -4,6 +4,14 @@ import server/scenarios { CommandResult, run_command, start_command }
 const example: Str = embed "../examples/redundancy.json"
 const example_statement: Str = embed "../examples/redundancy.txt"
 
+// Each NAME.json is a case, and NAME.txt is its statement unless it's refused.
+const case_files = embed "cases/"
+
+fn case_file(name: Str) -> Text {
+  (_, bytes) = case_files.first_where(((path, _)) => path == name) else panic("the file is there")
+  bytes.utf8_lossy()
+}
+
 fn with_tool(scene: fn()) {
   scenarios.run(main, autostart: false, files: [("case.json", example)], scene)
 }
@@ -22,6 +30,25 @@ test "--json prints the offer's figures" with scenarios {
     expect offer == severance.calculate(severance.read_case(example))
     expect offer.lines.map(line => line.amount) == [32_786.25, 7371.52, 1217.78]
     expect (offer.total, offer.exempt, offer.taxable) == (41_375.55, 30_000, 11_375.55)
+  })
+}
+
+fn expect_statement(name: Str) {
+  with_tool(() => {
+    expect run_command("", input: case_file("{name}.json"))
+      == CommandResult { stdout: case_file("{name}.txt") }
+  })
+}
+
+test "weeks with no job are listed, and aren't averaged" with scenarios {
+  expect_statement(each("empty_weeks_in_break", "mixed_weeks"))
+}
+
+test "a case whose weeks are all leave or have no job is refused" with scenarios {
+  with_tool(() => {
+    message = "every pay week is leave or has no job, so supply weeks that were worked"
+    expect run_command("", input: case_file("no_week_worked.json"))
+      == CommandResult { exit_code: 1, stderr: "severance: {message}\n" }
   })
 }
 

@@ -1,0 +1,20 @@
+{
+  "employee": {
+    "born": "1975-04-10",
+    "last_day": "2026-12-27",
+    "periods": [{"from": "2016-01-04", "to": "2026-11-29"}, {"from": "2026-12-14"}],
+    "pay": {
+      "weekly_salary": 500,
+      "weeks": [
+        {"ending": "2026-12-13", "variable": 300},
+        {"ending": "2026-12-20", "is_leave": true}
+      ]
+    }
+  },
+  "statutory": {
+    "averaging_weeks": 4,
+    "severance": {"bands": [{"from_age": 0, "weeks": 1}]},
+    "breaks": {"longest_days": 30, "counts_as_service": true}
+  },
+  "tax": {"exempt_limit": 30000}
+}
