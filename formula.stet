@@ -128,6 +128,11 @@ pub fn Formula.apply(self, employee: Employee) -> Entitlement fails Refusal {
     every year in result.severance.years { employee.had_job_at(year.age) }
   }
 
+  // Only weeks in which the employee had a job are averaged.
+  claim if succeeds {
+    every week in result.weeks_pay.variable.weeks { week.had_job(employee.periods) }
+  }
+
   if employee.periods.first_where(period => period.from < employee.born) is some(early) {
     fail Refusal.period_starts_before_birth(early.from)
   }

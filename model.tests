@@ -5,6 +5,7 @@ import ./helpers { date, days_after }
 import ./money { Fraction, Money }
 import ./notice
 import ./pay { Pay, Week }
+import ./refusal { Refusal }
 import ./scale { Band, Scale }
 import ./service { BreakRule, Period }
 import ./severance { Case, TaxRule }
@@ -12,7 +13,7 @@ import ./severance { Case, TaxRule }
 type Few = Int where 0 <= it <= 6
 type Some = Int where 0 <= it <= 40
 type Days = Int where 0 <= it <= 2000
-type Cents = Int where 0 <= it <= 200_000
+pub type Cents = Int where 0 <= it <= 200_000
 type LumpSum = Int where 0 <= it <= 100_000_000
 type PartDay = Int where 0 <= it < 10_000
 type BandGap = Int where 0 <= it <= 18
@@ -135,7 +136,8 @@ pub data Working {
   break_days: Int,
   counted_from: Date,
   years: Int,
-  payslips: List<(Date, Int)>,  // the ones that are averaged, oldest first
+  payslips: List<(Date, Int)>,    // the ones that are averaged, oldest first
+  weeks_without_job: List<Date>,  // oldest first
   variable_total: Int,
   variable_mean: Int,
   weekly: Int,
@@ -152,6 +154,10 @@ pub data Working {
 fn Person.had_job(self, days_ago: Int) -> Bool {
   days_ago <= @current_job()
     or @earlier_jobs.any(((ended, length)) => ended <= days_ago - @added_days() <= ended + length)
+}
+
+fn Person.had_job_in_week(self, weeks_ago: Int) -> Bool {
+  [0, 1, 2, 3, 4, 5, 6].any(day => @had_job(@days_since_payslip + 7 * weeks_ago + day))
 }
 
 // The days of work and of breaks in continuous service.
@@ -174,12 +180,23 @@ fn model_days(person: Person, terms: Terms) -> (Int, Int) {
 fn model_payslips(person: Person, terms: Terms) -> List<(Date, Int)> {
   var used = List<(Date, Int)>()
   for ago, (cents, is_leave) in person.payslips {
-    if not is_leave and used.size <= terms.extra_averaging_weeks {
+    if not is_leave and person.had_job_in_week(ago) and used.size <= terms.extra_averaging_weeks {
       used.insert(0, (person.week_ending(ago), cents))
     }
   }
 
   used
+}
+
+fn model_weeks_without_job(person: Person) -> List<Date> {
+  var endings = List<Date>()
+  for ago, (_, is_leave) in person.payslips {
+    if not is_leave and not person.had_job_in_week(ago) {
+      endings.insert(0, person.week_ending(ago))
+    }
+  }
+
+  endings
 }
 
 // The age at which each year began, latest first. This walks back through the real days, and winds
@@ -241,6 +258,7 @@ pub fn work_out(person: Person, terms: Terms) -> Working {
     counted_from,
     years,
     payslips,
+    weeks_without_job: model_weeks_without_job(person),
     variable_total,
     variable_mean,
     weekly,
@@ -276,8 +294,10 @@ pub fn Sample.case(self) -> Case {
   }
 }
 
-pub fn Sample.has_only_leave(self) -> Bool {
-  not @person.payslips.is_empty() and @person.payslips.all(((_, is_leave)) => is_leave)
+pub fn Sample.refusal(self) -> Refusal? {
+  payslips = @person.payslips
+  if payslips.is_empty() or not model_payslips(@person, @law).is_empty() { return none }
+  if payslips.all(((_, is_leave)) => is_leave) { :only_leave_weeks } else { :no_working_weeks }
 }
 
 // What's paid for each item.
@@ -292,11 +312,14 @@ pub fn Sample.exempt(self) -> Int {
   min(Item.all.filter(item => @exempt_items.has(item)).sum(item => items[Int(item)]), @limit)
 }
 
+pub fn refusal_of(case: Case) -> Refusal? {
+  _ = severance.calculate(case) catch reason { return reason }
+  none
+}
+
 test "an offer agrees with the model" (sample: Sample) {
-  if sample.has_only_leave() {
-    expect severance.calculate(sample.case()) fails :only_leave_weeks
-    return
-  }
+  expect refusal_of(sample.case()) == sample.refusal()
+  if sample.refusal() is not none { return }
 
   items = sample.items()
   exempt = sample.exempt()

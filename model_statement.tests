@@ -1,6 +1,6 @@
 // Checks that every line of a statement has the figures that the model used. The model writes them
 // from plain integers, with none of the statement's own helpers.
-import ./model { Person, Sample, Terms, Working, work_out }
+import ./model { Cents, Person, Sample, Terms, Working, work_out }
 import ./statement
 
 fn cash(cents: Int) -> Text { "{(cents / 100).with_commas()}.{(cents % 100).zero_pad(2)}" }
@@ -37,6 +37,8 @@ fn pay_lines(person: Person, terms: Terms, work: Working) -> List<Text> {
   for (ending, cents) in work.payslips {
     lines.push("Variable pay, week ending {ending} {cash(cents)}")
   }
+
+  for ending in work.weeks_without_job { lines.push("No job in the week ending {ending} left out") }
 
   leave = person.payslips.count(((_, is_leave)) => is_leave)
   if leave > 0 { lines.push("Leave left out {whole(leave, "week")}") }
@@ -155,8 +157,9 @@ fn offer_lines(sample: Sample) -> List<Text> {
   ]
 }
 
-test "each line of a statement has the figures that were used" (sample: Sample) {
-  if sample.has_only_leave() { return }  // model.tests expects these to be refused.
+fn expect_model_statement(sample: Sample) {
+  expect model.refusal_of(sample.case()) == sample.refusal()
+  if sample.refusal() is not none { return }
 
   person = sample.person
   var expected: List<Text> = ["Severance offer: born {person.born()}, last day {person.last_day()}"]
@@ -166,4 +169,35 @@ test "each line of a statement has the figures that were used" (sample: Sample) 
 
   printed = statement.explain(sample.case())
   expect printed.lines().map(line => line.words().list().join(" ")) == expected
+}
+
+test "each line of a statement has the figures that were used" (sample: Sample) {
+  expect_model_statement(sample)
+}
+
+type FewDays = Int where 0 <= it <= 20
+
+// A Sample's jobs seldom start or end among its pay weeks, so these always do.
+test "a statement for short jobs with breaks has the figures that were used" (
+  sample: Sample,
+  days: [FewDays; 6],
+  payslips: [(Cents, Bool); 12],
+  longest_break: FewDays,
+) {
+  [current, latest_break, middle, earlier_break, earliest, extra] = days
+  middle_ended = current + latest_break
+  person = Person {
+    ..sample.person,
+    added_years: 0,
+    current_years: 0,
+    current_days: current,
+    earlier_jobs: [
+      (middle_ended + middle + earlier_break, earliest),
+      (middle_ended, middle),
+      (middle_ended + extra, extra),
+    ],
+    payslips: copy payslips[..],
+  }
+
+  expect_model_statement(Sample { ..sample, person, law: Terms { ..sample.law, longest_break } })
 }

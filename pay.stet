@@ -5,6 +5,7 @@ pub module
 import time { Date }
 import ./money { Amount }
 import ./refusal { Refusal }
+import ./service { Period }
 
 // The seven days through `ending`, and what they earned on top of any salary.
 pub data Week { ending: Date, variable: Amount = 0, is_leave: Bool = false }
@@ -21,6 +22,10 @@ pub data Average {
 }
 
 pub data WeeksPay { salary: Amount, variable: Average, amount: Amount }
+
+pub spec fn Week.had_job(self, periods: [Period]) -> Bool {
+  any day in time.epoch_day(@ending) - 6..=time.epoch_day(@ending) { service.has_job(periods, day) }
+}
 
 // No week runs past the last day, and no two weeks share a day.
 spec fn has_good_dates(weeks: [Week], last_day: Date) -> Bool {

@@ -13,6 +13,7 @@ pub type Refusal =
   | week_ends_after_last_day(Date)
   | weeks_overlap(Date, Date)
   | only_leave_weeks
+  | no_working_weeks
   | repeated_band(Int)
   | too_large
 
@@ -27,6 +28,7 @@ Refusal is Shown {
       :week_ends_after_last_day(ending) => "the pay week ending {ending} runs past the last day"
       :weeks_overlap(earlier, later) => "the pay weeks ending {earlier} and {later} overlap"
       :only_leave_weeks => "every pay week is leave, so supply earlier weeks that were worked"
+      :no_working_weeks => "every pay week is leave or has no job, so supply weeks that were worked"
       :repeated_band(age) => "two age bands start at {age}"
       :too_large => "a figure is too large to calculate exactly"
     }

@@ -120,6 +120,21 @@ pub fn calculate(case: Case) -> Offer fails Refusal {
   Offer { statutory, employer, lines, total, exempt, taxable: total - exempt }
 }
 
+// Adding, removing or changing weeks with no job makes no difference to what's offered.
+pub proof fn weeks_with_no_job_are_ignored(a: Case, b: Case) {
+  spec periods = a.employee.periods
+
+  require b == Case { ..a, employee: Employee { ..a.employee, pay: b.employee.pay } }
+  require a.employee.pay.weekly_salary == b.employee.pay.weekly_salary
+  require a.employee.pay.weeks.filter(week => week.had_job(periods))
+    == b.employee.pay.weeks.filter(week => week.had_job(periods))
+  require calculate(a) succeeds, calculate(b) succeeds
+
+  claim calculate(a).lines == calculate(b).lines
+  claim calculate(a).total == calculate(b).total
+  claim calculate(a).exempt == calculate(b).exempt and calculate(a).taxable == calculate(b).taxable
+}
+
 // A tie is put down to the statute, since the employer's formula then adds nothing.
 fn better_line(item: Item, statutory: Entitlement, employer: Entitlement?) -> Line {
   if employer is some(own) and own.amount(item) > statutory.amount(item) {
