@@ -3,9 +3,6 @@
 ## Open questions
 SPEC.md names no country, so every rate, cap and limit is input. These choices are ours:
 
-- **Is a pay week averaged if the employee had no job in it?** Yes, unless it's marked as leave. Two
-  empty weeks from a break halve a four-week average, and a week misdated by years is used if there
-  are too few others. The alternative is to refuse such weeks, or to leave them out.
 - **Should a weekend between two jobs end continuous service?** It does if `breaks` is left out, so
   a move from a Friday to a Monday can lose twenty years. The statement gives the new start, and
   doesn't mention the earlier periods. The alternative is to require `breaks`, or to list them.
@@ -18,6 +15,7 @@ SPEC.md names no country, so every rate, cap and limit is input. These choices a
 4. Each year of my service earns the weeks for my age in that year, and only a cap takes any away.
 5. My taxable and exempt portions add up to my package, to the cent.
 6. No more of my package is called exempt than the tax rule allows.
+7. A week in which I had no job never changes my offer.
 
 ## Other rules that a user would notice
 - A period that runs past the last day counts through the last day. One that starts after it or
@@ -28,13 +26,17 @@ SPEC.md names no country, so every rate, cap and limit is input. These choices a
 - A break that doesn't count moves the start later by its days, even where a leap day then costs a
   year.
 - A year below the lowest age band earns nothing. Two bands that start at one age are refused.
-- Pay weeks are taken as supplied: a missing week isn't a zero, and a week of zero that isn't leave
-  counts. Weeks that overlap or end after the last day are refused.
+- Pay weeks are taken as supplied: a missing week isn't a zero, and a working week of zero counts.
+  Weeks that overlap or end after the last day are refused, even if they're leave or have no job.
+- A week has no job if no period covers any of its seven days. It's left out of the average, whatever
+  it paid, and earlier working weeks take its place. One covered day is enough for a week to count in
+  full, even in a period from before continuous service.
 - A well-paid leave week is left out too, so a commission that arrived during leave doesn't raise the
   average. To count it, don't mark that week as leave.
 - If there are too few working weeks, those that were supplied are averaged, and the statement says
-  so. If every week is leave, the case is refused.
-- The statement's "Leave left out" counts every leave week that was supplied, however old.
+  so. If weeks were supplied and each is leave or has no job, the case is refused, even with a salary.
+- The statement's "Leave left out" counts every leave week that was supplied, however old, with or
+  without a job. Before it, every other week with no job is listed, however old, oldest first.
 - The cap on a week's pay applies to severance only. Notice and leave are paid at the full rate.
 - Notice that was worked beyond what's due isn't deducted from anything.
 - The formulas are compared item by item, so generous severance can't make up for short notice.

@@ -43,13 +43,16 @@ Nothing may be negative, and an unknown field is refused. Part of a cent is roun
 
 | In a formula | Meaning | Default |
 |-|-|-|
-| `averaging_weeks` | how many of the latest weeks that weren't leave are averaged | required |
+| `averaging_weeks` | how many of the latest working weeks are averaged | required |
 | `breaks.longest_days` | the longest gap between periods that keeps service continuous | 0 |
 | `breaks.counts_as_service` | whether the days of such a gap count | false |
 | `severance.bands` | each has `from_age`, and the `weeks` that a year begun at that age earns | required |
 | `severance.minimum_years` | shorter service earns no severance | 0 |
 | `severance.max_years`, `.max_weeks`, `.max_weekly_pay`, `.max_amount` | caps, in that order. The latest years are kept | none |
 | `notice.weeks_per_year`, `.min_weeks`, `.max_weeks` | the notice that's due | 0, 0, none |
+
+A working week is one that isn't marked as leave, and in which a period covers at least one day. The
+statement lists the weeks with no job, so that a wrong date gets noticed.
 
 **A leap day in a break can cost a year.** A break that doesn't count as service moves the start later
 by its days. So one-year contracts from 2023-02-01 and 2024-03-01 count as service from 2023-03-02,
@@ -73,7 +76,8 @@ fn explain_with_more_leave(source: [u8]) -> Text {
 }
 ```
 
-For the figures behind that statement, `severance.calculate(case)` returns an `Offer`.
+For the figures behind that statement, `severance.calculate(case)` returns an `Offer`, which is also
+what `--json` prints. Under each formula, `weeks_pay.weeks_without_job` has the weeks with no job.
 
 ## What's proved, and what's tested
 The proofs start at a `Case` and stop at its `Offer`. These hold for every offer that's made:
@@ -88,7 +92,9 @@ The proofs start at a `Case` and stop at its `Offer`. These hold for every offer
   that have come by the morning after the last day.
 - Leave weeks make no difference to a week's pay, which is the salary plus variable pay. Variable
   pay is the mean of the latest working weeks, each used once, rounded up. It's never below the
-  worst of them. A working week is any that isn't marked as leave, even one outside every period.
+  worst of them.
+- Weeks with no job make no difference to any amount that's offered. Each is listed once, oldest
+  first, unless it's marked as leave, and no other week is listed.
 - Each year that counts earns the weeks of the band for the employee's age on the day it began, and
   the caps take away no more than they must. Years are counted back from the last day. Unless breaks
   count as service, no year is paid at an age at which the employee had no job.

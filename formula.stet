@@ -59,7 +59,7 @@ pub fn Entitlement.amount(self, item: Item) -> Amount {
 
 pub spec fn Formula.can_apply_to(self, employee: Employee) -> Bool {
   @severance.is_usable()
-    and employee.pay.is_usable(employee.last_day)
+    and employee.pay.is_usable(employee.periods, employee.last_day)
     and service.are_usable(employee.periods, employee.last_day)
     and every period in employee.periods { employee.born <= period.from }
 }
@@ -79,7 +79,8 @@ pub fn Formula.apply(self, employee: Employee) -> Entitlement fails Refusal {
   // results.
   claim if succeeds {
     result.service == service.establish(employee.periods, employee.last_day, @breaks)
-      and result.weeks_pay == pay.weeks_pay(employee.pay, employee.last_day, @averaging_weeks)
+      and result.weeks_pay
+        == pay.weeks_pay(employee.pay, employee.periods, employee.last_day, @averaging_weeks)
   }
 
   claim if succeeds {
@@ -138,12 +139,13 @@ pub fn Formula.apply(self, employee: Employee) -> Entitlement fails Refusal {
   }
 
   served = service.establish(employee.periods, employee.last_day, @breaks)
+  prove employee.born <= served.start
   ages = served.year_starts.map(began => service.age_on(employee.born, began))
   prove if not @breaks.counts_as_service {
     every age in ages { employee.had_job_at(age) }
   }
 
-  weeks_pay = pay.weeks_pay(employee.pay, employee.last_day, @averaging_weeks)
+  weeks_pay = pay.weeks_pay(employee.pay, employee.periods, employee.last_day, @averaging_weeks)
 
   // The scale's cap on a week's pay is for severance alone. Notice and leave are wages.
   weekly = weeks_pay.amount
@@ -154,6 +156,18 @@ pub fn Formula.apply(self, employee: Employee) -> Entitlement fails Refusal {
     notice: notice.pay_in_lieu(@notice, served.years, employee.notice_weeks_worked, weekly),
     leave_pay: leave_pay(weekly, employee.unused_leave_days, employee.days_per_week),
   }
+}
+
+// Of the pay weeks, only those that were worked affect an amount.
+internal proof fn same_work_earns_the_same(terms: Formula, a: Employee, b: Employee) {
+  require b == Employee { ..a, pay: b.pay }, a.pay.weekly_salary == b.pay.weekly_salary
+  require a.pay.weeks.filter(week => week.was_worked(a.periods))
+    == b.pay.weeks.filter(week => week.was_worked(a.periods))
+  require terms.apply(a) succeeds, terms.apply(b) succeeds
+
+  claim terms.apply(a).severance.amount == terms.apply(b).severance.amount
+  claim terms.apply(a).notice.amount == terms.apply(b).notice.amount
+  claim terms.apply(a).leave_pay == terms.apply(b).leave_pay
 }
 
 // A day's pay isn't rounded on the way, so a week of leave is worth exactly a week's pay.

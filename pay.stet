@@ -5,7 +5,7 @@ pub module
 import time { Date }
 import ./money { Amount }
 import ./refusal { Refusal }
-import ./service { Period }
+import ./service { Period, Timeline }
 
 // The seven days through `ending`, and what they earned on top of any salary.
 pub data Week { ending: Date, variable: Amount = 0, is_leave: Bool = false }
@@ -21,11 +21,18 @@ pub data Average {
   per_week: Amount,
 }
 
-pub data WeeksPay { salary: Amount, variable: Average, amount: Amount }
+pub data WeeksPay {
+  salary: Amount,
+  variable: Average,
+  amount: Amount,
+  weeks_without_job: List<Week> = [],  // oldest first, and none that's marked as leave
+}
 
 pub spec fn Week.had_job(self, periods: [Period]) -> Bool {
   any day in time.epoch_day(@ending) - 6..=time.epoch_day(@ending) { service.has_job(periods, day) }
 }
+
+pub spec fn Week.was_worked(self, periods: [Period]) -> Bool { not @is_leave and @had_job(periods) }
 
 // No week runs past the last day, and no two weeks share a day.
 spec fn has_good_dates(weeks: [Week], last_day: Date) -> Bool {
@@ -45,15 +52,16 @@ spec fn is_oldest_first(weeks: [Week]) -> Bool {
   }
 }
 
-pub spec fn Pay.is_usable(self, last_day: Date) -> Bool {
+pub spec fn Pay.is_usable(self, periods: [Period], last_day: Date) -> Bool {
   has_good_dates(@weeks, last_day)
-    and (@weeks.is_empty() or any week in @weeks { not week.is_leave })
+    and (@weeks.is_empty() or any week in @weeks { week.was_worked(periods) })
 }
 
-// Averages the latest `count` weeks that aren't leave, or all of them if there are fewer.
-pub fn weeks_pay(pay: Pay, last_day: Date, count: WeekCount) -> WeeksPay fails Refusal {
+// Averages the latest `count` weeks that were worked, or all of them if there are fewer.
+pub fn weeks_pay(pay: Pay, periods: [Period], last_day: Date, count: WeekCount) -> WeeksPay
+    fails Refusal {
   claim if succeeds {
-    result.variable == average(pay.weeks.filter(week => not week.is_leave), count)
+    result.variable == average(pay.weeks.filter(week => week.was_worked(periods)), count)
       and result.salary == pay.weekly_salary
       and result.amount.units == pay.weekly_salary.units + result.variable.per_week.units
   }
@@ -61,40 +69,88 @@ pub fn weeks_pay(pay: Pay, last_day: Date, count: WeekCount) -> WeeksPay fails R
   // However much leave was taken, variable pay isn't put below the worst week of real work.
   claim if succeeds and not pay.weeks.is_empty() {
     any week in pay.weeks {
-      not week.is_leave and week.variable <= result.variable.per_week
+      week.was_worked(periods) and week.variable <= result.variable.per_week
     }
   }
 
   // No week is averaged twice.
   claim if succeeds { is_oldest_first(result.variable.weeks) }
 
+  // The weeks with no job are listed once each, unless they're leave, and no others are.
+  claim if succeeds {
+    every week: Week {
+      result.weeks_without_job.has(week)
+        == (pay.weeks.has(week) and not week.is_leave and not week.had_job(periods))
+    }
+  }
+
+  claim if succeeds { is_oldest_first(result.weeks_without_job) }
+
   // Bad dates are always refused, and a usable history only if a figure is too large.
-  claim if succeeds { pay.is_usable(last_day) }
-  claim if pay.is_usable(last_day) { succeeds or fails Refusal.too_large }
+  claim if succeeds { pay.is_usable(periods, last_day) }
+  claim if pay.is_usable(periods, last_day) and service.are_usable(periods, last_day) {
+    succeeds or fails Refusal.too_large
+  }
 
   check_dates(pay.weeks, last_day)
-  worked = pay.weeks.filter(week => not week.is_leave)
+  jobs = Timeline.new(periods, last_day)
+  prove every week in pay.weeks { week.falls_in(jobs) == week.had_job(periods) }
+  worked = pay.weeks.filter(week => not week.is_leave and week.falls_in(jobs))
+  prove worked == pay.weeks.filter(week => week.was_worked(periods)) by {
+    filter_same(
+      pay.weeks,
+      week => not week.is_leave and week.falls_in(jobs),
+      week => week.was_worked(periods),
+    )
+  }
 
-  // An average of nothing would be zero, and then leave would have cost all of the variable pay.
-  if worked.is_empty() and not pay.weeks.is_empty() { fail Refusal.only_leave_weeks }
+  without_job = pay.weeks.filter(week => not week.is_leave and not week.falls_in(jobs))
+
+  // An average of nothing would be zero, and then leave or a break would have cost all of the
+  // variable pay.
+  if worked.is_empty() and not pay.weeks.is_empty() {
+    fail if without_job.is_empty() { Refusal.only_leave_weeks } else { Refusal.no_working_weeks }
+  }
 
   // Weeks that passed `check_dates` end on different days, so `average` repeats none.
   prove worked.all_distinct(week => week.ending)
+  prove without_job.all_distinct(week => week.ending)
   variable = average(worked, count)
   WeeksPay {
     salary: pay.weekly_salary,
     variable,
     amount: money.add(pay.weekly_salary, variable.per_week),
+    weeks_without_job: without_job.sorted_by(week => week.ending),
   }
 }
 
+// One day of employment is enough.
+fn Week.falls_in(self, jobs: Timeline) -> Bool {
+  last: Int = @ending.day_number()
+  jobs.covers_any(last - 6, last)
+}
+
 // Adding, removing or changing leave weeks makes no difference to a week's pay.
-pub proof fn leave_is_ignored(a: Pay, b: Pay, last_day: Date, count: WeekCount) {
+pub proof fn leave_is_ignored(a: Pay, b: Pay, periods: [Period], last_day: Date, count: WeekCount) {
   require a.weekly_salary == b.weekly_salary
   require a.weeks.filter(week => not week.is_leave) == b.weeks.filter(week => not week.is_leave)
-  require weeks_pay(a, last_day, count) succeeds, weeks_pay(b, last_day, count) succeeds
+  require weeks_pay(a, periods, last_day, count) succeeds
+  require weeks_pay(b, periods, last_day, count) succeeds
 
-  claim weeks_pay(a, last_day, count).amount == weeks_pay(b, last_day, count).amount
+  claim weeks_pay(a, periods, last_day, count).amount
+    == weeks_pay(b, periods, last_day, count).amount
+
+  worked_weeks_are_kept(a.weeks, periods)
+  worked_weeks_are_kept(b.weeks, periods)
+}
+
+// Taking out the leave, or the weeks with no job, takes out no week that was worked.
+internal proof fn worked_weeks_are_kept(weeks: [Week], periods: [Period]) {
+  spec worked = weeks.filter(week => week.was_worked(periods))
+
+  claim weeks.filter(week => not week.is_leave).filter(week => week.was_worked(periods)) == worked
+  claim weeks.filter(week => week.had_job(periods)).filter(week => week.was_worked(periods))
+    == worked
 }
 
 fn average(worked: [Week], count: WeekCount) -> Average {

@@ -3,6 +3,8 @@ import ./money { Money }
 
 fn last_day() -> Date { date("2026-12-31") }
 
+fn one_long_job() -> List<Period> { [Period { from: date("1900-01-01") }] }
+
 fn worked(weeks_ago: Int, variable: Amount) -> Week {
   Week { ending: days_after(last_day(), -7 * weeks_ago), variable }
 }
@@ -12,16 +14,16 @@ fn on_leave(weeks_ago: Int, variable: Amount) -> Week {
 }
 
 fn averaged(take weeks: List<Week>, count: WeekCount) -> Amount {
-  weeks_pay(Pay { weeks }, last_day(), count).amount
+  weeks_pay(Pay { weeks }, one_long_job(), last_day(), count).amount
 }
 
 test "a salary with no variable pay is a week's pay" {
-  expect weeks_pay(Pay { weekly_salary: 500 }, last_day(), 12).amount == 500
+  expect weeks_pay(Pay { weekly_salary: 500 }, one_long_job(), last_day(), 12).amount == 500
 }
 
 test "the average reaches back past leave to earlier weeks" {
   weeks = [worked(2, 200), on_leave(1, 0), worked(3, 9000), worked(0, 100)]
-  result = weeks_pay(Pay { weekly_salary: 500, weeks }, last_day(), 2)
+  result = weeks_pay(Pay { weekly_salary: 500, weeks }, one_long_job(), last_day(), 2)
   expect result.variable.weeks == [worked(2, 200), worked(0, 100)]
   expect (result.variable.total, result.variable.per_week, result.amount) == (300, 150, 650)
 }
@@ -51,6 +53,44 @@ test "a week may end on the last day, but not a day later" {
 
   late = Week { ending: days_after(last_day(), each(1..=7)), is_leave: each(false, true) }
   expect averaged([late, worked(2, 10)], 12) fails :week_ends_after_last_day(_)
+}
+
+test "one day of any job is enough for a week to be averaged" {
+  // The week before last is December 18 to 24.
+  day = each(17..=25)
+  one_day = Period { from: date("2026-12-{day}"), to: date("2026-12-{day}") }
+  pay = Pay { weeks: [worked(0, 100), worked(1, 300)] }
+  result = weeks_pay(pay, [Period { from: last_day() }, one_day], last_day(), 2)
+  if 18 <= day <= 24 {
+    expect (result.amount, result.weeks_without_job) == (200, [])
+  } else {
+    expect (result.amount, result.weeks_without_job) == (100, [worked(1, 300)])
+  }
+}
+
+test "a short job within a long one doesn't hide the rest of it" {
+  periods = one_long_job() + [Period { from: date("2020-01-01"), to: date("2020-01-31") }]
+  expect weeks_pay(Pay { weeks: [worked(1, 300)] }, periods, last_day(), 2).amount == 300
+}
+
+test "a pay week may begin before the calendar does" {
+  first_day = date("0000-01-01")
+  pay = Pay { weeks: [Week { ending: first_day, variable: 10 }] }
+  expect weeks_pay(pay, [Period { from: first_day }], last_day(), 1).amount == 10
+}
+
+fn averaged_for_newcomer(take weeks: List<Week>) -> Amount {
+  weeks_pay(Pay { weeks }, [Period { from: last_day() }], last_day(), 12).amount
+}
+
+test "weeks with no job are checked like any others, and can't stand in for work" {
+  expect averaged_for_newcomer([worked(0, 10), worked(3, 0), worked(3, 0)]) fails :weeks_overlap(
+    _, _,
+  )
+  expect averaged_for_newcomer([worked(0, 10), worked(-2, 0)]) fails :week_ends_after_last_day(_)
+  expect averaged_for_newcomer([worked(1, 10)]) fails :no_working_weeks
+  expect averaged_for_newcomer([on_leave(0, 10), worked(1, 10)]) fails :no_working_weeks
+  expect averaged_for_newcomer([on_leave(1, 10)]) fails :only_leave_weeks
 }
 
 type FewWeeks = Int where 1 <= it <= 5

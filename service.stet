@@ -242,6 +242,56 @@ spec fn are_latest_days(days: [DayNumber], spans: [Span], start: Int, end: Int) 
   }
 }
 
+// The days of employment, arranged so that each pay week needn't search every period.
+internal type Timeline { spans: List<Span> }
+  claim are_in_order(@spans)
+
+spec fn are_in_order(spans: [Span]) -> Bool {
+  every at, span in spans {
+    every before in 0..at {
+      spans[before].first <= span.first and spans[before].last <= span.last
+    }
+  }
+}
+
+internal spec fn Timeline.covers(self, day: Int) -> Bool { is_employed(@spans, day) }
+
+internal fn Timeline.new(periods: [Period], last_day: Date) -> Timeline fails Refusal {
+  claim if are_usable(periods, last_day) { succeeds }
+  claim if succeeds {
+    every day: Int {
+      if day <= epoch_day(last_day) { result.covers(day) == has_job(periods, day) }
+    }
+  }
+
+  end = last_day.day_number()
+  earliest_first = periods.map(period => span_of(period, end)).sorted_by(span => span.first)
+  var spans = List<Span>()
+  for at, span in earliest_first {
+    invariant are_in_order(spans)
+    invariant every kept in spans { earliest_first[..at].has(kept) }
+    invariant every done in earliest_first[..at] {
+      any kept in spans { kept.first <= done.first and done.last <= kept.last }
+    }
+
+    // A span that lies within an earlier one adds no day, and would put the ends out of order.
+    if spans.last() is some(earlier) and span.last <= earlier.last { continue }
+    spans.push(span)
+  }
+
+  Timeline { spans }
+}
+
+internal fn Timeline.covers_any(self, first: Int, last: Int) -> Bool {
+  require first <= last
+
+  claim result == any day in first..=last { @covers(day) }
+
+  next = @spans.get(@spans.partition_point(span => span.last < first))
+  prove if next is some(span) { @covers(max(first, span.first)) }
+  next is some(span) and span.first <= last
+}
+
 // Walks back from `end` until a break is too long.
 fn latest_run(spans: [Span], end: DayNumber, longest_break: Size) -> Run {
   require spans.all(span => span.last <= end), spans.any(span => span.last == end)

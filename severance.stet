@@ -5,6 +5,7 @@ pub module
 import json { Json }
 import ./formula { Employee, Entitlement, Formula, Item }
 import ./money { Amount }
+import ./pay
 import ./refusal { Refusal }
 
 // The items in `exempt_items` share one allowance, and everything else is taxable.
@@ -133,6 +134,38 @@ pub proof fn weeks_with_no_job_are_ignored(a: Case, b: Case) {
   claim calculate(a).lines == calculate(b).lines
   claim calculate(a).total == calculate(b).total
   claim calculate(a).exempt == calculate(b).exempt and calculate(a).taxable == calculate(b).taxable
+
+  pay.worked_weeks_are_kept(a.employee.pay.weeks, periods)
+  pay.worked_weeks_are_kept(b.employee.pay.weeks, periods)
+  formula.same_work_earns_the_same(a.statutory, a.employee, b.employee)
+  if a.employer is some(own) {
+    formula.same_work_earns_the_same(own, a.employee, b.employee)
+  }
+
+  first = calculate(a)
+  second = calculate(b)
+  prove every item: Item {
+    first.statutory.amount(item) == second.statutory.amount(item)
+  }
+
+  prove every item: Item {
+    first.employer?.amount(item) == second.employer?.amount(item)
+  }
+
+  prove every item: Item { paid_for(first, item) == paid_for(second, item) }
+  lines_follow_from_amounts(first)
+  lines_follow_from_amounts(second)
+  prove first.lines[0] == second.lines[0]
+  prove first.lines[1] == second.lines[1]
+  prove first.lines[2] == second.lines[2]
+  prove first.lines == second.lines
+}
+
+proof fn lines_follow_from_amounts(offer: Offer) {
+  require offer.lines.map(line => line.item) == [:severance, :notice, :leave]
+
+  claim offer.lines.size == 3
+  claim every line in offer.lines { line.amount.units == paid_for(offer, line.item) }
 }
 
 // A tie is put down to the statute, since the employer's formula then adds nothing.

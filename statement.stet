@@ -73,6 +73,10 @@ fn Sheet.add_weeks_pay(edit self, weekly: WeeksPay, wanted: WeekCount, leave_wee
       @add("    Variable pay, week ending {week.ending}", cash(week.variable))
     }
 
+    for week in weekly.weeks_without_job {
+      @add("    No job in the week ending {week.ending}", "left out")
+    }
+
     if leave_weeks > 0 {
       @add("    Leave left out", leave_weeks.with_noun("week", "weeks"))
     }

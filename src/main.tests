@@ -44,6 +44,14 @@ test "weeks with no job are listed, and aren't averaged" with scenarios {
   expect_statement(each("empty_weeks_in_break", "mixed_weeks"))
 }
 
+test "--json lists the weeks with no job" with scenarios {
+  with_tool(() => {
+    offer = json.parse(run_command("--json", input: case_file("mixed_weeks.json")).stdout)
+    weeks = offer.at(each("statutory", "employer")).at("weeks_pay").at("weeks_without_job").items()
+    expect weeks.map(week => week.at("ending").text()) == ["2006-12-24", "2026-12-06"]
+  })
+}
+
 test "a case whose weeks are all leave or have no job is refused" with scenarios {
   with_tool(() => {
     message = "every pay week is leave or has no job, so supply weeks that were worked"
