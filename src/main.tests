@@ -52,12 +52,25 @@ test "--json lists the weeks with no job" with scenarios {
   })
 }
 
-test "a case whose weeks are all leave or have no job is refused" with scenarios {
+fn expect_refusal(name: Str, message: Str) {
   with_tool(() => {
-    message = "every pay week is leave or has no job, so supply weeks that were worked"
-    expect run_command("", input: case_file("no_week_worked.json"))
+    expect run_command(each("", "--json"), input: case_file("{name}.json"))
       == CommandResult { exit_code: 1, stderr: "severance: {message}\n" }
   })
+}
+
+test "a case whose weeks are all leave or have no job is refused" with scenarios {
+  message = "every pay week is leave or has no job, so supply weeks that were worked"
+  expect_refusal("no_week_worked", message)
+}
+
+test "a case with no pay is refused" with scenarios {
+  message = "no pay was supplied, so give a salary above zero or some pay weeks"
+  expect_refusal(each("no_pay", "zero_salary"), message)
+}
+
+test "a working week that paid nothing is accepted" with scenarios {
+  expect_statement("unpaid_week")
 }
 
 // Runs the example with one mistake in it, and returns the message.
