@@ -134,6 +134,11 @@ pub fn Formula.apply(self, employee: Employee) -> Entitlement fails Refusal {
     every week in result.weeks_pay.variable.weeks { week.had_job(employee.periods) }
   }
 
+  // A week is valued at nothing only if there are working weeks to show that it paid nothing.
+  claim if succeeds and result.weeks_pay.amount == 0 {
+    any week in employee.pay.weeks { week.was_worked(employee.periods) and week.variable == 0 }
+  }
+
   if employee.periods.first_where(period => period.from < employee.born) is some(early) {
     fail Refusal.period_starts_before_birth(early.from)
   }

@@ -296,7 +296,11 @@ pub fn Sample.case(self) -> Case {
 
 pub fn Sample.refusal(self) -> Refusal? {
   payslips = @person.payslips
-  if payslips.is_empty() or not model_payslips(@person, @law).is_empty() { return none }
+  if payslips.is_empty() {
+    return if @person.salary == 0 { :no_pay } else { none }
+  }
+
+  if not model_payslips(@person, @law).is_empty() { return none }
   if payslips.all(((_, is_leave)) => is_leave) { :only_leave_weeks } else { :no_working_weeks }
 }
 

@@ -12,6 +12,7 @@ pub type Refusal =
   | last_day_too_late
   | week_ends_after_last_day(Date)
   | weeks_overlap(Date, Date)
+  | no_pay
   | only_leave_weeks
   | no_working_weeks
   | repeated_band(Int)
@@ -27,6 +28,7 @@ Refusal is Shown {
       :last_day_too_late => "the last day must be before 9999-12-31"
       :week_ends_after_last_day(ending) => "the pay week ending {ending} runs past the last day"
       :weeks_overlap(earlier, later) => "the pay weeks ending {earlier} and {later} overlap"
+      :no_pay => "no pay was supplied, so give a salary above zero or some pay weeks"
       :only_leave_weeks => "every pay week is leave, so supply earlier weeks that were worked"
       :no_working_weeks => "every pay week is leave or has no job, so supply weeks that were worked"
       :repeated_band(age) => "two age bands start at {age}"
