@@ -6,7 +6,6 @@ SPEC.md names no country, so every rate, cap and limit is input. These choices a
 - **Should a weekend between two jobs end continuous service?** It does if `breaks` is left out, so
   a move from a Friday to a Monday can lose twenty years. The statement gives the new start, and
   doesn't mention the earlier periods. The alternative is to require `breaks`, or to list them.
-- **Is a case with no pay at all refused?** No. `"pay": {}` gives an offer of 0.00.
 
 ## Rules that must always hold
 1. I never get less than the statutory formula gives me.
@@ -26,6 +25,7 @@ SPEC.md names no country, so every rate, cap and limit is input. These choices a
 - A break that doesn't count moves the start later by its days, even where a leap day then costs a
   year.
 - A year below the lowest age band earns nothing. Two bands that start at one age are refused.
+- A case with neither a salary above zero nor any pay week is refused.
 - Pay weeks are taken as supplied: a missing week isn't a zero, and a working week of zero counts.
   Weeks that overlap or end after the last day are refused, even if they're leave or have no job.
 - A week has no job if no period covers any of its seven days. It's left out of the average, whatever

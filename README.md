@@ -33,7 +33,7 @@ Nothing may be negative, and an unknown field is refused. Part of a cent is roun
 |-|-|-|
 | `employee.born`, `.last_day` | the date of birth, and the last day of employment | required |
 | `employee.periods` | each has `from`, and `to` unless it runs through the last day | required |
-| `employee.pay.weekly_salary` | fixed pay for a week | 0 |
+| `employee.pay.weekly_salary` | fixed pay for a week. With no pay weeks, it must be above 0 | 0 |
 | `employee.pay.weeks` | each has `ending`, and may have `variable` pay and `is_leave` | none |
 | `employee.notice_weeks_worked` | notice that was already worked | 0 |
 | `employee.unused_leave_days`, `.days_per_week` | leave to pay out, and the working week | 0, 5 |
@@ -92,7 +92,7 @@ The proofs start at a `Case` and stop at its `Offer`. These hold for every offer
   that have come by the morning after the last day.
 - Leave weeks make no difference to a week's pay, which is the salary plus variable pay. Variable
   pay is the mean of the latest working weeks, each used once, rounded up. It's never below the
-  worst of them.
+  worst of them. A week's pay is 0.00 only if a working week paid nothing.
 - Weeks with no job make no difference to any amount that's offered. Each is listed once, oldest
   first, unless it's marked as leave, and no other week is listed.
 - Each year that counts earns the weeks of the band for the employee's age on the day it began, and
@@ -104,7 +104,7 @@ The proofs start at a `Case` and stop at its `Offer`. These hold for every offer
   working week. Rounding either of them adds less than a cent.
 
 It's also proved that `calculate` never panics, and which cases it refuses: those with one of the
-mistakes that NOTES.md lists in their periods, pay weeks or age bands, or a last day of 9999-12-31.
+mistakes that NOTES.md lists in their periods, pay or age bands, or a last day of 9999-12-31.
 The only other refusal is that a figure is too large. For a single sum of money that's proved to
 happen only beyond 64 bits, but that a whole case isn't refused as too large without cause is only
 tested.

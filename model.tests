@@ -349,6 +349,7 @@ test "a career with breaks earns the years that the model gives" (
       (current + latest_break, middle),
       (current + latest_break + middle + earlier_break, 2000),
     ],
+    salary: max(anyone.salary, 1),  // A case with no pay is refused.
     payslips: [],
   }
 

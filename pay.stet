@@ -54,7 +54,11 @@ spec fn is_oldest_first(weeks: [Week]) -> Bool {
 
 pub spec fn Pay.is_usable(self, periods: [Period], last_day: Date) -> Bool {
   has_good_dates(@weeks, last_day)
-    and (@weeks.is_empty() or any week in @weeks { week.was_worked(periods) })
+    and if @weeks.is_empty() {
+      @weekly_salary > 0
+    } else {
+      any week in @weeks { week.was_worked(periods) }
+    }
 }
 
 // Averages the latest `count` weeks that were worked, or all of them if there are fewer.
@@ -92,6 +96,7 @@ pub fn weeks_pay(pay: Pay, periods: [Period], last_day: Date, count: WeekCount) 
     succeeds or fails Refusal.too_large
   }
 
+  if pay.weekly_salary == 0 and pay.weeks.is_empty() { fail Refusal.no_pay }
   check_dates(pay.weeks, last_day)
   jobs = Timeline.new(periods, last_day)
   prove every week in pay.weeks { week.falls_in(jobs) == week.had_job(periods) }

@@ -21,6 +21,10 @@ test "a salary with no variable pay is a week's pay" {
   expect weeks_pay(Pay { weekly_salary: 500 }, one_long_job(), last_day(), 12).amount == 500
 }
 
+test "the smallest salary is enough to count as pay" {
+  expect weeks_pay(Pay { weekly_salary: 0.01 }, one_long_job(), last_day(), 12).amount == 0.01
+}
+
 test "the average reaches back past leave to earlier weeks" {
   weeks = [worked(2, 200), on_leave(1, 0), worked(3, 9000), worked(0, 100)]
   result = weeks_pay(Pay { weekly_salary: 500, weeks }, one_long_job(), last_day(), 2)
@@ -111,7 +115,9 @@ test "the average agrees with walking back through the payslips" (
 
   if weeks_taken > 0 {
     expect averaged(weeks, count).units == (cents_taken + weeks_taken - 1) / weeks_taken
-  } else if not weeks.is_empty() {
+  } else if weeks.is_empty() {
+    expect averaged(weeks, count) fails :no_pay
+  } else {
     expect averaged(weeks, count) fails :only_leave_weeks
   }
 }
