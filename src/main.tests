@@ -73,6 +73,10 @@ test "a working week that paid nothing is accepted" with scenarios {
   expect_statement("unpaid_week")
 }
 
+test "employment before a break that's too long is reported as left out" with scenarios {
+  expect_statement(each("weekend_move", "several_jobs_left_out"))
+}
+
 // Runs the example with one mistake in it, and returns the message.
 fn refusal_of(correct: Str, mistake: Str) -> Text {
   result = run_command("", input: example.replace(correct, mistake))
