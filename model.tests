@@ -134,6 +134,7 @@ pub data Working {
   start: Date,
   days_employed: Int,
   break_days: Int,
+  days_left_out: List<Int>,  // how many days ago each was, latest first
   counted_from: Date,
   years: Int,
   payslips: List<(Date, Int)>,    // the ones that are averaged, oldest first
@@ -175,6 +176,17 @@ fn model_days(person: Person, terms: Terms) -> (Int, Int) {
   }
 
   (employed, breaks)
+}
+
+// The days of work before continuous service. No job is more than 4,200 days before the added
+// years.
+fn model_days_left_out(person: Person, days_since_start: Int) -> List<Int> {
+  var days = List<Int>()
+  for ago in days_since_start..=person.added_days() + 4200 {
+    if person.had_job(ago) { days.push(ago) }
+  }
+
+  days
 }
 
 fn model_payslips(person: Person, terms: Terms) -> List<(Date, Int)> {
@@ -255,6 +267,7 @@ pub fn work_out(person: Person, terms: Terms) -> Working {
     start,
     days_employed,
     break_days,
+    days_left_out: model_days_left_out(person, days_employed + break_days),
     counted_from,
     years,
     payslips,

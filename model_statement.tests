@@ -1,5 +1,6 @@
 // Checks that every line of a statement has the figures that the model used. The model writes them
 // from plain integers, with none of the statement's own helpers.
+import ./helpers { days_after }
 import ./model { Cents, Person, Sample, Terms, Working, work_out }
 import ./statement
 
@@ -19,8 +20,15 @@ fn counted(figure: Str, unit: Str) -> Text {
 fn weeks(units: Int) -> Text { counted(number(units), "week") }
 fn whole(count: Int, unit: Str) -> Text { counted(count.with_commas(), unit) }
 
-fn service_lines(terms: Terms, work: Working) -> List<Text> {
+fn service_lines(person: Person, terms: Terms, work: Working) -> List<Text> {
   var lines: List<Text> = ["Continuous service"]
+  if work.days_left_out.first() is some(ago) {
+    through = days_after(person.last_day(), -ago)
+    lines.push("Left out: employment through {through} {whole(work.days_left_out.size, "day")}")
+    gap = whole(ago - work.days_employed - work.break_days, "day")
+    lines.push("Break that followed, over the limit of {whole(terms.longest_break, "day")} {gap}")
+  }
+
   lines.push(
     "Employed since {work.start}, overlaps counted once {whole(work.days_employed, "day")}"
   )
@@ -128,7 +136,7 @@ fn formula_lines(title: Str, person: Person, terms: Terms) -> List<Text> {
   work = work_out(person, terms)
   heading: List<Text> = ["", title]
   heading
-    + service_lines(terms, work)
+    + service_lines(person, terms, work)
     + pay_lines(person, terms, work)
     + severance_lines(terms, work)
     + notice_lines(person, terms, work)

@@ -11,6 +11,13 @@ pub data Period { from: Date, to: Date? = none }
 // A gap of up to `longest_days` between periods doesn't end continuous service.
 pub data BreakRule { longest_days: Size = 0, counts_as_service: Bool = false }
 
+// The employment that came before continuous service.
+pub data LeftOut {
+  through: Date,       // its last day
+  days_employed: Int,  // the days up to then that at least one period covers
+  break_days: Int,     // the length of the break that followed
+}
+
 pub data Service {
   start: Date,              // the first day of continuous service
   days_employed: Int,       // the days since then that at least one period covers
@@ -18,7 +25,10 @@ pub data Service {
   counted_from: Date,       // `start`, moved later by any break days that don't count
   years: Size,              // the whole years from `counted_from` through the last day
   year_starts: List<Date>,  // the day on which each of those really began, earliest first
+  left_out: LeftOut? = none,
 }
+
+const calendar_start: DayNumber = -719_528  // 0000-01-01
 
 // A period in day numbers, cut off at the last day.
 data Span { first: DayNumber, last: DayNumber } where first <= last
@@ -98,6 +108,27 @@ pub fn establish(periods: [Period], last_day: Date, rule: BreakRule) -> Service 
     every day in epoch_day(result.start) - rule.longest_days - 1..epoch_day(result.start) {
       not has_job(periods, day)
     }
+  }
+
+  // Every day of employment is either in continuous service or reported as left out, and never
+  // both.
+  claim if succeeds {
+    result.days_employed + (result.left_out?.days_employed else 0)
+      == days_with_job(periods, calendar_start, last + 1)
+  }
+
+  claim if succeeds {
+    every day in calendar_start..=last {
+      is_left_out = result.left_out is some(earlier) and day <= epoch_day(earlier.through)
+      if has_job(periods, day) { is_left_out != (day >= epoch_day(result.start)) }
+    }
+  }
+
+  // What's left out ends on a day of work, and the break that followed was over the limit.
+  claim if succeeds and result.left_out is some(earlier) {
+    has_job(periods, epoch_day(earlier.through))
+      and earlier.break_days == epoch_day(result.start) - epoch_day(earlier.through) - 1
+      and earlier.break_days > rule.longest_days
   }
 
   // The years are counted over the days of work, and the breaks too if the rule says so.

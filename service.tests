@@ -110,6 +110,7 @@ test "service agrees with ticking off days on a calendar" (
     }
   }
 
+  lost = worked.keys().filter(ago => ago > earliest)
   expect establish(periods, last_day, BreakRule { longest_days }) == Service {
     start: days_after(last_day, -earliest),
     days_employed: days,
@@ -117,5 +118,10 @@ test "service agrees with ticking off days on a calendar" (
     counted_from: days_after(last_day, 1 - days),
     years: 0,
     year_starts: [],
+    left_out: lost.min().map(ago => LeftOut {
+      through: days_after(last_day, -ago),
+      days_employed: lost.size,
+      break_days: ago - earliest - 1,
+    }),
   }
 }
