@@ -1,11 +1,10 @@
 # Notes
 
 ## Open questions
-SPEC.md names no country, so every rate, cap and limit is input. These choices are ours:
-
-- **Should a weekend between two jobs end continuous service?** It does if `breaks` is left out, so
-  a move from a Friday to a Monday can lose twenty years. The statement gives the new start, and
-  doesn't mention the earlier periods. The alternative is to require `breaks`, or to list them.
+- **Should a salaried case be refused if its only pay weeks have no job?** It is, as one with only
+  leave weeks is. Without those weeks it would get an offer on the salary, so rule 7 is taken to mean
+  that such a week can hold an offer up, but never changes an amount. The alternative is to make that
+  offer and list the weeks, though a wrong date could then cost all of the variable pay.
 
 ## Rules that must always hold
 1. I never get less than the statutory formula gives me.
@@ -15,10 +14,15 @@ SPEC.md names no country, so every rate, cap and limit is input. These choices a
 5. My taxable and exempt portions add up to my package, to the cent.
 6. No more of my package is called exempt than the tax rule allows.
 7. A week in which I had no job never changes my offer.
+8. Under each formula, every day on which I was employed, up to my last day, is either in my
+   continuous service or reported as left out, and never both.
 
 ## Other rules that a user would notice
 - A period that runs past the last day counts through the last day. One that starts after it or
   before birth, or ends before it starts, is refused. So is a case with no period on the last day.
+- Where continuous service leaves out earlier employment, the statement gives its last day, all its
+  days with overlaps counted once and gaps not counted, the formula's longest break, and the length
+  of the break that followed. Where nothing is left out, those lines don't appear.
 - Only whole years earn severance or notice. In a common year, February 29's anniversary is March 1.
 - A year earns the rate for the age on the day that it really began. Years are counted back from the
   last day, passing over any break that doesn't count.

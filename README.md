@@ -54,6 +54,9 @@ Nothing may be negative, and an unknown field is refused. Part of a cent is roun
 A working week is one that isn't marked as leave, and in which a period covers at least one day. The
 statement lists the weeks with no job, so that a wrong date gets noticed.
 
+Without `breaks`, even a weekend between two jobs ends continuous service. Under each formula, the
+statement says how much earlier employment was left out, and which break was over the limit.
+
 **A leap day in a break can cost a year.** A break that doesn't count as service moves the start later
 by its days. So one-year contracts from 2023-02-01 and 2024-03-01 count as service from 2023-03-02,
 which is a day short of two years.
@@ -77,7 +80,9 @@ fn explain_with_more_leave(source: [u8]) -> Text {
 ```
 
 For the figures behind that statement, `severance.calculate(case)` returns an `Offer`, which is also
-what `--json` prints. Under each formula, `weeks_pay.weeks_without_job` has the weeks with no job.
+what `--json` prints. Under each formula, `weeks_pay.weeks_without_job` has the weeks with no job, and
+`service.left_out` has the employment before continuous service: its last day as `through`, its
+`days_employed`, and the `break_days` that followed. If there was none, the JSON omits `left_out`.
 
 ## What's proved, and what's tested
 The proofs start at a `Case` and stop at its `Offer`. These hold for every offer that's made:
@@ -90,6 +95,9 @@ The proofs start at a `Case` and stop at its `Offer`. These hold for every offer
   to the latest break that's too long. Shorter breaks count only if the formula says so, and
   otherwise move the start later by their days. Years of service are the anniversaries of that start
   that have come by the morning after the last day.
+- Under each formula, every day of employment through the last day is either in continuous service
+  or counted as left out, and never both. What's left out has the right last day, and the right
+  length for the break that followed, which was over the formula's limit.
 - Leave weeks make no difference to a week's pay, which is the salary plus variable pay. Variable
   pay is the mean of the latest working weeks, each used once, rounded up. It's never below the
   worst of them. A week's pay is 0.00 only if a working week paid nothing.

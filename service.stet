@@ -187,7 +187,59 @@ pub fn establish(periods: [Period], last_day: Date, rule: BreakRule) -> Service 
     year_starts.push(began)
   }
 
-  Service { start, days_employed: run.days.size, break_days, counted_from, years, year_starts }
+  proof days_add_up(periods, spans, run.start, end + 1)
+  left_out = employment_before(spans, run.start)
+  Service {
+    start,
+    days_employed: run.days.size,
+    break_days,
+    counted_from,
+    years,
+    year_starts,
+    left_out,
+  }
+}
+
+fn employment_before(spans: [Span], start: DayNumber) -> LeftOut? {
+  require spans.all(span => span.first >= start or span.last < start)
+
+  claim (result?.days_employed else 0) == days_employed_in(spans, calendar_start, start)
+  claim every span in spans {
+    span.first >= start or result is some(left_out) and span.last <= epoch_day(left_out.through)
+  }
+
+  claim if result is some(left_out) {
+    is_employed(spans, epoch_day(left_out.through))
+      and left_out.break_days == start - epoch_day(left_out.through) - 1
+      and left_out.break_days >= 0
+  }
+
+  earlier = spans.filter(span => span.last < start)
+  through = try earlier.map(span => span.last).max()
+
+  // No break is longer than all the time that came before, so this run has every earlier day.
+  run = latest_run(earlier, through, through - calendar_start)
+  prove run.days.size == days_employed_in(spans, calendar_start, start) by {
+    prove every day in calendar_start..run.start { not is_employed(spans, day) }
+    prove every day in through + 1..start { not is_employed(spans, day) }
+    prove every day in run.start..through + 1 {
+      is_employed(spans, day) == is_employed(earlier, day)
+    }
+
+    count_same(
+      range_list(run.start, through + 1),
+      day => is_employed(spans, day),
+      day => is_employed(earlier, day),
+    )
+    range_list_join(calendar_start, run.start, start)
+    range_list_join(run.start, through + 1, start)
+  }
+
+  LeftOut {
+    through: Date.from_day_number(through),
+    days_employed: run.days.size,
+    break_days: start - through - 1,
+  }
 }
 
 // The first day of the `count` years that end with `last`.
@@ -378,4 +430,20 @@ proof fn work_then_break(spans: [Span], first: Int, until: Int, start: Int, afte
 
   range_list_join(first, until, after)
   range_list_join(until, start, after)
+}
+
+// The days of employment before `start`, and those from it on, are all that there are.
+proof fn days_add_up(periods: [Period], spans: [Span], start: Int, after: Int) {
+  require calendar_start <= start <= after
+  require every day in calendar_start..after { has_job(periods, day) == is_employed(spans, day) }
+
+  claim days_with_job(periods, calendar_start, after)
+    == days_employed_in(spans, calendar_start, start) + days_employed_in(spans, start, after)
+
+  count_same(
+    range_list(calendar_start, after),
+    day => has_job(periods, day),
+    day => is_employed(spans, day),
+  )
+  range_list_join(calendar_start, start, after)
 }

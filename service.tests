@@ -63,6 +63,16 @@ test "a contract that was to run longer counts through the last day" {
   expect (service.days_employed, service.years) == (365, 1)
 }
 
+test "the employment that's left out may reach across the whole calendar" {
+  periods = [
+    period("0000-01-01", "0000-01-01"),
+    period("9999-12-28", "9999-12-28"),
+    period("9999-12-30", "9999-12-30"),
+  ]
+  expect establish(periods, date("9999-12-30"), BreakRule {}).left_out
+    == LeftOut { through: date("9999-12-28"), days_employed: 2, break_days: 1 }
+}
+
 test "periods that make no sense are refused" {
   last_day = date("2026-12-31")
   rule = BreakRule { longest_days: 30 }

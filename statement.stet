@@ -55,6 +55,12 @@ fn Sheet.add_formula(edit self, title: Str, terms: Formula, employee: Employee, 
 
 fn Sheet.add_service(edit self, served: Service, rule: BreakRule) {
   @add("Continuous service")
+  if served.left_out is some(earlier) {
+    limit = days(rule.longest_days)
+    @add("  Left out: employment through {earlier.through}", days(earlier.days_employed))
+    @add("  Break that followed, over the limit of {limit}", days(earlier.break_days))
+  }
+
   @add("  Employed since {served.start}, overlaps counted once", days(served.days_employed))
   if served.break_days > 0 {
     treatment = if rule.counts_as_service { "counted" } else { "not counted" }

@@ -77,6 +77,16 @@ test "employment before a break that's too long is reported as left out" with sc
   expect_statement(each("weekend_move", "several_jobs_left_out"))
 }
 
+test "--json has the employment that was left out, if there is any" with scenarios {
+  with_tool(() => {
+    offer = json.parse(run_command("--json", input: case_file("weekend_move.json")).stdout)
+    expect offer.at("statutory").at("service").at("left_out").opt_text() is none
+    left_out = offer.at("employer").at("service").at("left_out")
+    expect left_out.at("through").text() == "2025-06-27"
+    expect (left_out.at("days_employed").int(), left_out.at("break_days").int()) == (7481, 2)
+  })
+}
+
 // Runs the example with one mistake in it, and returns the message.
 fn refusal_of(correct: Str, mistake: Str) -> Text {
   result = run_command("", input: example.replace(correct, mistake))
