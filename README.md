@@ -120,10 +120,11 @@ tested.
 These are only tested:
 - **The statement.** On generated cases, every line is compared with a separate, slow model, which
   also checks the offer's amounts. Its people serve up to 51 years, and may work part days. The
-  layout of the columns is checked on the example alone.
+  layout of the columns is checked on the example and the cases in src/cases/ alone.
 - **JSON.** Each field's name, default and range, and that `--json` prints the whole offer.
 - **The package.** Another project can add the library and call it.
-- **The command.** Which mistake a refusal names, each exit code, and a 9,999-year career.
+- **The command.** Which mistake a refusal names, each exit code, and two 9,999-year careers, one
+  unbroken and one with a break in every month.
 
 These are checked at run time: the range of each field as a case is read, and that each figure fits
 in 64 bits.

@@ -25,3 +25,26 @@ awk 'BEGIN {
 grep -q '^Package  *1,000,000.00$' out
 "$PROGRAM" --json case.json > out
 grep -qF '"taxable": 970000.00' out
+
+# The same span of years, with one day's job in each month and a payslip for most weeks between them.
+awk 'BEGIN {
+  printf "{\"employee\": {\"born\": \"0000-01-01\", \"last_day\": \"9998-12-31\", \"periods\": ["
+  for (year = 9998; year >= 0; year--) for (month = 1; month <= 12; month++) {
+    printf "{\"from\": \"%04d-%02d-01\", \"to\": \"%04d-%02d-01\"},\n", year, month, year, month
+  }
+  printf "{\"from\": \"9998-12-31\"}], \"pay\": {\"weeks\": ["
+  for (year = 9998; year >= 0; year--) for (month = 1; month <= 12; month++) {
+    printf "{\"ending\": \"%04d-%02d-07\", \"variable\": 100},\n", year, month
+    printf "{\"ending\": \"%04d-%02d-14\"},\n", year, month
+    printf "{\"ending\": \"%04d-%02d-21\", \"variable\": 900},\n", year, month
+  }
+  printf "{\"ending\": \"9998-12-31\", \"variable\": 100}]}},"
+  printf "\"statutory\": {\"averaging_weeks\": 1000000, \"severance\": {\"bands\": []},"
+  printf "\"notice\": {\"min_weeks\": 1}}, \"tax\": {\"exempt_limit\": 0}}"
+}' > case.json
+
+# Each of the 119,988 months has a day that's left out, a working week and two weeks with no job.
+"$PROGRAM" case.json > out
+grep -q '^  Left out: employment through 9998-12-01  *119,988 days$' out
+[ "$(grep -c '^    No job in the week' out)" = 239976 ]
+grep -q '^Package  *100.00$' out

@@ -14,7 +14,7 @@ import acme/severance { Case, TaxRule }
 import acme/severance/formula { Employee, Formula }
 import acme/severance/money { Amount }
 import acme/severance/notice
-import acme/severance/pay { Pay }
+import acme/severance/pay { Pay, Week }
 import acme/severance/refusal { Refusal }
 import acme/severance/scale { Band, Scale }
 import acme/severance/service { Period }
@@ -46,6 +46,16 @@ fn main() {
   var case = ten_years_on(900)
   Console.print("{severance.calculate(case).total}")
 
+  earlier = Date { year: 2016, month: 1, day: 1 }
+  case.employee.periods.push(Period { from: earlier, to: earlier })
+  case.employee.pay.weeks = [
+    Week { ending: Date { year: 2016, month: 6, day: 5 } },
+    Week { ending: case.employee.last_day },
+  ]
+  due = severance.calculate(case).statutory
+  for week in due.weeks_pay.weeks_without_job { Console.print("no job {week.ending}") }
+  if due.service.left_out is some(left_out) { Console.print("left out {left_out.through}") }
+
   case.employee.periods = []
   _ = severance.calculate(case) catch Refusal(reason) { Console.print("{reason}") }
 }
@@ -55,5 +65,7 @@ stet run > out
 {
   cat "$project/examples/redundancy.txt"
   echo 12600.00
+  echo no job 2016-06-05
+  echo left out 2016-01-01
   echo no employment period includes the last day
 } | diff - out
