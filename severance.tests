@@ -180,3 +180,10 @@ test "a field that's left out has the default that README.md gives" {
   expect case.employer is none
   expect case.tax.exempt_items == [:severance]
 }
+
+test "an offer that was saved without weeks_without_job and left_out can still be read" {
+  offer = calculate(sample_case())
+  saved = json.encode(offer).replace(`,"weeks_without_job":[]`, "")
+  expect not saved.contains("weeks_without_job") and not saved.contains("left_out")
+  expect json.decode<Offer>(saved) == offer
+}
