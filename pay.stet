@@ -99,6 +99,8 @@ pub fn weeks_pay(pay: Pay, periods: [Period], last_day: Date, count: WeekCount) 
   if pay.weekly_salary == 0 and pay.weeks.is_empty() { fail Refusal.no_pay }
   check_dates(pay.weeks, last_day)
   jobs = Timeline.new(periods, last_day)
+
+  // The timeline gives the same answer for each week as a search of the periods would.
   prove every week in pay.weeks { week.falls_in(jobs) == week.had_job(periods) }
   worked = pay.weeks.filter(week => not week.is_leave and week.falls_in(jobs))
   prove worked == pay.weeks.filter(week => week.was_worked(periods)) by {
@@ -117,7 +119,7 @@ pub fn weeks_pay(pay: Pay, periods: [Period], last_day: Date, count: WeekCount) 
     fail if without_job.is_empty() { Refusal.only_leave_weeks } else { Refusal.no_working_weeks }
   }
 
-  // Weeks that passed `check_dates` end on different days, so `average` repeats none.
+  // Weeks that passed `check_dates` end on different days, so neither list repeats one.
   prove worked.all_distinct(week => week.ending)
   prove without_job.all_distinct(week => week.ending)
   variable = average(worked, count)

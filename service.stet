@@ -165,6 +165,7 @@ pub fn establish(periods: [Period], last_day: Date, rule: BreakRule) -> Service 
 
   var year_starts = List<Date>()
   for at in 0..years {
+    // There's a start for each year so far, and each is as far back as its year reaches.
     invariant year_starts.size == at
     invariant every done, day in year_starts {
       start <= day
@@ -219,12 +220,11 @@ fn employment_before(spans: [Span], start: DayNumber) -> LeftOut? {
 
   // No break is longer than all the time that came before, so this run has every earlier day.
   run = latest_run(earlier, through, through - calendar_start)
+
+  // Before `start` there's no work on either side of the run, and within it only `earlier` has any.
   prove run.days.size == days_employed_in(spans, calendar_start, start) by {
     prove every day in calendar_start..run.start { not is_employed(spans, day) }
     prove every day in through + 1..start { not is_employed(spans, day) }
-    prove every day in run.start..through + 1 {
-      is_employed(spans, day) == is_employed(earlier, day)
-    }
 
     count_same(
       range_list(run.start, through + 1),
@@ -351,7 +351,7 @@ internal fn Timeline.new(periods: [Period], last_day: Date) -> Timeline fails Re
   earliest_first = periods.map(period => span_of(period, end)).sorted_by(span => span.first)
   var spans = List<Span>()
   for at, span in earliest_first {
-    invariant are_in_order(spans)
+    // The spans that are kept cover the same days as all those that have been passed.
     invariant every kept in spans { earliest_first[..at].has(kept) }
     invariant every done in earliest_first[..at] {
       any kept in spans { kept.first <= done.first and done.last <= kept.last }
@@ -371,6 +371,8 @@ internal fn Timeline.covers_any(self, first: Int, last: Int) -> Bool {
   claim result == any day in first..=last { @covers(day) }
 
   next = @spans.get(@spans.partition_point(span => span.last < first))
+
+  // If that span starts in time, the later of the two first days is in both.
   prove if next is some(span) { @covers(max(first, span.first)) }
   next is some(span) and span.first <= last
 }
@@ -439,11 +441,4 @@ proof fn days_add_up(periods: [Period], spans: [Span], start: Int, after: Int) {
 
   claim days_with_job(periods, calendar_start, after)
     == days_employed_in(spans, calendar_start, start) + days_employed_in(spans, start, after)
-
-  count_same(
-    range_list(calendar_start, after),
-    day => has_job(periods, day),
-    day => is_employed(spans, day),
-  )
-  range_list_join(calendar_start, start, after)
 }

@@ -142,26 +142,17 @@ pub proof fn weeks_with_no_job_are_ignored(a: Case, b: Case) {
     formula.same_work_earns_the_same(own, a.employee, b.employee)
   }
 
+  // Both formulas give the same amounts for the two cases, and those settle each line.
   first = calculate(a)
   second = calculate(b)
-  prove every item: Item {
-    first.statutory.amount(item) == second.statutory.amount(item)
-  }
-
-  prove every item: Item {
-    first.employer?.amount(item) == second.employer?.amount(item)
-  }
-
   prove every item: Item { paid_for(first, item) == paid_for(second, item) }
-  lines_follow_from_amounts(first)
-  lines_follow_from_amounts(second)
-  prove first.lines[0] == second.lines[0]
-  prove first.lines[1] == second.lines[1]
-  prove first.lines[2] == second.lines[2]
+  each_item_has_one_line(first)
+  each_item_has_one_line(second)
+  prove every at in 0..3 { first.lines[at] == second.lines[at] }
   prove first.lines == second.lines
 }
 
-proof fn lines_follow_from_amounts(offer: Offer) {
+proof fn each_item_has_one_line(offer: Offer) {
   require offer.lines.map(line => line.item) == [:severance, :notice, :leave]
 
   claim offer.lines.size == 3
