@@ -146,6 +146,14 @@ pub fn Formula.apply(self, employee: Employee) -> Entitlement fails Refusal {
   served = service.establish(employee.periods, employee.last_day, @breaks)
   prove employee.born <= served.start
   ages = served.year_starts.map(began => service.age_on(employee.born, began))
+
+  // The day on which a year began is the day of work that `had_job_at` asks for.
+  prove if not @breaks.counts_as_service {
+    every began in served.year_starts {
+      employee.had_job_at(service.anniversaries_by(employee.born, began))
+    }
+  }
+
   prove if not @breaks.counts_as_service {
     every age in ages { employee.had_job_at(age) }
   }
