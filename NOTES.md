@@ -2,9 +2,9 @@
 
 ## Open questions
 - **Should a salaried case be refused if its only pay weeks have no job?** It is, as one with only
-  leave weeks is. Without those weeks it would get an offer on the salary, so rule 7 is taken to mean
-  that such a week can hold an offer up, but never changes an amount. The alternative is to make that
-  offer and list the weeks, though a wrong date could then cost all of the variable pay.
+  leave weeks is. Without those weeks it would get an offer on the salary, so rule 7 is taken to
+  mean that such a week can hold an offer up, but never changes an amount. The alternative is to
+  make that offer and list the weeks, though a wrong date could then cost all of the variable pay.
 
 ## Rules that must always hold
 1. I never get less than the statutory formula gives me.
@@ -32,13 +32,14 @@
 - A case with neither a salary above zero nor any pay week is refused.
 - Pay weeks are taken as supplied: a missing week isn't a zero, and a working week of zero counts.
   Weeks that overlap or end after the last day are refused, even if they're leave or have no job.
-- A week has no job if no period covers any of its seven days. It's left out of the average, whatever
-  it paid, and earlier working weeks take its place. One covered day is enough for a week to count in
-  full, even in a period from before continuous service.
-- A well-paid leave week is left out too, so a commission that arrived during leave doesn't raise the
-  average. To count it, don't mark that week as leave.
+- A week has no job if no period covers any of its seven days. It's left out of the average,
+  whatever it paid, and earlier working weeks take its place. One covered day is enough for a week
+  to count in full, even in a period from before continuous service.
+- A well-paid leave week is left out too, so a commission that arrived during leave doesn't raise
+  the average. To count it, don't mark that week as leave.
 - If there are too few working weeks, those that were supplied are averaged, and the statement says
-  so. If weeks were supplied and each is leave or has no job, the case is refused, even with a salary.
+  so. If weeks were supplied and each is leave or has no job, the case is refused, even with a
+  salary.
 - The statement's "Leave left out" counts every leave week that was supplied, however old, with or
   without a job. Before it, every other week with no job is listed, however old, oldest first.
 - The cap on a week's pay applies to severance only. Notice and leave are paid at the full rate.

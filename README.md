@@ -57,9 +57,9 @@ statement lists the weeks with no job, so that a wrong date gets noticed.
 Without `breaks`, even a weekend between two jobs ends continuous service. Under each formula, the
 statement says how much earlier employment was left out, and which break was over the limit.
 
-**A leap day in a break can cost a year.** A break that doesn't count as service moves the start later
-by its days. So one-year contracts from 2023-02-01 and 2024-03-01 count as service from 2023-03-02,
-which is a day short of two years.
+**A leap day in a break can cost a year.** A break that doesn't count as service moves the start
+later by its days. So one-year contracts from 2023-02-01 and 2024-03-01 count as service from
+2023-03-02, which is a day short of two years.
 
 [NOTES.md](NOTES.md) has the finer rules.
 
@@ -80,8 +80,8 @@ fn explain_with_more_leave(source: [u8]) -> Text {
 ```
 
 For the figures behind that statement, `severance.calculate(case)` returns an `Offer`, which is also
-what `--json` prints. Under each formula, `weeks_pay.weeks_without_job` has the weeks with no job, and
-`service.left_out` has the employment before continuous service: its last day as `through`, its
+what `--json` prints. Under each formula, `weeks_pay.weeks_without_job` has the weeks with no job,
+and `service.left_out` has the employment before continuous service: its last day as `through`, its
 `days_employed`, and the `break_days` that followed. If there was none, the JSON omits `left_out`.
 
 ## What's proved, and what's tested
