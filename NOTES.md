@@ -1,10 +1,10 @@
 # Notes
 
 ## Open questions
-- **Should a salaried case be refused if its only pay weeks have no job?** It is, as one with only
-  leave weeks is. Without those weeks it would get an offer on the salary, so rule 7 is taken to
-  mean that such a week can hold an offer up, but never changes an amount. The alternative is to
-  make that offer and list the weeks, though a wrong date could then cost all of the variable pay.
+- **Should a pay week that's marked `is_leave` take its days out of a bonus's average?** It doesn't:
+  only `leave` does, as in the ticket's case that divides 790.00 by 79 days. So if a bonus was
+  reduced for leave that's only marked on pay weeks, its average comes out low, which is against the
+  spirit of rule 3. README.md says to give such leave in `leave` as well.
 
 ## Rules that must always hold
 1. I never get less than the statutory formula gives me.
@@ -13,9 +13,13 @@
 4. Each year of my service earns the weeks for my age in that year, and only a cap takes any away.
 5. My taxable and exempt portions add up to my package, to the cent.
 6. No more of my package is called exempt than the tax rule allows.
-7. A week in which I had no job never changes my offer.
+7. A week in which I had no job never changes an amount that I'm offered.
 8. Under each formula, every day on which I was employed, up to my last day, is either in my
    continuous service or reported as left out, and never both.
+9. If my payslips paid the same amount for each earning day, my average variable pay is exactly
+   seven times that, however payroll cut them and whatever leave I took.
+10. No day is averaged twice, and no payslip's share is more than it paid.
+11. A payslip or bonus with no earning day never changes an amount that I'm offered.
 
 ## Other rules that a user would notice
 - A period that runs past the last day counts through the last day. One that starts after it or
@@ -29,21 +33,35 @@
 - A break that doesn't count moves the start later by its days, even where a leap day then costs a
   year.
 - A year below the lowest age band earns nothing. Two bands that start at one age are refused.
-- A case with neither a salary above zero nor any pay week is refused.
+- A case with no salary above zero, pay week or payslip is refused, even if it has bonuses. So is
+  one with two salaries above zero, or with both pay weeks and payslips. An empty list is none.
+- Leave, a payslip or a bonus that ends before it starts is refused. So is a bonus that covers under
+  84 calendar days, even under a formula that ignores bonuses.
 - Pay weeks are taken as supplied: a missing week isn't a zero, and a working week of zero counts.
   Weeks that overlap or end after the last day are refused, even if they're leave or have no job.
 - A week has no job if no period covers any of its seven days. It's left out of the average,
   whatever it paid, and earlier working weeks take its place. One covered day is enough for a week
   to count in full, even in a period from before continuous service.
+- A pay week that any `leave` touches counts as marked leave, even if that day had no job.
 - A well-paid leave week is left out too, so a commission that arrived during leave doesn't raise
-  the average. To count it, don't mark that week as leave.
+  the average. To count it, don't mark that week as leave or give `leave` that touches it.
 - If there are too few working weeks, those that were supplied are averaged, and the statement says
   so. If weeks were supplied and each is leave or has no job, the case is refused, even with a
   salary.
 - The statement's "Leave left out" counts every leave week that was supplied, however old, with or
   without a job. Before it, every other week with no job is listed, however old, oldest first.
+- Payslips are taken as supplied: a day that none covers isn't a zero, and a payslip of zero counts.
+  An earning day may be in a period from before continuous service.
+- Payslips that overlap are refused, even where they have no earning day. If payslips were supplied
+  and none has an earning day, the case is refused, even with a salary.
+- The statement lists payslips oldest first: those with a day taken, and every one with no earning
+  day, however old. "Leave left out" is the days of employment on leave within those, and "Supplied:
+  only" follows if days fell short.
+- Bonuses are listed by `from`, with ties as supplied, and their average only if one counted. A
+  bonus of zero counts, and adds its days. A formula that ignores supplied bonuses says so instead.
 - The cap on a week's pay applies to severance only. Notice and leave are paid at the full rate.
 - Notice that was worked beyond what's due isn't deducted from anything.
 - The formulas are compared item by item, so generous severance can't make up for short notice.
 - If the two formulas tie on an item, the statement credits the statutory one.
 - A figure that doesn't fit in 64 bits is refused, even if a cap would have brought it down.
+  With payslips, 7 x `averaging_weeks` is such a figure.
