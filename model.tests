@@ -34,8 +34,8 @@ pub data Person {
   earlier_jobs: Jobs,  // how long ago each ended, and how long it lasted
   added_years: Some,   // moves all of that back, and lengthens the current job to match
   salary: Cents,
-  payslips: List<(Cents, Bool)>,  // variable pay and whether it was leave, latest first
-  days_since_payslip: Few,
+  pay_weeks: List<(Cents, Bool)>,  // variable pay and whether it was leave, latest first
+  days_since_pay_week: Few,
   step: Step,
   notice_worked: Few,
   leave_days: Some,
@@ -72,7 +72,7 @@ fn Person.current_job(self) -> Int {
 }
 
 fn Person.week_ending(self, weeks_ago: Int) -> Date {
-  days_after(@last_day(), -@days_since_payslip - 7 * weeks_ago)
+  days_after(@last_day(), -@days_since_pay_week - 7 * weeks_ago)
 }
 
 pub fn Person.working_week(self) -> Int { (7 - @days_off) * 10_000 - @part_day_off }
@@ -90,7 +90,7 @@ fn Person.employee(self) -> Employee {
   }
 
   var weeks = List<Week>()
-  for ago, (cents, is_leave) in @payslips {
+  for ago, (cents, is_leave) in @pay_weeks {
     weeks.push(Week { ending: @week_ending(ago), variable: Money.units(cents), is_leave })
   }
 
@@ -137,7 +137,7 @@ pub data Working {
   days_left_out: List<Int>,  // how many days ago each was, latest first
   counted_from: Date,
   years: Int,
-  payslips: List<(Date, Int)>,    // the ones that are averaged, oldest first
+  pay_weeks: List<(Date, Int)>,   // the ones that are averaged, oldest first
   weeks_without_job: List<Date>,  // oldest first
   variable_total: Int,
   variable_mean: Int,
@@ -158,7 +158,7 @@ fn Person.had_job(self, days_ago: Int) -> Bool {
 }
 
 fn Person.had_job_in_week(self, weeks_ago: Int) -> Bool {
-  [0, 1, 2, 3, 4, 5, 6].any(day => @had_job(@days_since_payslip + 7 * weeks_ago + day))
+  [0, 1, 2, 3, 4, 5, 6].any(day => @had_job(@days_since_pay_week + 7 * weeks_ago + day))
 }
 
 // The days of work and of breaks in continuous service.
@@ -189,9 +189,9 @@ fn model_days_left_out(person: Person, days_since_start: Int) -> List<Int> {
   days
 }
 
-fn model_payslips(person: Person, terms: Terms) -> List<(Date, Int)> {
+fn model_weeks(person: Person, terms: Terms) -> List<(Date, Int)> {
   var used = List<(Date, Int)>()
-  for ago, (cents, is_leave) in person.payslips {
+  for ago, (cents, is_leave) in person.pay_weeks {
     if not is_leave and person.had_job_in_week(ago) and used.size <= terms.extra_averaging_weeks {
       used.insert(0, (person.week_ending(ago), cents))
     }
@@ -202,7 +202,7 @@ fn model_payslips(person: Person, terms: Terms) -> List<(Date, Int)> {
 
 fn model_weeks_without_job(person: Person) -> List<Date> {
   var endings = List<Date>()
-  for ago, (_, is_leave) in person.payslips {
+  for ago, (_, is_leave) in person.pay_weeks {
     if not is_leave and not person.had_job_in_week(ago) {
       endings.insert(0, person.week_ending(ago))
     }
@@ -248,9 +248,9 @@ pub fn work_out(person: Person, terms: Terms) -> Working {
   counted_from = if terms.breaks_count { start } else { days_after(gone, -days_employed) }
   years = anniversaries(counted_from, gone)
 
-  payslips = model_payslips(person, terms)
-  variable_total = payslips.sum(((_, cents)) => cents)
-  variable_mean = if payslips.is_empty() { 0 } else { variable_total.ceil_div(payslips.size) }
+  pay_weeks = model_weeks(person, terms)
+  variable_total = pay_weeks.sum(((_, cents)) => cents)
+  variable_mean = if pay_weeks.is_empty() { 0 } else { variable_total.ceil_div(pay_weeks.size) }
   weekly = person.salary + variable_mean
 
   step = terms.step.units
@@ -270,7 +270,7 @@ pub fn work_out(person: Person, terms: Terms) -> Working {
     days_left_out: model_days_left_out(person, days_employed + break_days),
     counted_from,
     years,
-    payslips,
+    pay_weeks,
     weeks_without_job: model_weeks_without_job(person),
     variable_total,
     variable_mean,
@@ -308,13 +308,13 @@ pub fn Sample.case(self) -> Case {
 }
 
 pub fn Sample.refusal(self) -> Refusal? {
-  payslips = @person.payslips
-  if payslips.is_empty() {
+  pay_weeks = @person.pay_weeks
+  if pay_weeks.is_empty() {
     return if @person.salary == 0 { :no_pay } else { none }
   }
 
-  if not model_payslips(@person, @law).is_empty() { return none }
-  if payslips.all(((_, is_leave)) => is_leave) { :only_leave_weeks } else { :no_working_weeks }
+  if not model_weeks(@person, @law).is_empty() { return none }
+  if pay_weeks.all(((_, is_leave)) => is_leave) { :only_leave_weeks } else { :no_working_weeks }
 }
 
 // What's paid for each item.
@@ -363,7 +363,7 @@ test "a career with breaks earns the years that the model gives" (
       (current + latest_break + middle + earlier_break, 2000),
     ],
     salary: max(anyone.salary, 1),  // A case with no pay is refused.
-    payslips: [],
+    pay_weeks: [],
   }
 
   terms = Terms { ..any_terms, longest_break: 2000, minimum_years: 0, max_years: none }

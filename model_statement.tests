@@ -42,16 +42,16 @@ fn service_lines(person: Person, terms: Terms, work: Working) -> List<Text> {
 
 fn pay_lines(person: Person, terms: Terms, work: Working) -> List<Text> {
   var lines: List<Text> = ["A week's pay", "Salary {cash(person.salary)}"]
-  for (ending, cents) in work.payslips {
+  for (ending, cents) in work.pay_weeks {
     lines.push("Variable pay, week ending {ending} {cash(cents)}")
   }
 
   for ending in work.weeks_without_job { lines.push("No job in the week ending {ending} left out") }
 
-  leave = person.payslips.count(((_, is_leave)) => is_leave)
+  leave = person.pay_weeks.count(((_, is_leave)) => is_leave)
   if leave > 0 { lines.push("Leave left out {whole(leave, "week")}") }
 
-  used = work.payslips.size
+  used = work.pay_weeks.size
   wanted = 1 + terms.extra_averaging_weeks
   if 0 < used < wanted {
     lines.push("Supplied: only {used} of {wanted} working weeks")
@@ -189,7 +189,7 @@ type FewDays = Int where 0 <= it <= 20
 test "a statement for short jobs with breaks has the figures that were used" (
   sample: Sample,
   days: [FewDays; 6],
-  payslips: [(Cents, Bool); 12],
+  pay_weeks: [(Cents, Bool); 12],
   longest_break: FewDays,
 ) {
   [current, latest_break, middle, earlier_break, earliest, extra] = days
@@ -204,7 +204,7 @@ test "a statement for short jobs with breaks has the figures that were used" (
       (middle_ended, middle),
       (middle_ended + extra, extra),
     ],
-    payslips: copy payslips[..],
+    pay_weeks: copy pay_weeks[..],
   }
 
   expect_model_statement(Sample { ..sample, person, law: Terms { ..sample.law, longest_break } })

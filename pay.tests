@@ -99,12 +99,12 @@ test "weeks with no job are checked like any others, and can't stand in for work
 
 type FewWeeks = Int where 1 <= it <= 5
 
-test "the average agrees with walking back through the payslips" (
-  payslips: List<(u32, Bool)>,
+test "the average agrees with walking back through the pay weeks" (
+  latest_first: List<(u32, Bool)>,
   count: FewWeeks,
 ) {
   var weeks = List<Week>(), cents_taken = 0, weeks_taken = 0
-  for weeks_ago, (cents, is_leave) in payslips {
+  for weeks_ago, (cents, is_leave) in latest_first {
     // This puts the weeks out of order.
     weeks.insert(weeks.size / 2, Week { ..worked(weeks_ago, Money.units(cents)), is_leave })
     if not is_leave and weeks_taken < count {

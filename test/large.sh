@@ -1,5 +1,5 @@
 #!/bin/sh
-# Runs the longest career that the calendar allows, with a period and a payslip for most weeks of it
+# Runs the longest career that the calendar allows, with a period and pay for most weeks of it
 # and a band for every age.
 set -eu
 
@@ -26,7 +26,7 @@ grep -q '^Package  *1,000,000.00$' out
 "$PROGRAM" --json case.json > out
 grep -qF '"taxable": 970000.00' out
 
-# The same years, with one day's job in each month and a payslip for most weeks.
+# The same years, with one day's job in each month and pay for most weeks.
 awk 'BEGIN {
   printf "{\"employee\": {\"born\": \"0000-01-01\", \"last_day\": \"9998-12-31\", \"periods\": ["
   for (year = 9998; year >= 0; year--) for (month = 1; month <= 12; month++) {
