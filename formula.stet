@@ -173,7 +173,7 @@ pub fn Formula.apply(self, employee: Employee) -> Entitlement fails Refusal {
 
 // Of the pay weeks, only those that were worked affect an amount.
 internal proof fn same_work_earns_the_same(terms: Formula, a: Employee, b: Employee) {
-  require b == Employee { ..a, pay: b.pay }, a.pay.weekly_salary == b.pay.weekly_salary
+  require b == Employee { ..a, pay: b.pay }, b.pay == Pay { ..a.pay, weeks: b.pay.weeks }
   require a.pay.weeks.filter(week => week.was_worked(a.periods))
     == b.pay.weeks.filter(week => week.was_worked(a.periods))
   require terms.apply(a) succeeds, terms.apply(b) succeeds

@@ -26,6 +26,13 @@ pub table Step | units: Int {
   third        | 3333
 }
 
+// What a salary is for, and how many of those make a year.
+pub table Basis | per_year: Int {
+  week          | 52
+  month         | 12
+  year          | 1
+}
+
 pub data Person {
   leaves_after: Few,  // days from February 25, so that leap days turn up
   born_after: Days,
@@ -34,6 +41,7 @@ pub data Person {
   earlier_jobs: Jobs,  // how long ago each ended, and how long it lasted
   added_years: Some,   // moves all of that back, and lengthens the current job to match
   salary: Cents,
+  basis: Basis,
   pay_weeks: List<(Cents, Bool)>,  // variable pay and whether it was leave, latest first
   days_since_pay_week: Few,
   step: Step,
@@ -81,6 +89,24 @@ fn Step.times(self, count: Int) -> Fraction { Fraction.units(count * @units) }
 
 fn Terms.band_age(self, band: Int) -> Int { 58 - band - @band_gaps[..band + 1].sum() }
 
+fn Person.salary_for(self, basis: Basis) -> Money {
+  Money.units(if basis == @basis { @salary } else { 0 })
+}
+
+fn Person.pay(self) -> Pay {
+  var weeks = List<Week>()
+  for ago, (cents, is_leave) in @pay_weeks {
+    weeks.push(Week { ending: @week_ending(ago), variable: Money.units(cents), is_leave })
+  }
+
+  Pay {
+    weekly_salary: @salary_for(:week),
+    monthly_salary: @salary_for(:month),
+    annual_salary: @salary_for(:year),
+    weeks,
+  }
+}
+
 fn Person.employee(self) -> Employee {
   last_day = @last_day()
   var periods: List<Period> = [Period { from: days_after(last_day, -@current_job()) }]
@@ -89,16 +115,11 @@ fn Person.employee(self) -> Employee {
     periods.push(Period { from: days_after(to, -length), to })
   }
 
-  var weeks = List<Week>()
-  for ago, (cents, is_leave) in @pay_weeks {
-    weeks.push(Week { ending: @week_ending(ago), variable: Money.units(cents), is_leave })
-  }
-
   Employee {
     born: @born(),
     last_day,
     periods,
-    pay: Pay { weekly_salary: Money.units(@salary), weeks },
+    pay: @pay(),
     notice_weeks_worked: @step.times(@notice_worked),
     unused_leave_days: @step.times(@leave_days),
     days_per_week: Fraction.units(@working_week()),
@@ -137,6 +158,7 @@ pub data Working {
   days_left_out: List<Int>,  // how many days ago each was, latest first
   counted_from: Date,
   years: Int,
+  salary: Int,
   pay_weeks: List<(Date, Int)>,   // the ones that are averaged, oldest first
   weeks_without_job: List<Date>,  // oldest first
   variable_total: Int,
@@ -251,7 +273,8 @@ pub fn work_out(person: Person, terms: Terms) -> Working {
   pay_weeks = model_weeks(person, terms)
   variable_total = pay_weeks.sum(((_, cents)) => cents)
   variable_mean = if pay_weeks.is_empty() { 0 } else { variable_total.ceil_div(pay_weeks.size) }
-  weekly = person.salary + variable_mean
+  salary = (person.salary * person.basis.per_year).ceil_div(52)
+  weekly = salary + variable_mean
 
   step = terms.step.units
   awards = model_awards(terms, years, model_ages(person, terms, days_employed + break_days))
@@ -270,6 +293,7 @@ pub fn work_out(person: Person, terms: Terms) -> Working {
     days_left_out: model_days_left_out(person, days_employed + break_days),
     counted_from,
     years,
+    salary,
     pay_weeks,
     weeks_without_job: model_weeks_without_job(person),
     variable_total,

@@ -40,8 +40,16 @@ fn service_lines(person: Person, terms: Terms, work: Working) -> List<Text> {
   lines + ["Whole years from {work.counted_from} {whole(work.years, "year")}"]
 }
 
+fn salary_label(person: Person) -> Text {
+  match person.basis {
+    :month if person.salary > 0 => "Salary, {cash(person.salary)} a month x 12 / 52"
+    :year if person.salary > 0 => "Salary, {cash(person.salary)} a year / 52"
+    else => "Salary"
+  }
+}
+
 fn pay_lines(person: Person, terms: Terms, work: Working) -> List<Text> {
-  var lines: List<Text> = ["A week's pay", "Salary {cash(person.salary)}"]
+  var lines: List<Text> = ["A week's pay", "{salary_label(person)} {cash(work.salary)}"]
   for (ending, cents) in work.pay_weeks {
     lines.push("Variable pay, week ending {ending} {cash(cents)}")
   }

@@ -10,8 +10,13 @@ import ./service { Period, Timeline }
 // The seven days through `ending`, and what they earned on top of any salary.
 pub data Week { ending: Date, variable: Amount = 0, is_leave: Bool = false }
 
-// The weeks may come in any order. There are none for someone who only has a salary.
-pub data Pay { weekly_salary: Amount = 0, weeks: List<Week> = [] }
+// At most one salary may be above zero. The lists may come in any order.
+pub data Pay {
+  weekly_salary: Amount = 0,
+  monthly_salary: Amount = 0,
+  annual_salary: Amount = 0,
+  weeks: List<Week> = [],  // none for someone who only has a salary
+}
 
 pub type WeekCount = Int where it >= 1
 
@@ -52,10 +57,15 @@ spec fn is_oldest_first(weeks: [Week]) -> Bool {
   }
 }
 
+fn Pay.salary_count(self) -> Size {
+  [@weekly_salary, @monthly_salary, @annual_salary].count(salary => salary > 0)
+}
+
 pub spec fn Pay.is_usable(self, periods: [Period], last_day: Date) -> Bool {
-  has_good_dates(@weeks, last_day)
+  @salary_count() <= 1
+    and has_good_dates(@weeks, last_day)
     and if @weeks.is_empty() {
-      @weekly_salary > 0
+      @salary_count() == 1
     } else {
       any week in @weeks { week.was_worked(periods) }
     }
@@ -66,8 +76,15 @@ pub fn weeks_pay(pay: Pay, periods: [Period], last_day: Date, count: WeekCount) 
     fails Refusal {
   claim if succeeds {
     result.variable == average(pay.weeks.filter(week => week.was_worked(periods)), count)
-      and result.salary == pay.weekly_salary
-      and result.amount.units == pay.weekly_salary.units + result.variable.per_week.units
+      and result.amount.units == result.salary.units + result.variable.per_week.units
+  }
+
+  // A week's salary is a 52nd of a year's, rounded up to a whole cent.
+  claim if succeeds {
+    result.salary.units
+      == (
+        52 * pay.weekly_salary.units + 12 * pay.monthly_salary.units + pay.annual_salary.units
+      ).ceil_div(52)
   }
 
   // However much leave was taken, variable pay isn't put below the worst week of real work.
@@ -96,7 +113,8 @@ pub fn weeks_pay(pay: Pay, periods: [Period], last_day: Date, count: WeekCount) 
     succeeds or fails Refusal.too_large
   }
 
-  if pay.weekly_salary == 0 and pay.weeks.is_empty() { fail Refusal.no_pay }
+  if pay.salary_count() > 1 { fail Refusal.several_salaries }
+  if pay.salary_count() == 0 and pay.weeks.is_empty() { fail Refusal.no_pay }
   check_dates(pay.weeks, last_day)
   jobs = Timeline.new(periods, last_day)
 
@@ -123,12 +141,19 @@ pub fn weeks_pay(pay: Pay, periods: [Period], last_day: Date, count: WeekCount) 
   prove worked.all_distinct(week => week.ending)
   prove without_job.all_distinct(week => week.ending)
   variable = average(worked, count)
+  salary = pay.salary_for_week()
   WeeksPay {
-    salary: pay.weekly_salary,
+    salary,
     variable,
-    amount: money.add(pay.weekly_salary, variable.per_week),
+    amount: money.add(salary, variable.per_week),
     weeks_without_job: without_job.sorted_by(week => week.ending),
   }
+}
+
+fn Pay.salary_for_week(self) -> Amount {
+  if @annual_salary > 0 { return @annual_salary.div(52, :ceiling) }
+  if @monthly_salary > 0 { return @monthly_salary.mul_div(12, 52, :ceiling) else never }
+  @weekly_salary
 }
 
 // One day of employment is enough.
@@ -139,7 +164,7 @@ fn Week.falls_in(self, jobs: Timeline) -> Bool {
 
 // Adding, removing or changing leave weeks makes no difference to a week's pay.
 pub proof fn leave_is_ignored(a: Pay, b: Pay, periods: [Period], last_day: Date, count: WeekCount) {
-  require a.weekly_salary == b.weekly_salary
+  require b == Pay { ..a, weeks: b.weeks }
   require a.weeks.filter(week => not week.is_leave) == b.weeks.filter(week => not week.is_leave)
   require weeks_pay(a, periods, last_day, count) succeeds
   require weeks_pay(b, periods, last_day, count) succeeds

@@ -25,6 +25,30 @@ test "the smallest salary is enough to count as pay" {
   expect weeks_pay(Pay { weekly_salary: 0.01 }, one_long_job(), last_day(), 12).amount == 0.01
 }
 
+fn amount_of(pay: Pay) -> Amount { weeks_pay(pay, one_long_job(), last_day(), 12).amount }
+
+test "a year's salary is paid over 52 weeks, and part of a cent goes to the employee" {
+  expect amount_of(Pay { annual_salary: 52_000 }) == 1000
+  expect amount_of(Pay { annual_salary: 41_000 }) == 788.47
+  expect amount_of(Pay { annual_salary: 0.01 }) == 0.01
+  expect amount_of(Pay { monthly_salary: 3380 }) == 780
+  expect amount_of(Pay { monthly_salary: 2000 }) == 461.54
+}
+
+test "a month's salary isn't too large just because a year of it would be" {
+  expect amount_of(Pay { monthly_salary: Money.units(13 * 700_000_000_000_000_000) }).units
+    == 3 * 700_000_000_000_000_000
+}
+
+test "only one salary may be above zero" {
+  pay = each(
+    Pay { weekly_salary: 1, monthly_salary: 1 },
+    Pay { weekly_salary: 1, annual_salary: 52 },
+    Pay { monthly_salary: 1, annual_salary: 12 },
+  )
+  expect amount_of(pay) fails :several_salaries
+}
+
 test "the average reaches back past leave to earlier weeks" {
   weeks = [worked(2, 200), on_leave(1, 0), worked(3, 9000), worked(0, 100)]
   result = weeks_pay(Pay { weekly_salary: 500, weeks }, one_long_job(), last_day(), 2)

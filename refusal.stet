@@ -12,6 +12,7 @@ pub type Refusal =
   | last_day_too_late
   | week_ends_after_last_day(Date)
   | weeks_overlap(Date, Date)
+  | several_salaries
   | no_pay
   | only_leave_weeks
   | no_working_weeks
@@ -28,6 +29,7 @@ Refusal is Shown {
       :last_day_too_late => "the last day must be before 9999-12-31"
       :week_ends_after_last_day(ending) => "the pay week ending {ending} runs past the last day"
       :weeks_overlap(earlier, later) => "the pay weeks ending {earlier} and {later} overlap"
+      :several_salaries => "more than one salary is above zero, so give just one of them"
       :no_pay => "no pay was supplied, so give a salary above zero or some pay weeks"
       :only_leave_weeks => "every pay week is leave, so supply earlier weeks that were worked"
       :no_working_weeks => "every pay week is leave or has no job, so supply weeks that were worked"

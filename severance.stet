@@ -5,7 +5,7 @@ pub module
 import json { Json }
 import ./formula { Employee, Entitlement, Formula, Item }
 import ./money { Amount }
-import ./pay
+import ./pay { Pay }
 import ./refusal { Refusal }
 
 // The items in `exempt_items` share one allowance, and everything else is taxable.
@@ -126,7 +126,7 @@ pub proof fn weeks_with_no_job_are_ignored(a: Case, b: Case) {
   spec periods = a.employee.periods
 
   require b == Case { ..a, employee: Employee { ..a.employee, pay: b.employee.pay } }
-  require a.employee.pay.weekly_salary == b.employee.pay.weekly_salary
+  require b.employee.pay == Pay { ..a.employee.pay, weeks: b.employee.pay.weeks }
   require a.employee.pay.weeks.filter(week => week.had_job(periods))
     == b.employee.pay.weeks.filter(week => week.had_job(periods))
   require calculate(a) succeeds, calculate(b) succeeds

@@ -6,7 +6,7 @@ import unicode
 import ./formula { Employee, Entitlement, Formula, Item }
 import ./money { Amount, Quantity }
 import ./notice
-import ./pay { WeekCount, WeeksPay }
+import ./pay { Pay, WeekCount, WeeksPay }
 import ./refusal { Refusal }
 import ./scale { Award, Scale }
 import ./service { BreakRule, Service }
@@ -39,7 +39,7 @@ fn Sheet.add_heading(edit self, heading: Str) {
 fn Sheet.add_formula(edit self, title: Str, terms: Formula, employee: Employee, due: Entitlement) {
   @add_heading(title)
   @add_service(due.service, terms.breaks)
-  @add_weeks_pay(due.weeks_pay, terms.averaging_weeks, employee.pay.weeks.count(w => w.is_leave))
+  @add_weeks_pay(due.weeks_pay, terms.averaging_weeks, employee.pay)
   @add_severance(due.severance, terms.severance, due.service.years, due.weeks_pay.amount)
 
   weekly = cash(due.weeks_pay.amount)
@@ -70,9 +70,9 @@ fn Sheet.add_service(edit self, served: Service, rule: BreakRule) {
   @add("  Whole years from {served.counted_from}", years(served.years))
 }
 
-fn Sheet.add_weeks_pay(edit self, weekly: WeeksPay, wanted: WeekCount, leave_weeks: Int) {
+fn Sheet.add_weeks_pay(edit self, weekly: WeeksPay, wanted: WeekCount, supplied: Pay) {
   @add("A week's pay")
-  @add("  Salary", cash(weekly.salary))
+  @add("  Salary{salary_terms(supplied)}", cash(weekly.salary))
   used = weekly.variable.weeks
   if not used.is_empty() {
     for week in used {
@@ -83,6 +83,7 @@ fn Sheet.add_weeks_pay(edit self, weekly: WeeksPay, wanted: WeekCount, leave_wee
       @add("    No job in the week ending {week.ending}", "left out")
     }
 
+    leave_weeks = supplied.weeks.count(week => week.is_leave)
     if leave_weeks > 0 {
       @add("    Leave left out", leave_weeks.with_noun("week", "weeks"))
     }
@@ -139,6 +140,12 @@ fn Sheet.add_offer(edit self, case: Case, offer: Offer) {
   reason = if items.is_empty() { "" } else { ": {names} up to {cash(case.tax.exempt_limit)}" }
   @add("  Exempt{reason}", cash(offer.exempt))
   @add("  Taxable", cash(offer.taxable))
+}
+
+fn salary_terms(supplied: Pay) -> Text {
+  if supplied.annual_salary > 0 { return ", {cash(supplied.annual_salary)} a year / 52" }
+  if supplied.monthly_salary > 0 { return ", {cash(supplied.monthly_salary)} a month x 12 / 52" }
+  ""
 }
 
 fn notice_terms(rule: notice.Rule, served: Size) -> Text {
