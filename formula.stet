@@ -136,7 +136,9 @@ pub fn Formula.apply(self, employee: Employee) -> Entitlement fails Refusal {
 
   // A week is valued at nothing only if there are working weeks to show that it paid nothing.
   claim if succeeds and result.weeks_pay.amount == 0 {
-    any week in employee.pay.weeks { week.was_worked(employee.periods) and week.variable == 0 }
+    any week in employee.pay.weeks {
+      week.was_worked(employee.periods, employee.pay.leave) and week.variable == 0
+    }
   }
 
   if employee.periods.first_where(period => period.from < employee.born) is some(early) {
@@ -174,8 +176,8 @@ pub fn Formula.apply(self, employee: Employee) -> Entitlement fails Refusal {
 // Of the pay weeks, only those that were worked affect an amount.
 internal proof fn same_work_earns_the_same(terms: Formula, a: Employee, b: Employee) {
   require b == Employee { ..a, pay: b.pay }, b.pay == Pay { ..a.pay, weeks: b.pay.weeks }
-  require a.pay.weeks.filter(week => week.was_worked(a.periods))
-    == b.pay.weeks.filter(week => week.was_worked(a.periods))
+  require a.pay.weeks.filter(week => week.was_worked(a.periods, a.pay.leave))
+    == b.pay.weeks.filter(week => week.was_worked(a.periods, a.pay.leave))
   require terms.apply(a) succeeds, terms.apply(b) succeeds
 
   claim terms.apply(a).severance.amount == terms.apply(b).severance.amount

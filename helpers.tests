@@ -1,4 +1,5 @@
 import time { Date }
+import ./calendar { Range }
 import ./formula { Employee, Formula }
 import ./notice
 import ./pay { Pay }
@@ -10,6 +11,8 @@ pub fn date(text: Str) -> Date { Date.parse(text) else panic("a test's date is v
 pub fn days_after(first: Date, days: Int) -> Date {
   first.plus_days(days) else panic("a test's date is in range")
 }
+
+pub fn range(from: Str, to: Str) -> Range { Range { from: date(from), to: date(to) } }
 
 // Ten years of service, of which five began at 41 or older, on 900 a week.
 pub fn sample_employee() -> Employee {

@@ -1,5 +1,6 @@
 // Compares whole offers with a slow model, which works in cents and calls none of the library.
 import time { Date }
+import ./calendar { Range }
 import ./formula { Employee, Formula, Item }
 import ./helpers { date, days_after }
 import ./money { Fraction, Money }
@@ -18,6 +19,8 @@ type LumpSum = Int where 0 <= it <= 100_000_000
 type PartDay = Int where 0 <= it < 10_000
 type BandGap = Int where 0 <= it <= 18
 type Jobs = List<(Days, Days)> where it.size <= 4
+type Recent = Int where -20 <= it <= 120  // days ago
+type Leave = List<(Recent, Some)> where it.size <= 4
 
 // The step in which weeks and days are counted, in ten-thousandths.
 pub table Step | units: Int {
@@ -44,6 +47,7 @@ pub data Person {
   basis: Basis,
   pay_weeks: List<(Cents, Bool)>,  // variable pay and whether it was leave, latest first
   days_since_pay_week: Few,
+  leave: Leave,  // how long ago each range ended, and how many days before that it began
   step: Step,
   notice_worked: Few,
   leave_days: Some,
@@ -93,6 +97,10 @@ fn Person.salary_for(self, basis: Basis) -> Money {
   Money.units(if basis == @basis { @salary } else { 0 })
 }
 
+pub fn Person.range(self, ended: Int, length: Int) -> Range {
+  Range { from: days_after(@last_day(), -ended - length), to: days_after(@last_day(), -ended) }
+}
+
 fn Person.pay(self) -> Pay {
   var weeks = List<Week>()
   for ago, (cents, is_leave) in @pay_weeks {
@@ -104,6 +112,7 @@ fn Person.pay(self) -> Pay {
     monthly_salary: @salary_for(:month),
     annual_salary: @salary_for(:year),
     weeks,
+    leave: @leave.map(((ended, length)) => @range(ended, length)),
   }
 }
 
@@ -183,6 +192,22 @@ fn Person.had_job_in_week(self, weeks_ago: Int) -> Bool {
   [0, 1, 2, 3, 4, 5, 6].any(day => @had_job(@days_since_pay_week + 7 * weeks_ago + day))
 }
 
+fn Person.was_on_leave(self, days_ago: Int) -> Bool {
+  @leave.any(((ended, length)) => ended <= days_ago <= ended + length)
+}
+
+// Each pay week's variable pay, and whether it's marked as leave or touched by any.
+pub fn Person.marked_weeks(self) -> List<(Int, Bool)> {
+  var weeks = List<(Int, Bool)>()
+  for ago, (cents, is_leave) in @pay_weeks {
+    is_touched =
+      [0, 1, 2, 3, 4, 5, 6].any(day => @was_on_leave(@days_since_pay_week + 7 * ago + day))
+    weeks.push((cents, is_leave or is_touched))
+  }
+
+  weeks
+}
+
 // The days of work and of breaks in continuous service.
 fn model_days(person: Person, terms: Terms) -> (Int, Int) {
   var employed = person.added_days(), breaks = 0, idle = 0
@@ -213,7 +238,7 @@ fn model_days_left_out(person: Person, days_since_start: Int) -> List<Int> {
 
 fn model_weeks(person: Person, terms: Terms) -> List<(Date, Int)> {
   var used = List<(Date, Int)>()
-  for ago, (cents, is_leave) in person.pay_weeks {
+  for ago, (cents, is_leave) in person.marked_weeks() {
     if not is_leave and person.had_job_in_week(ago) and used.size <= terms.extra_averaging_weeks {
       used.insert(0, (person.week_ending(ago), cents))
     }
@@ -224,7 +249,7 @@ fn model_weeks(person: Person, terms: Terms) -> List<(Date, Int)> {
 
 fn model_weeks_without_job(person: Person) -> List<Date> {
   var endings = List<Date>()
-  for ago, (_, is_leave) in person.pay_weeks {
+  for ago, (_, is_leave) in person.marked_weeks() {
     if not is_leave and not person.had_job_in_week(ago) {
       endings.insert(0, person.week_ending(ago))
     }
@@ -332,7 +357,7 @@ pub fn Sample.case(self) -> Case {
 }
 
 pub fn Sample.refusal(self) -> Refusal? {
-  pay_weeks = @person.pay_weeks
+  pay_weeks = @person.marked_weeks()
   if pay_weeks.is_empty() {
     return if @person.salary == 0 { :no_pay } else { none }
   }

@@ -56,7 +56,7 @@ fn pay_lines(person: Person, terms: Terms, work: Working) -> List<Text> {
 
   for ending in work.weeks_without_job { lines.push("No job in the week ending {ending} left out") }
 
-  leave = person.pay_weeks.count(((_, is_leave)) => is_leave)
+  leave = person.marked_weeks().count(((_, is_leave)) => is_leave)
   if leave > 0 { lines.push("Leave left out {whole(leave, "week")}") }
 
   used = work.pay_weeks.size

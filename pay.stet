@@ -3,6 +3,7 @@
 pub module
 
 import time { Date }
+import ./calendar { Range }
 import ./money { Amount }
 import ./refusal { Refusal }
 import ./service { Period, Timeline }
@@ -15,7 +16,8 @@ pub data Pay {
   weekly_salary: Amount = 0,
   monthly_salary: Amount = 0,
   annual_salary: Amount = 0,
-  weeks: List<Week> = [],  // none for someone who only has a salary
+  weeks: List<Week> = [],   // none for someone who only has a salary
+  leave: List<Range> = [],  // these may overlap
 }
 
 pub type WeekCount = Int where it >= 1
@@ -30,14 +32,23 @@ pub data WeeksPay {
   salary: Amount,
   variable: Average,
   amount: Amount,
-  weeks_without_job: List<Week> = [],  // oldest first, and none that's marked as leave
+  weeks_without_job: List<Week> = [],  // oldest first, and none that counts as leave
+  leave_weeks: Size? = none,  // the weeks that count as leave, if any ranges of leave were given
 }
 
 pub spec fn Week.had_job(self, periods: [Period]) -> Bool {
   any day in time.epoch_day(@ending) - 6..=time.epoch_day(@ending) { service.has_job(periods, day) }
 }
 
-pub spec fn Week.was_worked(self, periods: [Period]) -> Bool { not @is_leave and @had_job(periods) }
+pub spec fn Week.was_leave(self, leave: [Range]) -> Bool {
+  @is_leave or any day in time.epoch_day(@ending) - 6..=time.epoch_day(@ending) {
+    calendar.is_in(leave, day)
+  }
+}
+
+pub spec fn Week.was_worked(self, periods: [Period], leave: [Range]) -> Bool {
+  not @was_leave(leave) and @had_job(periods)
+}
 
 // No week runs past the last day, and no two weeks share a day.
 spec fn has_good_dates(weeks: [Week], last_day: Date) -> Bool {
@@ -64,10 +75,11 @@ fn Pay.salary_count(self) -> Size {
 pub spec fn Pay.is_usable(self, periods: [Period], last_day: Date) -> Bool {
   @salary_count() <= 1
     and has_good_dates(@weeks, last_day)
+    and (every range in @leave { range.from <= range.to })
     and if @weeks.is_empty() {
       @salary_count() == 1
     } else {
-      any week in @weeks { week.was_worked(periods) }
+      any week in @weeks { week.was_worked(periods, @leave) }
     }
 }
 
@@ -75,7 +87,7 @@ pub spec fn Pay.is_usable(self, periods: [Period], last_day: Date) -> Bool {
 pub fn weeks_pay(pay: Pay, periods: [Period], last_day: Date, count: WeekCount) -> WeeksPay
     fails Refusal {
   claim if succeeds {
-    result.variable == average(pay.weeks.filter(week => week.was_worked(periods)), count)
+    result.variable == average(pay.weeks.filter(week => week.was_worked(periods, pay.leave)), count)
       and result.amount.units == result.salary.units + result.variable.per_week.units
   }
 
@@ -90,7 +102,7 @@ pub fn weeks_pay(pay: Pay, periods: [Period], last_day: Date, count: WeekCount) 
   // However much leave was taken, variable pay isn't put below the worst week of real work.
   claim if succeeds and not pay.weeks.is_empty() {
     any week in pay.weeks {
-      week.was_worked(periods) and week.variable <= result.variable.per_week
+      week.was_worked(periods, pay.leave) and week.variable <= result.variable.per_week
     }
   }
 
@@ -101,11 +113,15 @@ pub fn weeks_pay(pay: Pay, periods: [Period], last_day: Date, count: WeekCount) 
   claim if succeeds {
     every week: Week {
       result.weeks_without_job.has(week)
-        == (pay.weeks.has(week) and not week.is_leave and not week.had_job(periods))
+        == (pay.weeks.has(week) and not week.was_leave(pay.leave) and not week.had_job(periods))
     }
   }
 
   claim if succeeds { is_oldest_first(result.weeks_without_job) }
+
+  claim if succeeds and result.leave_weeks is some(weeks) {
+    weeks == pay.weeks.count(week => week.was_leave(pay.leave))
+  }
 
   // Bad dates are always refused, and a usable history only if a figure is too large.
   claim if succeeds { pay.is_usable(periods, last_day) }
@@ -116,20 +132,27 @@ pub fn weeks_pay(pay: Pay, periods: [Period], last_day: Date, count: WeekCount) 
   if pay.salary_count() > 1 { fail Refusal.several_salaries }
   if pay.salary_count() == 0 and pay.weeks.is_empty() { fail Refusal.no_pay }
   check_dates(pay.weeks, last_day)
-  jobs = Timeline.new(periods, last_day)
+  if pay.leave.first_where(range => range.to < range.from) is some(reversed) {
+    fail Refusal.leave_ends_before_it_starts(reversed.from)
+  }
 
-  // The timeline gives the same answer for each week as a search of the periods would.
+  jobs = Timeline.new(periods, last_day)
+  leave = calendar.timeline_of(pay.leave)
+
+  // The timelines give the same answer for each week as a search of the periods and leave would.
   prove every week in pay.weeks { week.falls_in(jobs) == week.had_job(periods) }
-  worked = pay.weeks.filter(week => not week.is_leave and week.falls_in(jobs))
-  prove worked == pay.weeks.filter(week => week.was_worked(periods)) by {
+  prove every week in pay.weeks { week.counts_as_leave(leave) == week.was_leave(pay.leave) }
+  worked = pay.weeks.filter(week => not week.counts_as_leave(leave) and week.falls_in(jobs))
+  prove worked == pay.weeks.filter(week => week.was_worked(periods, pay.leave)) by {
     filter_same(
       pay.weeks,
-      week => not week.is_leave and week.falls_in(jobs),
-      week => week.was_worked(periods),
+      week => not week.counts_as_leave(leave) and week.falls_in(jobs),
+      week => week.was_worked(periods, pay.leave),
     )
   }
 
-  without_job = pay.weeks.filter(week => not week.is_leave and not week.falls_in(jobs))
+  without_job =
+    pay.weeks.filter(week => not week.counts_as_leave(leave) and not week.falls_in(jobs))
 
   // An average of nothing would be zero, and then leave or a break would have cost all of the
   // variable pay.
@@ -147,6 +170,11 @@ pub fn weeks_pay(pay: Pay, periods: [Period], last_day: Date, count: WeekCount) 
     variable,
     amount: money.add(salary, variable.per_week),
     weeks_without_job: without_job.sorted_by(week => week.ending),
+    leave_weeks: if pay.leave.is_empty() {
+      none
+    } else {
+      pay.weeks.count(week => week.counts_as_leave(leave))
+    },
   }
 }
 
@@ -156,32 +184,38 @@ fn Pay.salary_for_week(self) -> Amount {
   @weekly_salary
 }
 
-// One day of employment is enough.
-fn Week.falls_in(self, jobs: Timeline) -> Bool {
+// One day is enough.
+fn Week.falls_in(self, days: Timeline) -> Bool {
   last: Int = @ending.day_number()
-  jobs.covers_any(last - 6, last)
+  days.covers_any(last - 6, last)
 }
+
+fn Week.counts_as_leave(self, leave: Timeline) -> Bool { @is_leave or @falls_in(leave) }
 
 // Adding, removing or changing leave weeks makes no difference to a week's pay.
 pub proof fn leave_is_ignored(a: Pay, b: Pay, periods: [Period], last_day: Date, count: WeekCount) {
   require b == Pay { ..a, weeks: b.weeks }
-  require a.weeks.filter(week => not week.is_leave) == b.weeks.filter(week => not week.is_leave)
+  require a.weeks.filter(week => not week.was_leave(a.leave))
+    == b.weeks.filter(week => not week.was_leave(a.leave))
   require weeks_pay(a, periods, last_day, count) succeeds
   require weeks_pay(b, periods, last_day, count) succeeds
 
   claim weeks_pay(a, periods, last_day, count).amount
     == weeks_pay(b, periods, last_day, count).amount
 
-  worked_weeks_are_kept(a.weeks, periods)
-  worked_weeks_are_kept(b.weeks, periods)
+  worked_weeks_are_kept(a.weeks, periods, a.leave)
+  worked_weeks_are_kept(b.weeks, periods, a.leave)
 }
 
 // Taking out the leave, or the weeks with no job, takes out no week that was worked.
-internal proof fn worked_weeks_are_kept(weeks: [Week], periods: [Period]) {
-  spec worked = weeks.filter(week => week.was_worked(periods))
+internal proof fn worked_weeks_are_kept(weeks: [Week], periods: [Period], leave: [Range]) {
+  spec worked = weeks.filter(week => week.was_worked(periods, leave))
 
-  claim weeks.filter(week => not week.is_leave).filter(week => week.was_worked(periods)) == worked
-  claim weeks.filter(week => week.had_job(periods)).filter(week => week.was_worked(periods))
+  claim weeks
+      .filter(week => not week.was_leave(leave))
+      .filter(week => week.was_worked(periods, leave))
+    == worked
+  claim weeks.filter(week => week.had_job(periods)).filter(week => week.was_worked(periods, leave))
     == worked
 }
 

@@ -1,4 +1,4 @@
-import ./helpers { date, days_after }
+import ./helpers { date, days_after, range }
 import ./money { Money }
 
 fn last_day() -> Date { date("2026-12-31") }
@@ -119,6 +119,32 @@ test "weeks with no job are checked like any others, and can't stand in for work
   expect averaged_for_newcomer([worked(1, 10)]) fails :no_working_weeks
   expect averaged_for_newcomer([on_leave(0, 10), worked(1, 10)]) fails :no_working_weeks
   expect averaged_for_newcomer([on_leave(1, 10)]) fails :only_leave_weeks
+}
+
+test "one day of leave is enough for a week to count as leave" {
+  // The week before last is December 18 to 24.
+  day = each(17..=25)
+  weeks = [worked(0, 100), worked(1, 200), worked(2, 600)]
+  pay = Pay { weeks, leave: [range("2026-12-{day}", "2026-12-{day}")] }
+  result = weeks_pay(pay, one_long_job(), last_day(), 12)
+  expect result.amount == if day == 17 { 150 } else if day == 25 { 400 } else { 350 }
+  expect result.leave_weeks == 1
+}
+
+test "a week is one week of leave, however many ranges touch it and whether or not it had a job" {
+  leave = [range("2026-12-10", "2026-12-24"), range("2026-12-18", "2026-12-19")]
+  pay = Pay { weeks: [worked(0, 100), on_leave(1, 0), worked(2, 0), worked(4, 0)], leave }
+  result = weeks_pay(pay, [Period { from: last_day() }], last_day(), 12)
+  expect (result.amount, result.leave_weeks, result.weeks_without_job) == (100, 2, [worked(4, 0)])
+}
+
+test "leave may lie past the last day, but can't touch every week" {
+  weeks = [worked(0, 100)]
+  expect amount_of(Pay { weeks, leave: [range("2027-01-01", "9999-12-31")] }) == 100
+  expect amount_of(Pay {
+    weeks,
+    leave: [range("2026-12-31", "9999-12-31")],
+  }) fails :only_leave_weeks
 }
 
 type FewWeeks = Int where 1 <= it <= 5

@@ -12,6 +12,7 @@ pub type Refusal =
   | last_day_too_late
   | week_ends_after_last_day(Date)
   | weeks_overlap(Date, Date)
+  | leave_ends_before_it_starts(Date)
   | several_salaries
   | no_pay
   | only_leave_weeks
@@ -29,6 +30,7 @@ Refusal is Shown {
       :last_day_too_late => "the last day must be before 9999-12-31"
       :week_ends_after_last_day(ending) => "the pay week ending {ending} runs past the last day"
       :weeks_overlap(earlier, later) => "the pay weeks ending {earlier} and {later} overlap"
+      :leave_ends_before_it_starts(from) => "the leave from {from} ends before it starts"
       :several_salaries => "more than one salary is above zero, so give just one of them"
       :no_pay => "no pay was supplied, so give a salary above zero or some pay weeks"
       :only_leave_weeks => "every pay week is leave, so supply earlier weeks that were worked"

@@ -30,8 +30,8 @@ pub data Service {
 
 const calendar_start: DayNumber = -719_528  // 0000-01-01
 
-// A period in day numbers, cut off at the last day.
-data Span { first: DayNumber, last: DayNumber } where first <= last
+// A range in day numbers. A period's is cut off at the last day.
+internal data Span { first: DayNumber, last: DayNumber } where first <= last
 
 data Run {
   start: DayNumber,
@@ -325,7 +325,7 @@ spec fn are_latest_days(days: [DayNumber], spans: [Span], start: Int, end: Int) 
   }
 }
 
-// The days of employment, arranged so that each pay week needn't search every period.
+// Days, such as those of employment, arranged so that each pay week needn't search every period.
 internal type Timeline { spans: List<Span> }
   claim are_in_order(@spans)
 
@@ -348,7 +348,13 @@ internal fn Timeline.new(periods: [Period], last_day: Date) -> Timeline fails Re
   }
 
   end = last_day.day_number()
-  earliest_first = periods.map(period => span_of(period, end)).sorted_by(span => span.first)
+  Timeline.of(periods.map(period => span_of(period, end)))
+}
+
+internal fn Timeline.of(given: [Span]) -> Timeline {
+  claim every day: Int { result.covers(day) == is_employed(given, day) }
+
+  earliest_first = given.sorted_by(span => span.first)
   var spans = List<Span>()
   for at, span in earliest_first {
     // The spans that are kept cover the same days as all those that have been passed.

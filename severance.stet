@@ -135,8 +135,8 @@ pub proof fn weeks_with_no_job_are_ignored(a: Case, b: Case) {
   claim calculate(a).total == calculate(b).total
   claim calculate(a).exempt == calculate(b).exempt and calculate(a).taxable == calculate(b).taxable
 
-  pay.worked_weeks_are_kept(a.employee.pay.weeks, periods)
-  pay.worked_weeks_are_kept(b.employee.pay.weeks, periods)
+  pay.worked_weeks_are_kept(a.employee.pay.weeks, periods, a.employee.pay.leave)
+  pay.worked_weeks_are_kept(b.employee.pay.weeks, periods, a.employee.pay.leave)
   formula.same_work_earns_the_same(a.statutory, a.employee, b.employee)
   if a.employer is some(own) {
     formula.same_work_earns_the_same(own, a.employee, b.employee)

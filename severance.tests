@@ -1,4 +1,4 @@
-import ./helpers { date, sample_employee, sample_statute }
+import ./helpers { date, range, sample_employee, sample_statute }
 import ./money { Money, Quantity }
 import ./notice
 import ./pay { Week }
@@ -78,7 +78,8 @@ const every_field: Str = `
         "weekly_salary": 900.01,
         "monthly_salary": 20.21,
         "annual_salary": 22.23,
-        "weeks": [{"ending": "2026-12-27", "variable": 2.02, "is_leave": true}]
+        "weeks": [{"ending": "2026-12-27", "variable": 2.02, "is_leave": true}],
+        "leave": [{"from": "2026-01-02", "to": "2026-03-04"}]
       },
       "notice_weeks_worked": 3.0003,
       "unused_leave_days": 4.0004,
@@ -113,6 +114,7 @@ test "every field that README.md lists is read under its name" {
         monthly_salary: 20.21,
         annual_salary: 22.23,
         weeks: [Week { ending: date("2026-12-27"), variable: 2.02, is_leave: true }],
+        leave: [range("2026-01-02", "2026-03-04")],
       },
       notice_weeks_worked: 3.0003,
       unused_leave_days: 4.0004,
@@ -164,7 +166,8 @@ test "a field that's left out has the default that README.md gives" {
     `
   case = read_case(source)
   employee = case.employee
-  expect employee.pay == Pay { weekly_salary: 0, monthly_salary: 0, annual_salary: 0, weeks: [] }
+  expect employee.pay
+    == Pay { weekly_salary: 0, monthly_salary: 0, annual_salary: 0, weeks: [], leave: [] }
   expect employee.notice_weeks_worked == 0 and employee.unused_leave_days == 0
   expect employee.days_per_week == 5
   expect case.statutory == Formula {

@@ -83,7 +83,7 @@ fn Sheet.add_weeks_pay(edit self, weekly: WeeksPay, wanted: WeekCount, supplied:
       @add("    No job in the week ending {week.ending}", "left out")
     }
 
-    leave_weeks = supplied.weeks.count(week => week.is_leave)
+    leave_weeks = weekly.leave_weeks else supplied.weeks.count(week => week.is_leave)
     if leave_weeks > 0 {
       @add("    Leave left out", leave_weeks.with_noun("week", "weeks"))
     }

@@ -114,6 +114,8 @@ test "a mistake in a case is named, and no offer is printed" with scenarios {
       == "every pay week is leave, so supply earlier weeks that were worked"
     expect refusal_of("780", `780, "annual_salary": 40560`)
       == "more than one salary is above zero, so give just one of them"
+    expect refusal_of("780", `780, "leave": [{"from": "2026-05-02", "to": "2026-05-01"}]`)
+      == "the leave from 2026-05-02 ends before it starts"
     expect refusal_of(`"from_age": 22`, `"from_age": 41`) == "two age bands start at 41"
 
     too_large = "a figure is too large to calculate exactly"
