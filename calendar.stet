@@ -1,9 +1,10 @@
-// Ranges of days, such as leave.
+// Ranges of days, and which days were earning days: those with a job and no leave.
 
 pub module
 
 import time { Date, epoch_day }
-import ./service { Span, Timeline }
+import ./refusal { Refusal }
+import ./service { Period, Span, Timeline }
 
 // Both days are included.
 pub data Range { from: Date, to: Date }
@@ -22,4 +23,27 @@ internal fn timeline_of(ranges: [Range]) -> Timeline {
     first: range.from.day_number(),
     last: range.to.day_number(),
   }))
+}
+
+// `jobs` ends with the last day.
+internal data Calendar { jobs: Timeline, leave: Timeline }
+
+internal fn Calendar.new(periods: [Period], leave: [Range], last_day: Date) -> Calendar
+    fails Refusal {
+  if leave.first_where(range => range.to < range.from) is some(reversed) {
+    fail Refusal.leave_ends_before_it_starts(reversed.from)
+  }
+
+  Calendar { jobs: Timeline.new(periods, last_day), leave: timeline_of(leave) }
+}
+
+// Counts a range's earning days, and its days of employment that were spent on leave.
+internal fn Calendar.tally(self, range: Range) -> (Size, Size) {
+  var earning = 0, on_leave = 0
+  for day in range.from.day_number()..range.to.day_number() + 1 {
+    if not @jobs.covers_any(day, day) { continue }
+    if @leave.covers_any(day, day) { on_leave += 1 } else { earning += 1 }
+  }
+
+  (earning, on_leave)
 }

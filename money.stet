@@ -38,3 +38,13 @@ pub fn for_weeks(weekly_pay: Amount, weeks: Quantity) -> Amount fails Refusal {
 
   weekly_pay.mul(weeks, :ceiling) else fail Refusal.too_large
 }
+
+// A week's worth of what was paid for `days`, rounded up to a whole cent.
+pub fn per_week(paid: Amount, days: Size) -> Amount fails Refusal {
+  require days > 0
+
+  claim if succeeds { result.units == (paid.units * 7).ceil_div(days) }
+  claim fails == (paid.units * 7 > Int.max_value() * days)
+
+  paid.mul_div(7, days, :ceiling) else fail Refusal.too_large
+}

@@ -1,10 +1,11 @@
-// Works out a week's pay: the salary, plus variable pay averaged over representative weeks.
+// Works out a week's pay: the salary, plus variable pay averaged over representative weeks or days.
 
 pub module
 
 import time { Date }
-import ./calendar { Range }
+import ./calendar { Calendar, Range }
 import ./money { Amount }
+import ./payslip { Payslip }
 import ./refusal { Refusal }
 import ./service { Period, Timeline }
 
@@ -16,14 +17,15 @@ pub data Pay {
   weekly_salary: Amount = 0,
   monthly_salary: Amount = 0,
   annual_salary: Amount = 0,
-  weeks: List<Week> = [],   // none for someone who only has a salary
-  leave: List<Range> = [],  // these may overlap
+  weeks: List<Week> = [],        // none for someone who only has a salary
+  payslips: List<Payslip> = [],  // in place of weeks
+  leave: List<Range> = [],       // these may overlap
 }
 
 pub type WeekCount = Int where it >= 1
 
 pub data Average {
-  weeks: List<Week>,  // the weeks that were averaged, oldest first
+  weeks: List<Week>,  // the weeks that were averaged, oldest first, or none with payslips
   total: Amount,
   per_week: Amount,
 }
@@ -34,6 +36,7 @@ pub data WeeksPay {
   amount: Amount,
   weeks_without_job: List<Week> = [],  // oldest first, and none that counts as leave
   leave_weeks: Size? = none,  // the weeks that count as leave, if any ranges of leave were given
+  payslips: payslip.Average? = none,  // how they gave `variable`, if any were supplied
 }
 
 pub spec fn Week.had_job(self, periods: [Period]) -> Bool {
@@ -130,14 +133,14 @@ pub fn weeks_pay(pay: Pay, periods: [Period], last_day: Date, count: WeekCount) 
   }
 
   if pay.salary_count() > 1 { fail Refusal.several_salaries }
-  if pay.salary_count() == 0 and pay.weeks.is_empty() { fail Refusal.no_pay }
-  check_dates(pay.weeks, last_day)
-  if pay.leave.first_where(range => range.to < range.from) is some(reversed) {
-    fail Refusal.leave_ends_before_it_starts(reversed.from)
+  if not pay.weeks.is_empty() and not pay.payslips.is_empty() { fail Refusal.weeks_and_payslips }
+  if pay.salary_count() == 0 and pay.weeks.is_empty() and pay.payslips.is_empty() {
+    fail Refusal.no_pay
   }
 
-  jobs = Timeline.new(periods, last_day)
-  leave = calendar.timeline_of(pay.leave)
+  check_dates(pay.weeks, last_day)
+  days = Calendar.new(periods, pay.leave, last_day)
+  Calendar { jobs, leave } = days
 
   // The timelines give the same answer for each week as a search of the periods and leave would.
   prove every week in pay.weeks { week.falls_in(jobs) == week.had_job(periods) }
@@ -163,7 +166,13 @@ pub fn weeks_pay(pay: Pay, periods: [Period], last_day: Date, count: WeekCount) 
   // Weeks that passed `check_dates` end on different days, so neither list repeats one.
   prove worked.all_distinct(week => week.ending)
   prove without_job.all_distinct(week => week.ending)
-  variable = average(worked, count)
+  payslips = if pay.payslips.is_empty() { none } else { payslip.average(pay.payslips, days, count) }
+  variable = if payslips is some(taken) {
+    Average { weeks: [], total: taken.total, per_week: taken.per_week }
+  } else {
+    average(worked, count)
+  }
+
   salary = pay.salary_for_week()
   WeeksPay {
     salary,
@@ -175,6 +184,7 @@ pub fn weeks_pay(pay: Pay, periods: [Period], last_day: Date, count: WeekCount) 
     } else {
       pay.weeks.count(week => week.counts_as_leave(leave))
     },
+    payslips,
   }
 }
 

@@ -13,6 +13,10 @@ pub type Refusal =
   | week_ends_after_last_day(Date)
   | weeks_overlap(Date, Date)
   | leave_ends_before_it_starts(Date)
+  | payslip_ends_before_it_starts(Date)
+  | payslips_overlap(Date, Date)
+  | no_earning_days
+  | weeks_and_payslips
   | several_salaries
   | no_pay
   | only_leave_weeks
@@ -31,8 +35,12 @@ Refusal is Shown {
       :week_ends_after_last_day(ending) => "the pay week ending {ending} runs past the last day"
       :weeks_overlap(earlier, later) => "the pay weeks ending {earlier} and {later} overlap"
       :leave_ends_before_it_starts(from) => "the leave from {from} ends before it starts"
+      :payslip_ends_before_it_starts(from) => "the payslip from {from} ends before it starts"
+      :payslips_overlap(earlier, later) => "the payslips from {earlier} and {later} overlap"
+      :no_earning_days => "no payslip has an earning day, so supply payslips that were worked"
+      :weeks_and_payslips => "both pay weeks and payslips were supplied, so give just one kind"
       :several_salaries => "more than one salary is above zero, so give just one of them"
-      :no_pay => "no pay was supplied, so give a salary above zero or some pay weeks"
+      :no_pay => "no pay was supplied, so give a salary above zero or some pay weeks or payslips"
       :only_leave_weeks => "every pay week is leave, so supply earlier weeks that were worked"
       :no_working_weeks => "every pay week is leave or has no job, so supply weeks that were worked"
       :repeated_band(age) => "two age bands start at {age}"

@@ -2,6 +2,7 @@ import ./helpers { date, range, sample_employee, sample_statute }
 import ./money { Money, Quantity }
 import ./notice
 import ./pay { Week }
+import ./payslip { Payslip }
 import ./scale { Band, Scale }
 import ./service { BreakRule, Period }
 
@@ -79,6 +80,7 @@ const every_field: Str = `
         "monthly_salary": 20.21,
         "annual_salary": 22.23,
         "weeks": [{"ending": "2026-12-27", "variable": 2.02, "is_leave": true}],
+        "payslips": [{"from": "2026-05-06", "to": "2026-07-08", "variable": 24.25}],
         "leave": [{"from": "2026-01-02", "to": "2026-03-04"}]
       },
       "notice_weeks_worked": 3.0003,
@@ -114,6 +116,7 @@ test "every field that README.md lists is read under its name" {
         monthly_salary: 20.21,
         annual_salary: 22.23,
         weeks: [Week { ending: date("2026-12-27"), variable: 2.02, is_leave: true }],
+        payslips: [Payslip { from: date("2026-05-06"), to: date("2026-07-08"), variable: 24.25 }],
         leave: [range("2026-01-02", "2026-03-04")],
       },
       notice_weeks_worked: 3.0003,
@@ -140,13 +143,13 @@ test "every field that README.md lists is read under its name" {
 
 test "no number may be negative" {
   numbers = "900.01 2.02 3.0003 4.0004 2.5 6 7 8 9.0009 10 11 12.5 13.13 14.14 15.5 16.5 17.5 19.19"
-  for number in "{numbers} 20.21 22.23".words() {
+  for number in "{numbers} 20.21 22.23 24.25".words() {
     expect read_case(every_field.replace(": {number}", ": -1")) fails
   }
 }
 
 test "money has two decimal places at most, and weeks and days have four" {
-  amount = each("900.01", "2.02", "13.13", "14.14", "19.19", "20.21", "22.23")
+  amount = each("900.01", "2.02", "13.13", "14.14", "19.19", "20.21", "22.23", "24.25")
   expect read_case(every_field.replace(amount, "1.001")) fails
   expect read_case(every_field.replace("4.0004", "4.00004")) fails
 }
@@ -166,8 +169,15 @@ test "a field that's left out has the default that README.md gives" {
     `
   case = read_case(source)
   employee = case.employee
-  expect employee.pay
-    == Pay { weekly_salary: 0, monthly_salary: 0, annual_salary: 0, weeks: [], leave: [] }
+  expect employee.pay == Pay {
+    weekly_salary: 0,
+    monthly_salary: 0,
+    annual_salary: 0,
+    weeks: [],
+    payslips: [],
+    leave: [],
+  }
+
   expect employee.notice_weeks_worked == 0 and employee.unused_leave_days == 0
   expect employee.days_per_week == 5
   expect case.statutory == Formula {

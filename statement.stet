@@ -7,6 +7,7 @@ import ./formula { Employee, Entitlement, Formula, Item }
 import ./money { Amount, Quantity }
 import ./notice
 import ./pay { Pay, WeekCount, WeeksPay }
+import ./payslip
 import ./refusal { Refusal }
 import ./scale { Award, Scale }
 import ./service { BreakRule, Service }
@@ -96,7 +97,29 @@ fn Sheet.add_weeks_pay(edit self, weekly: WeeksPay, wanted: WeekCount, supplied:
     @add("  Average variable pay, {mean}", cash(weekly.variable.per_week))
   }
 
+  if weekly.payslips is some(average) { @add_payslips(average) }
   @add("  Total", cash(weekly.amount))
+}
+
+fn Sheet.add_payslips(edit self, average: payslip.Average) {
+  for share in average.shares {
+    label = "    Payslip {share.payslip.from} to {share.payslip.to}"
+    if share.is_left_out() {
+      @add(label, "left out")
+    } else {
+      part = "{share.days_taken.with_commas()} / {days(share.earning_days)}"
+      @add("{label}, {cash(share.payslip.variable)} x {part}", cash(share.amount))
+    }
+  }
+
+  if average.leave_days > 0 { @add("    Leave left out", days(average.leave_days)) }
+  if average.days_taken < average.days_wanted {
+    wanted = average.days_wanted.with_commas()
+    @add("    Supplied: only {average.days_taken.with_commas()} of {wanted} earning days")
+  }
+
+  mean = "{cash(average.total)} x 7 / {days(average.days_taken)}"
+  @add("  Average variable pay, {mean}", cash(average.per_week))
 }
 
 // A cap is mentioned only where it took something away.

@@ -65,7 +65,7 @@ test "a case whose weeks are all leave or have no job is refused" with scenarios
 }
 
 test "a case with no pay is refused" with scenarios {
-  message = "no pay was supplied, so give a salary above zero or some pay weeks"
+  message = "no pay was supplied, so give a salary above zero or some pay weeks or payslips"
   expect_refusal(each("no_pay", "zero_salary"), message)
 }
 
@@ -84,6 +84,27 @@ test "--json has the employment that was left out, if there is any" with scenari
     left_out = offer.at("employer").at("service").at("left_out")
     expect left_out.at("through").text() == "2025-06-27"
     expect (left_out.at("days_employed").int(), left_out.at("break_days").int()) == (7481, 2)
+  })
+}
+
+test "payslips are averaged over their latest earning days" with scenarios {
+  expect_statement("payslips_with_leave")
+}
+
+test "payslips that overlap are refused" with scenarios {
+  expect_refusal("payslips_overlap", "the payslips from 2026-11-01 and 2026-12-01 overlap")
+}
+
+test "payslips with no earning day are refused, even with a salary" with scenarios {
+  message = "no payslip has an earning day, so supply payslips that were worked"
+  expect_refusal("no_payslip_worked", message)
+}
+
+test "a payslip that ends before it starts is refused" with scenarios {
+  with_tool(() => {
+    input = case_file("payslips_with_leave.json").replace("2026-09-30", "2026-08-31")
+    expect run_command("", input: input).stderr
+      == "severance: the payslip from 2026-09-01 ends before it starts\n"
   })
 }
 
@@ -116,6 +137,8 @@ test "a mistake in a case is named, and no offer is printed" with scenarios {
       == "more than one salary is above zero, so give just one of them"
     expect refusal_of("780", `780, "leave": [{"from": "2026-05-02", "to": "2026-05-01"}]`)
       == "the leave from 2026-05-02 ends before it starts"
+    expect refusal_of("780", `780, "payslips": [{"from": "2026-05-01", "to": "2026-05-31"}]`)
+      == "both pay weeks and payslips were supplied, so give just one kind"
     expect refusal_of(`"from_age": 22`, `"from_age": 41`) == "two age bands start at 41"
 
     too_large = "a figure is too large to calculate exactly"
