@@ -6,6 +6,7 @@ import ./helpers { date, days_after }
 import ./money { Fraction, Money }
 import ./notice
 import ./pay { Pay, Week }
+import ./payslip { Payslip }
 import ./refusal { Refusal }
 import ./scale { Band, Scale }
 import ./service { BreakRule, Period }
@@ -20,7 +21,8 @@ type PartDay = Int where 0 <= it < 10_000
 type BandGap = Int where 0 <= it <= 18
 type Jobs = List<(Days, Days)> where it.size <= 4
 type Recent = Int where -20 <= it <= 120  // days ago
-type Leave = List<(Recent, Some)> where it.size <= 4
+pub type Leave = List<(Recent, Some)> where it.size <= 4
+type Payslips = List<(Few, Some, Cents)> where it.size <= 8
 
 // The step in which weeks and days are counted, in ten-thousandths.
 pub table Step | units: Int {
@@ -47,7 +49,9 @@ pub data Person {
   basis: Basis,
   pay_weeks: List<(Cents, Bool)>,  // variable pay and whether it was leave, latest first
   days_since_pay_week: Few,
-  leave: Leave,  // how long ago each range ended, and how many days before that it began
+  payslips: Payslips,      // the gap after each, its length less one and its pay, latest first
+  prefers_payslips: Bool,  // which to supply, if there are pay weeks too
+  leave: Leave,            // how long ago each range ended, and how many days before that it began
   step: Step,
   notice_worked: Few,
   leave_days: Some,
@@ -101,10 +105,39 @@ pub fn Person.range(self, ended: Int, length: Int) -> Range {
   Range { from: days_after(@last_day(), -ended - length), to: days_after(@last_day(), -ended) }
 }
 
+fn Person.has_payslips(self) -> Bool {
+  not @payslips.is_empty() and (@prefers_payslips or @pay_weeks.is_empty())
+}
+
+fn Person.supplied_weeks(self) -> List<(Cents, Bool)> {
+  if @has_payslips() { [] } else { @pay_weeks }
+}
+
+// How long ago each payslip ended, its length less one and its pay. The latest comes first, and
+// may lie past the last day.
+fn Person.supplied_payslips(self) -> List<(Int, Int, Int)> {
+  if not @has_payslips() { return [] }
+  var placed = List<(Int, Int, Int)>(), ago = -10
+  for (gap, length, cents) in @payslips {
+    placed.push((ago + gap, length, cents))
+    ago += gap + length + 1
+  }
+
+  placed
+}
+
 fn Person.pay(self) -> Pay {
   var weeks = List<Week>()
-  for ago, (cents, is_leave) in @pay_weeks {
+  for ago, (cents, is_leave) in @supplied_weeks() {
     weeks.push(Week { ending: @week_ending(ago), variable: Money.units(cents), is_leave })
+  }
+
+  var payslips = List<Payslip>()
+  for (ended, length, cents) in @supplied_payslips() {
+    Range { from, to } = @range(ended, length)
+
+    // This puts them out of order.
+    payslips.insert(payslips.size / 2, Payslip { from, to, variable: Money.units(cents) })
   }
 
   Pay {
@@ -112,6 +145,7 @@ fn Person.pay(self) -> Pay {
     monthly_salary: @salary_for(:month),
     annual_salary: @salary_for(:year),
     weeks,
+    payslips,
     leave: @leave.map(((ended, length)) => @range(ended, length)),
   }
 }
@@ -159,6 +193,13 @@ fn anniversaries(since: Date, by: Date) -> Int {
   by.year - since.year - if (by.month, by.day) < (since.month, since.day) { 1 } else { 0 }
 }
 
+// A payslip that the statement lists.
+pub data Listed { range: Range, paid: Int, earning: Int, taken: Int, on_leave: Int }
+
+pub fn Listed.share(self) -> Int {
+  if @earning == 0 { 0 } else { (@paid * @taken).ceil_div(@earning) }
+}
+
 // Every figure that one formula uses. Money is in cents, and weeks in ten-thousandths.
 pub data Working {
   start: Date,
@@ -170,6 +211,7 @@ pub data Working {
   salary: Int,
   pay_weeks: List<(Date, Int)>,   // the ones that are averaged, oldest first
   weeks_without_job: List<Date>,  // oldest first
+  payslips: List<Listed>,         // oldest first
   variable_total: Int,
   variable_mean: Int,
   weekly: Int,
@@ -199,7 +241,7 @@ fn Person.was_on_leave(self, days_ago: Int) -> Bool {
 // Each pay week's variable pay, and whether it's marked as leave or touched by any.
 pub fn Person.marked_weeks(self) -> List<(Int, Bool)> {
   var weeks = List<(Int, Bool)>()
-  for ago, (cents, is_leave) in @pay_weeks {
+  for ago, (cents, is_leave) in @supplied_weeks() {
     is_touched =
       [0, 1, 2, 3, 4, 5, 6].any(day => @was_on_leave(@days_since_pay_week + 7 * ago + day))
     weeks.push((cents, is_leave or is_touched))
@@ -245,6 +287,38 @@ fn model_weeks(person: Person, terms: Terms) -> List<(Date, Int)> {
   }
 
   used
+}
+
+fn Person.earned(self, days_ago: Int) -> Bool {
+  days_ago >= 0 and @had_job(days_ago) and not @was_on_leave(days_ago)
+}
+
+// This walks back through the payslips a day at a time.
+fn model_payslips(person: Person, terms: Terms) -> List<Listed> {
+  var listed = List<Listed>(), days_left = 7 * (1 + terms.extra_averaging_weeks)
+  for (ended, length, paid) in person.supplied_payslips() {
+    var slip = Listed {
+      range: person.range(ended, length),
+      paid,
+      earning: 0,
+      taken: 0,
+      on_leave: 0,
+    }
+
+    for ago in ended..=ended + length {
+      if ago >= 0 and person.had_job(ago) and person.was_on_leave(ago) { slip.on_leave += 1 }
+      if not person.earned(ago) { continue }
+      slip.earning += 1
+      if days_left > 0 {
+        slip.taken += 1
+        days_left -= 1
+      }
+    }
+
+    if slip.taken > 0 or slip.earning == 0 { listed.insert(0, slip) }
+  }
+
+  listed
 }
 
 fn model_weeks_without_job(person: Person) -> List<Date> {
@@ -296,8 +370,10 @@ pub fn work_out(person: Person, terms: Terms) -> Working {
   years = anniversaries(counted_from, gone)
 
   pay_weeks = model_weeks(person, terms)
-  variable_total = pay_weeks.sum(((_, cents)) => cents)
-  variable_mean = if pay_weeks.is_empty() { 0 } else { variable_total.ceil_div(pay_weeks.size) }
+  payslips = model_payslips(person, terms)
+  variable_total = pay_weeks.sum(((_, cents)) => cents) + payslips.sum(slip => slip.share())
+  days_averaged = 7 * pay_weeks.size + payslips.sum(slip => slip.taken)
+  variable_mean = if days_averaged == 0 { 0 } else { (7 * variable_total).ceil_div(days_averaged) }
   salary = (person.salary * person.basis.per_year).ceil_div(52)
   weekly = salary + variable_mean
 
@@ -321,6 +397,7 @@ pub fn work_out(person: Person, terms: Terms) -> Working {
     salary,
     pay_weeks,
     weeks_without_job: model_weeks_without_job(person),
+    payslips,
     variable_total,
     variable_mean,
     weekly,
@@ -357,6 +434,11 @@ pub fn Sample.case(self) -> Case {
 }
 
 pub fn Sample.refusal(self) -> Refusal? {
+  if @person.has_payslips() {
+    has_worked = model_payslips(@person, @law).any(slip => slip.earning > 0)
+    return if has_worked { none } else { :no_earning_days }
+  }
+
   pay_weeks = @person.marked_weeks()
   if pay_weeks.is_empty() {
     return if @person.salary == 0 { :no_pay } else { none }
@@ -413,6 +495,7 @@ test "a career with breaks earns the years that the model gives" (
     ],
     salary: max(anyone.salary, 1),  // A case with no pay is refused.
     pay_weeks: [],
+    payslips: [],
   }
 
   terms = Terms { ..any_terms, longest_break: 2000, minimum_years: 0, max_years: none }

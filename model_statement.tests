@@ -70,7 +70,29 @@ fn pay_lines(person: Person, terms: Terms, work: Working) -> List<Text> {
     lines.push("Average variable pay, {sum} {cash(work.variable_mean)}")
   }
 
-  lines + ["Total {cash(work.weekly)}"]
+  lines + payslip_lines(terms, work) + ["Total {cash(work.weekly)}"]
+}
+
+fn payslip_lines(terms: Terms, work: Working) -> List<Text> {
+  if work.payslips.is_empty() { return [] }
+  var lines = List<Text>()
+  for slip in work.payslips {
+    sum = ", {cash(slip.paid)} x {slip.taken} / {whole(slip.earning, "day")} {cash(slip.share())}"
+    ending: Text = if slip.earning == 0 { " left out" } else { sum }
+    lines.push("Payslip {slip.range.from} to {slip.range.to}{ending}")
+  }
+
+  leave = work.payslips.sum(slip => slip.on_leave)
+  if leave > 0 { lines.push("Leave left out {whole(leave, "day")}") }
+
+  taken = work.payslips.sum(slip => slip.taken)
+  wanted = 7 + 7 * terms.extra_averaging_weeks
+  if taken < wanted {
+    lines.push("Supplied: only {taken} of {wanted} earning days")
+  }
+
+  mean = "{cash(work.variable_total)} x 7 / {whole(taken, "day")}"
+  lines + ["Average variable pay, {mean} {cash(work.variable_mean)}"]
 }
 
 // There's a line for each run of years that earned the same rate.
@@ -193,7 +215,7 @@ test "each line of a statement has the figures that were used" (sample: Sample) 
 
 type FewDays = Int where 0 <= it <= 20
 
-// A Sample's jobs seldom start or end among its pay weeks, so these always do.
+// A Sample's jobs seldom start or end among its pay weeks or payslips, so these always do.
 test "a statement for short jobs with breaks has the figures that were used" (
   sample: Sample,
   days: [FewDays; 6],

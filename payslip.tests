@@ -1,4 +1,4 @@
-import ./helpers { date, range }
+import ./helpers { date, days_after, range }
 import ./money { Money }
 import ./service { Period }
 
@@ -55,4 +55,39 @@ test "only a figure that's used can be too large" {
   expect averaged([slip("2026-12-26", "2026-12-31", most)], 1) fails :too_large
   expect averaged([week], Int.max_value() / 7).per_week == most
   expect averaged([week], Int.max_value() / 7 + 1) fails :too_large
+}
+
+type FewDays = Int where 0 <= it <= 40
+type DaysAgo = Int where -10 <= it <= 200
+type FewWeeks = Int where 1 <= it <= 30
+
+// A day's pay is a seventh of `weekly`, so it needn't be a whole number of cents.
+test "steady pay averages to itself, however it's cut and whatever leave is taken" (
+  weekly: u32,
+  weeks_on_each_payslip: [FewWeeks; 4],
+  leave_taken: [(DaysAgo, FewDays); 3],
+  weeks: FewWeeks,
+) {
+  last_day = date("2026-12-31")
+  leave = leave_taken.map(((ago, length)) => Range {
+    from: days_after(last_day, -ago - length),
+    to: days_after(last_day, -ago),
+  })
+
+  var payslips = List<Payslip>(), from = days_after(last_day, 5)
+  for count in weeks_on_each_payslip {
+    to = days_after(from, -1)
+    var earning_days = 0
+    while earning_days < 7 * count {
+      from = days_after(from, -1)
+      if from <= last_day and not leave.any(away => away.from <= from <= away.to) {
+        earning_days += 1
+      }
+    }
+
+    payslips.push(Payslip { from, to, variable: Money.units(Int(weekly) * count) })
+  }
+
+  days = Calendar.new([Period { from }], leave, last_day)
+  expect average(payslips, days, weeks).per_week.units == weekly
 }
