@@ -47,3 +47,28 @@ internal fn Calendar.tally(self, range: Range) -> (Size, Size) {
 
   (earning, on_leave)
 }
+
+// Lists the earning days that any of the ranges covers, once each and oldest first.
+internal fn Calendar.earning_days_in(self, ranges: [Range]) -> List<Int> {
+  require ranges.all(range => range.from <= range.to)
+
+  first = ranges.map(range => range.from.day_number()).min() else return []
+  last = ranges.map(range => range.to.day_number()).max() else return []
+  wanted = timeline_of(ranges)
+  var days = List<Int>()
+  for day in first..last + 1 {
+    if wanted.covers_any(day, day)
+        and @jobs.covers_any(day, day)
+        and not @leave.covers_any(day, day) {
+      days.push(day)
+    }
+  }
+
+  days
+}
+
+// The days come oldest first.
+internal fn Range.has_any(self, days: [Int]) -> Bool {
+  first = @from.day_number()
+  days.get(days.partition_point(day => day < first)) is some(next) and next <= @to.day_number()
+}

@@ -27,6 +27,7 @@ pub data Formula {
   severance: Scale,
   breaks: BreakRule = BreakRule {},
   notice: notice.Rule = notice.Rule {},
+  counts_bonuses: Bool = true,
 }
 
 // The parts of a package.
@@ -79,8 +80,9 @@ pub fn Formula.apply(self, employee: Employee) -> Entitlement fails Refusal {
   // results.
   claim if succeeds {
     result.service == service.establish(employee.periods, employee.last_day, @breaks)
-      and result.weeks_pay
-        == pay.weeks_pay(employee.pay, employee.periods, employee.last_day, @averaging_weeks)
+      and result.weeks_pay == pay.weeks_pay(
+        employee.pay, employee.periods, employee.last_day, @averaging_weeks, @counts_bonuses,
+      )
   }
 
   claim if succeeds {
@@ -160,7 +162,9 @@ pub fn Formula.apply(self, employee: Employee) -> Entitlement fails Refusal {
     every age in ages { employee.had_job_at(age) }
   }
 
-  weeks_pay = pay.weeks_pay(employee.pay, employee.periods, employee.last_day, @averaging_weeks)
+  weeks_pay = pay.weeks_pay(
+    employee.pay, employee.periods, employee.last_day, @averaging_weeks, @counts_bonuses,
+  )
 
   // The scale's cap on a week's pay is for severance alone. Notice and leave are wages.
   weekly = weeks_pay.amount

@@ -1,8 +1,9 @@
-// Works out a week's pay: the salary, plus variable pay averaged over representative weeks or days.
+// Works out a week's pay: the salary, plus the averages of variable pay and bonuses.
 
 pub module
 
 import time { Date }
+import ./bonus { Bonus }
 import ./calendar { Calendar, Range }
 import ./money { Amount }
 import ./payslip { Payslip }
@@ -20,6 +21,7 @@ pub data Pay {
   weeks: List<Week> = [],        // none for someone who only has a salary
   payslips: List<Payslip> = [],  // in place of weeks
   leave: List<Range> = [],       // these may overlap
+  bonuses: List<Bonus> = [],     // and so may these
 }
 
 pub type WeekCount = Int where it >= 1
@@ -37,6 +39,7 @@ pub data WeeksPay {
   weeks_without_job: List<Week> = [],  // oldest first, and none that counts as leave
   leave_weeks: Size? = none,  // the weeks that count as leave, if any ranges of leave were given
   payslips: payslip.Average? = none,  // how they gave `variable`, if any were supplied
+  bonuses: bonus.Average? = none,  // if any were supplied, and the formula counts them
 }
 
 pub spec fn Week.had_job(self, periods: [Period]) -> Bool {
@@ -87,11 +90,19 @@ pub spec fn Pay.is_usable(self, periods: [Period], last_day: Date) -> Bool {
 }
 
 // Averages the latest `count` weeks that were worked, or all of them if there are fewer.
-pub fn weeks_pay(pay: Pay, periods: [Period], last_day: Date, count: WeekCount) -> WeeksPay
-    fails Refusal {
+pub fn weeks_pay(
+  pay: Pay,
+  periods: [Period],
+  last_day: Date,
+  count: WeekCount,
+  counts_bonuses: Bool = true,
+) -> WeeksPay fails Refusal {
   claim if succeeds {
     result.variable == average(pay.weeks.filter(week => week.was_worked(periods, pay.leave)), count)
-      and result.amount.units == result.salary.units + result.variable.per_week.units
+      and result.amount.units
+        == result.salary.units
+          + result.variable.per_week.units
+          + (result.bonuses?.per_week.units else 0)
   }
 
   // A week's salary is a 52nd of a year's, rounded up to a whole cent.
@@ -139,6 +150,7 @@ pub fn weeks_pay(pay: Pay, periods: [Period], last_day: Date, count: WeekCount) 
   }
 
   check_dates(pay.weeks, last_day)
+  bonus.check_dates(pay.bonuses)
   days = Calendar.new(periods, pay.leave, last_day)
   Calendar { jobs, leave } = days
 
@@ -173,11 +185,17 @@ pub fn weeks_pay(pay: Pay, periods: [Period], last_day: Date, count: WeekCount) 
     average(worked, count)
   }
 
+  bonuses = if counts_bonuses and not pay.bonuses.is_empty() {
+    bonus.average(pay.bonuses, days)
+  } else {
+    none
+  }
+
   salary = pay.salary_for_week()
   WeeksPay {
     salary,
     variable,
-    amount: money.add(salary, variable.per_week),
+    amount: money.total([salary, variable.per_week, bonuses?.per_week else 0]),
     weeks_without_job: without_job.sorted_by(week => week.ending),
     leave_weeks: if pay.leave.is_empty() {
       none
@@ -185,6 +203,7 @@ pub fn weeks_pay(pay: Pay, periods: [Period], last_day: Date, count: WeekCount) 
       pay.weeks.count(week => week.counts_as_leave(leave))
     },
     payslips,
+    bonuses,
   }
 }
 

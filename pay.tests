@@ -49,6 +49,11 @@ test "only one salary may be above zero" {
   expect amount_of(pay) fails :several_salaries
 }
 
+test "bonuses alone aren't enough to count as pay" {
+  bonuses: List<Bonus> = [Bonus { from: date("2026-01-01"), to: last_day(), amount: 5200 }]
+  expect amount_of(Pay { bonuses }) fails :no_pay
+}
+
 test "the average reaches back past leave to earlier weeks" {
   weeks = [worked(2, 200), on_leave(1, 0), worked(3, 9000), worked(0, 100)]
   result = weeks_pay(Pay { weekly_salary: 500, weeks }, one_long_job(), last_day(), 2)

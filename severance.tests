@@ -1,3 +1,4 @@
+import ./bonus { Bonus }
 import ./helpers { date, range, sample_employee, sample_statute }
 import ./money { Money, Quantity }
 import ./notice
@@ -81,6 +82,7 @@ const every_field: Str = `
         "annual_salary": 22.23,
         "weeks": [{"ending": "2026-12-27", "variable": 2.02, "is_leave": true}],
         "payslips": [{"from": "2026-05-06", "to": "2026-07-08", "variable": 24.25}],
+        "bonuses": [{"from": "2025-01-02", "to": "2025-11-12", "amount": 26.27}],
         "leave": [{"from": "2026-01-02", "to": "2026-03-04"}]
       },
       "notice_weeks_worked": 3.0003,
@@ -89,6 +91,7 @@ const every_field: Str = `
     },
     "statutory": {
       "averaging_weeks": 6,
+      "counts_bonuses": false,
       "breaks": {"longest_days": 7, "counts_as_service": true},
       "severance": {
         "bands": [{"from_age": 8, "weeks": 9.0009}],
@@ -117,6 +120,7 @@ test "every field that README.md lists is read under its name" {
         annual_salary: 22.23,
         weeks: [Week { ending: date("2026-12-27"), variable: 2.02, is_leave: true }],
         payslips: [Payslip { from: date("2026-05-06"), to: date("2026-07-08"), variable: 24.25 }],
+        bonuses: [Bonus { from: date("2025-01-02"), to: date("2025-11-12"), amount: 26.27 }],
         leave: [range("2026-01-02", "2026-03-04")],
       },
       notice_weeks_worked: 3.0003,
@@ -125,6 +129,7 @@ test "every field that README.md lists is read under its name" {
     },
     statutory: Formula {
       averaging_weeks: 6,
+      counts_bonuses: false,
       breaks: BreakRule { longest_days: 7, counts_as_service: true },
       severance: Scale {
         bands: [Band { from_age: 8, weeks: 9.0009 }],
@@ -143,13 +148,13 @@ test "every field that README.md lists is read under its name" {
 
 test "no number may be negative" {
   numbers = "900.01 2.02 3.0003 4.0004 2.5 6 7 8 9.0009 10 11 12.5 13.13 14.14 15.5 16.5 17.5 19.19"
-  for number in "{numbers} 20.21 22.23 24.25".words() {
+  for number in "{numbers} 20.21 22.23 24.25 26.27".words() {
     expect read_case(every_field.replace(": {number}", ": -1")) fails
   }
 }
 
 test "money has two decimal places at most, and weeks and days have four" {
-  amount = each("900.01", "2.02", "13.13", "14.14", "19.19", "20.21", "22.23", "24.25")
+  amount = each("900.01", "2.02", "13.13", "14.14", "19.19", "20.21", "22.23", "24.25", "26.27")
   expect read_case(every_field.replace(amount, "1.001")) fails
   expect read_case(every_field.replace("4.0004", "4.00004")) fails
 }
@@ -176,12 +181,14 @@ test "a field that's left out has the default that README.md gives" {
     weeks: [],
     payslips: [],
     leave: [],
+    bonuses: [],
   }
 
   expect employee.notice_weeks_worked == 0 and employee.unused_leave_days == 0
   expect employee.days_per_week == 5
   expect case.statutory == Formula {
     averaging_weeks: 1,
+    counts_bonuses: true,
     breaks: BreakRule { longest_days: 0, counts_as_service: false },
     severance: Scale {
       bands: [],

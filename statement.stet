@@ -3,10 +3,11 @@
 pub module
 
 import unicode
+import ./bonus
 import ./formula { Employee, Entitlement, Formula, Item }
 import ./money { Amount, Quantity }
 import ./notice
-import ./pay { Pay, WeekCount, WeeksPay }
+import ./pay { Pay, WeeksPay }
 import ./payslip
 import ./refusal { Refusal }
 import ./scale { Award, Scale }
@@ -40,7 +41,7 @@ fn Sheet.add_heading(edit self, heading: Str) {
 fn Sheet.add_formula(edit self, title: Str, terms: Formula, employee: Employee, due: Entitlement) {
   @add_heading(title)
   @add_service(due.service, terms.breaks)
-  @add_weeks_pay(due.weeks_pay, terms.averaging_weeks, employee.pay)
+  @add_weeks_pay(due.weeks_pay, terms, employee.pay)
   @add_severance(due.severance, terms.severance, due.service.years, due.weeks_pay.amount)
 
   weekly = cash(due.weeks_pay.amount)
@@ -71,7 +72,7 @@ fn Sheet.add_service(edit self, served: Service, rule: BreakRule) {
   @add("  Whole years from {served.counted_from}", years(served.years))
 }
 
-fn Sheet.add_weeks_pay(edit self, weekly: WeeksPay, wanted: WeekCount, supplied: Pay) {
+fn Sheet.add_weeks_pay(edit self, weekly: WeeksPay, terms: Formula, supplied: Pay) {
   @add("A week's pay")
   @add("  Salary{salary_terms(supplied)}", cash(weekly.salary))
   used = weekly.variable.weeks
@@ -89,8 +90,8 @@ fn Sheet.add_weeks_pay(edit self, weekly: WeeksPay, wanted: WeekCount, supplied:
       @add("    Leave left out", leave_weeks.with_noun("week", "weeks"))
     }
 
-    if used.size < wanted {
-      @add("    Supplied: only {used.size} of {wanted} working weeks")
+    if used.size < terms.averaging_weeks {
+      @add("    Supplied: only {used.size} of {terms.averaging_weeks} working weeks")
     }
 
     mean = "{cash(weekly.variable.total)} / {used.size}"
@@ -98,6 +99,11 @@ fn Sheet.add_weeks_pay(edit self, weekly: WeeksPay, wanted: WeekCount, supplied:
   }
 
   if weekly.payslips is some(average) { @add_payslips(average) }
+  if weekly.bonuses is some(average) { @add_bonuses(average) }
+  if not terms.counts_bonuses and not supplied.bonuses.is_empty() {
+    @add("  Bonuses, under this formula", "left out")
+  }
+
   @add("  Total", cash(weekly.amount))
 }
 
@@ -120,6 +126,18 @@ fn Sheet.add_payslips(edit self, average: payslip.Average) {
 
   mean = "{cash(average.total)} x 7 / {days(average.days_taken)}"
   @add("  Average variable pay, {mean}", cash(average.per_week))
+}
+
+fn Sheet.add_bonuses(edit self, average: bonus.Average) {
+  for entry in average.entries {
+    figure = if entry.is_counted { cash(entry.bonus.amount) } else { "left out" }
+    @add("    Bonus {entry.bonus.from} to {entry.bonus.to}", figure)
+  }
+
+  if average.earning_days > 0 {
+    mean = "{cash(average.total)} x 7 / {days(average.earning_days)}"
+    @add("  Average bonus, {mean}", cash(average.per_week))
+  }
 }
 
 // A cap is mentioned only where it took something away.

@@ -108,6 +108,19 @@ test "a payslip that ends before it starts is refused" with scenarios {
   })
 }
 
+test "bonuses are spread over their earning days, unless the formula ignores them" with scenarios {
+  expect_statement(each("monthly_payroll", "overlapping_bonuses", "weeks_with_leave_and_bonus"))
+}
+
+test "payslips and bonuses with no earning day are listed as left out" with scenarios {
+  expect_statement("payslips_left_out")
+}
+
+test "a short bonus is refused, even by a formula that ignores bonuses" with scenarios {
+  message = "the bonus from 2026-10-10 covers under 84 days, so put it in variable pay"
+  expect_refusal("short_bonus", message)
+}
+
 // Runs the example with one mistake in it, and returns the message.
 fn refusal_of(correct: Str, mistake: Str) -> Text {
   result = run_command("", input: example.replace(correct, mistake))
@@ -139,6 +152,10 @@ test "a mistake in a case is named, and no offer is printed" with scenarios {
       == "the leave from 2026-05-02 ends before it starts"
     expect refusal_of("780", `780, "payslips": [{"from": "2026-05-01", "to": "2026-05-31"}]`)
       == "both pay weeks and payslips were supplied, so give just one kind"
+    expect refusal_of(
+      "780",
+      `780, "bonuses": [{"from": "2026-05-02", "to": "2025-05-01", "amount": 1}]`,
+    ) == "the bonus from 2026-05-02 ends before it starts"
     expect refusal_of(`"from_age": 22`, `"from_age": 41`) == "two age bands start at 41"
 
     too_large = "a figure is too large to calculate exactly"
