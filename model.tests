@@ -1,5 +1,6 @@
 // Compares whole offers with a slow model, which works in cents and calls none of the library.
 import time { Date }
+import ./bonus { Bonus }
 import ./calendar { Range }
 import ./formula { Employee, Formula, Item }
 import ./helpers { date, days_after }
@@ -21,8 +22,9 @@ type PartDay = Int where 0 <= it < 10_000
 type BandGap = Int where 0 <= it <= 18
 type Jobs = List<(Days, Days)> where it.size <= 4
 type Recent = Int where -20 <= it <= 120  // days ago
-pub type Leave = List<(Recent, Some)> where it.size <= 4
+type Leave = List<(Recent, Some)> where it.size <= 4
 type Payslips = List<(Few, Some, Cents)> where it.size <= 8
+type Bonuses = List<(Few, Some, Cents)> where it.size <= 4
 
 // The step in which weeks and days are counted, in ten-thousandths.
 pub table Step | units: Int {
@@ -52,6 +54,8 @@ pub data Person {
   payslips: Payslips,      // the gap after each, its length less one and its pay, latest first
   prefers_payslips: Bool,  // which to supply, if there are pay weeks too
   leave: Leave,            // how long ago each range ended, and how many days before that it began
+  // roughly how many times 60 days ago each began, its days over 84 and its amount
+  bonuses: Bonuses,
   step: Step,
   notice_worked: Few,
   leave_days: Some,
@@ -65,6 +69,7 @@ pub data Terms {
   longest_break: Days,
   breaks_count: Bool,
   extra_averaging_weeks: Few,
+  counts_bonuses: Bool,
   band_gaps: [BandGap; 3],  // places the bands, from the oldest down
   rates: [Few; 3],
   minimum_years: Some,
@@ -126,6 +131,11 @@ fn Person.supplied_payslips(self) -> List<(Int, Int, Int)> {
   placed
 }
 
+// In the same form. They often overlap or begin together, and may begin after the last day.
+fn Person.supplied_bonuses(self) -> List<(Int, Int, Int)> {
+  @bonuses.map(((began, extra, cents)) => (60 * began - 1 - (83 + extra), 83 + extra, Int(cents)))
+}
+
 fn Person.pay(self) -> Pay {
   var weeks = List<Week>()
   for ago, (cents, is_leave) in @supplied_weeks() {
@@ -147,6 +157,10 @@ fn Person.pay(self) -> Pay {
     weeks,
     payslips,
     leave: @leave.map(((ended, length)) => @range(ended, length)),
+    bonuses: @supplied_bonuses().map(((ended, length, cents)) => {
+      Range { from, to } = @range(ended, length)
+      Bonus { from, to, amount: Money.units(cents) }
+    }),
   }
 }
 
@@ -172,6 +186,7 @@ fn Person.employee(self) -> Employee {
 fn Terms.formula(self) -> Formula {
   Formula {
     averaging_weeks: 1 + @extra_averaging_weeks,
+    counts_bonuses: @counts_bonuses,
     breaks: BreakRule { longest_days: @longest_break, counts_as_service: @breaks_count },
     severance: Scale {
       bands: [1, 0, 2].map(at => Band { from_age: @band_age(at), weeks: @step.times(@rates[at]) }),
@@ -214,6 +229,10 @@ pub data Working {
   payslips: List<Listed>,         // oldest first
   variable_total: Int,
   variable_mean: Int,
+  bonuses: List<(Range, Int?)>,  // in order, each with its amount unless it's left out
+  bonus_total: Int,
+  bonus_days: Int,
+  bonus_mean: Int,
   weekly: Int,
   awards: List<(Int, Int)>,  // the age and the weeks of each year that counts, earliest first
   weeks_earned: Int,
@@ -321,6 +340,25 @@ fn model_payslips(person: Person, terms: Terms) -> List<Listed> {
   listed
 }
 
+// The bonuses in order, and how many earning days they cover.
+fn model_bonuses(person: Person, terms: Terms) -> (List<(Range, Int?)>, Int) {
+  if not terms.counts_bonuses { return ([], 0) }
+  var listed = List<(Range, Int?)>(), covered = Set<Int>()
+  for (ended, length, cents) in person.supplied_bonuses() {
+    var counted: Int? = none
+    for ago in ended..=ended + length {
+      if not person.earned(ago) { continue }
+      covered.add(ago)
+      counted = cents
+    }
+
+    range = person.range(ended, length)
+    listed.insert(listed.count(((other, _)) => other.from <= range.from), (range, counted))
+  }
+
+  (listed, covered.size)
+}
+
 fn model_weeks_without_job(person: Person) -> List<Date> {
   var endings = List<Date>()
   for ago, (_, is_leave) in person.marked_weeks() {
@@ -375,7 +413,10 @@ pub fn work_out(person: Person, terms: Terms) -> Working {
   days_averaged = 7 * pay_weeks.size + payslips.sum(slip => slip.taken)
   variable_mean = if days_averaged == 0 { 0 } else { (7 * variable_total).ceil_div(days_averaged) }
   salary = (person.salary * person.basis.per_year).ceil_div(52)
-  weekly = salary + variable_mean
+  (bonuses, bonus_days) = model_bonuses(person, terms)
+  bonus_total = bonuses.sum(((_, cents)) => cents else 0)
+  bonus_mean = if bonus_days == 0 { 0 } else { (7 * bonus_total).ceil_div(bonus_days) }
+  weekly = salary + variable_mean + bonus_mean
 
   step = terms.step.units
   awards = model_awards(terms, years, model_ages(person, terms, days_employed + break_days))
@@ -400,6 +441,10 @@ pub fn work_out(person: Person, terms: Terms) -> Working {
     payslips,
     variable_total,
     variable_mean,
+    bonuses,
+    bonus_total,
+    bonus_days,
+    bonus_mean,
     weekly,
     awards,
     weeks_earned,

@@ -70,7 +70,10 @@ fn pay_lines(person: Person, terms: Terms, work: Working) -> List<Text> {
     lines.push("Average variable pay, {sum} {cash(work.variable_mean)}")
   }
 
-  lines + payslip_lines(terms, work) + ["Total {cash(work.weekly)}"]
+  lines
+    + payslip_lines(terms, work)
+    + bonus_lines(person, terms, work)
+    + ["Total {cash(work.weekly)}"]
 }
 
 fn payslip_lines(terms: Terms, work: Working) -> List<Text> {
@@ -93,6 +96,21 @@ fn payslip_lines(terms: Terms, work: Working) -> List<Text> {
 
   mean = "{cash(work.variable_total)} x 7 / {whole(taken, "day")}"
   lines + ["Average variable pay, {mean} {cash(work.variable_mean)}"]
+}
+
+fn bonus_lines(person: Person, terms: Terms, work: Working) -> List<Text> {
+  if person.bonuses.is_empty() { return [] }
+  if not terms.counts_bonuses { return ["Bonuses, under this formula left out"] }
+  var lines = List<Text>()
+  for (range, counted) in work.bonuses {
+    lines.push(
+      "Bonus {range.from} to {range.to} {counted.map(cents => cash(cents)) else "left out"}"
+    )
+  }
+
+  if work.bonuses.all(((_, counted)) => counted is none) { return lines }
+  mean = "{cash(work.bonus_total)} x 7 / {whole(work.bonus_days, "day")}"
+  lines + ["Average bonus, {mean} {cash(work.bonus_mean)}"]
 }
 
 // There's a line for each run of years that earned the same rate.

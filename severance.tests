@@ -205,6 +205,22 @@ test "a field that's left out has the default that README.md gives" {
   expect case.tax.exempt_items == [:severance]
 }
 
+test "a range needs both its ends and a bonus its amount, but a payslip's pay may be left out" {
+  expect read_case(every_field.replace(`, "variable": 24.25`, "")).employee.pay.payslips[0].variable
+    == 0
+
+  needed = each(
+    `"from": "2026-01-02", `,
+    `, "to": "2026-03-04"`,
+    `"from": "2026-05-06", `,
+    `, "to": "2026-07-08"`,
+    `"from": "2025-01-02", `,
+    `, "to": "2025-11-12"`,
+    `, "amount": 26.27`,
+  )
+  expect read_case(every_field.replace(needed, "")) fails
+}
+
 test "an offer that was saved without weeks_without_job and left_out can still be read" {
   offer = calculate(sample_case())
   saved = json.encode(offer).replace(`,"weeks_without_job":[]`, "")

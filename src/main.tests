@@ -121,6 +121,42 @@ test "a short bonus is refused, even by a formula that ignores bonuses" with sce
   expect_refusal("short_bonus", message)
 }
 
+test "--json has the figures for the salary, payslips and bonuses" with scenarios {
+  with_tool(() => {
+    offer = json.parse(run_command("--json", input: case_file("monthly_payroll.json")).stdout)
+    weekly = offer.at("employer").at("weeks_pay")
+    expect weekly.at("salary").json() == "788.47"
+    expect weekly.at("variable").at("per_week").json() == "620.97"
+
+    payslips = weekly.at("payslips")
+    expect ["leave_days", "days_wanted", "days_taken", "total", "per_week"].map(
+      name => payslips.at(name).json()
+    ) == ["14", "182", "139", "12330.50", "620.97"]
+    november = payslips.at("shares").item(3)
+    expect ["earning_days", "leave_days", "days_taken", "amount"].map(
+      name => november.at(name).json()
+    ) == ["16", "14", "16", "1400.00"]
+
+    bonuses = weekly.at("bonuses")
+    expect ["total", "earning_days", "per_week"].map(name => bonuses.at(name).json())
+      == ["5200.00", "351", "103.71"]
+    expect bonuses.at("entries").item(0).at("is_counted").bool()
+    expect offer.at("statutory").at("weeks_pay").at("bonuses").opt_text() is none
+  })
+}
+
+test "--json counts the weeks of leave, and has nothing new for a case without the new fields"
+    with scenarios {
+  with_tool(() => {
+    input = case_file("weeks_with_leave_and_bonus.json")
+    offer = json.parse(run_command("--json", input: input).stdout)
+    expect offer.at("statutory").at("weeks_pay").at("leave_weeks").int() == 3
+
+    plain = run_command("case.json --json").stdout
+    expect not ["leave_weeks", "payslips", "bonuses"].any(name => plain.contains(name))
+  })
+}
+
 // Runs the example with one mistake in it, and returns the message.
 fn refusal_of(correct: Str, mistake: Str) -> Text {
   result = run_command("", input: example.replace(correct, mistake))
