@@ -11,10 +11,13 @@ stet add "$project" acme/severance
 cp "$project/examples/redundancy.json" src/
 cat > src/main.stet <<'END'
 import acme/severance { Case, TaxRule }
+import acme/severance/bonus { Bonus }
+import acme/severance/calendar { Range }
 import acme/severance/formula { Employee, Formula }
 import acme/severance/money { Amount }
 import acme/severance/notice
 import acme/severance/pay { Pay, Week }
+import acme/severance/payslip { Payslip }
 import acme/severance/refusal { Refusal }
 import acme/severance/scale { Band, Scale }
 import acme/severance/service { Period }
@@ -56,6 +59,19 @@ fn main() {
   for week in due.weeks_pay.weeks_without_job { Console.print("no job {week.ending}") }
   if due.service.left_out is some(left_out) { Console.print("left out {left_out.through}") }
 
+  from = Date { year: 2026, month: 10, day: 1 }
+  to = case.employee.last_day
+  case.employee.pay = Pay {
+    annual_salary: 52_000,
+    payslips: [Payslip { from, to, variable: 910 }],
+    leave: [Range { from, to: from }],
+    bonuses: [Bonus { from, to, amount: 91 }],
+  }
+  weekly = severance.calculate(case).statutory.weeks_pay
+  if weekly.payslips is some(payslips) and weekly.bonuses is some(bonuses) {
+    Console.print("{weekly.salary} {payslips.shares[0].amount} {bonuses.per_week} {weekly.amount}")
+  }
+
   case.employee.periods = []
   _ = severance.calculate(case) catch Refusal(reason) { Console.print("{reason}") }
 }
@@ -67,5 +83,6 @@ stet run > out
   echo 12600.00
   echo no job 2016-06-05
   echo left out 2016-01-01
+  echo 1000.00 840.00 7.00 1077.00
   echo no employment period includes the last day
 } | diff - out
