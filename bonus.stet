@@ -2,6 +2,8 @@
 
 pub module
 
+part proofs/bonus
+
 import time { Date }
 import ./calendar { Calendar, Range }
 import ./money { Amount }
@@ -23,10 +25,23 @@ pub data Average {
 
 const fewest_days = 84
 
-pub fn Bonus.range(self) -> Range { Range { from: @from, to: @to } }
+pub fn Bonus.range(self) -> Range {
+  // The other claims call this too, so they wouldn't notice a slip here.
+  claim result.from == @from and result.to == @to
+
+  Range { from: @from, to: @to }
+}
+
+pub spec fn have_good_dates(bonuses: [Bonus]) -> Bool {
+  every bonus in bonuses {
+    time.epoch_day(bonus.to) - time.epoch_day(bonus.from) + 1 >= 84
+  }
+}
 
 // A short range would turn one payment into a high rate for every week.
 internal fn check_dates(bonuses: [Bonus]) fails Refusal {
+  claim succeeds == have_good_dates(bonuses)
+
   for bonus in bonuses {
     if bonus.to < bonus.from { fail Refusal.bonus_ends_before_it_starts(bonus.from) }
     if time.days_between(bonus.from, bonus.to) + 1 < fewest_days {
@@ -38,10 +53,59 @@ internal fn check_dates(bonuses: [Bonus]) fails Refusal {
 internal fn average(bonuses: [Bonus], days: Calendar) -> Average fails Refusal {
   require bonuses.all(bonus => bonus.from <= bonus.to)
 
+  claim succeeds or fails Refusal.too_large
+
+  // Every bonus is listed, and counts if it has an earning day.
+  claim if succeeds {
+    result.entries.map(entry => entry.bonus) == bonuses.sorted_by(bonus => bonus.from)
+  }
+
+  claim if succeeds {
+    every entry in result.entries {
+      entry.is_counted == (days.earning_days(entry.bonus.range()) > 0)
+    }
+  }
+
+  claim if succeeds {
+    result.total.units == bonuses
+      .filter(bonus => days.earning_days(bonus.range()) > 0)
+      .sum(bonus => bonus.amount.units)
+  }
+
+  // No day is averaged twice, however many bonuses cover it.
+  claim if succeeds {
+    result.earning_days == days.earning_days_in(bonuses.map(bonus => bonus.range())).size
+  }
+
+  claim if succeeds {
+    result.per_week.units
+      == if result.earning_days == 0 {
+        0
+      } else {
+        (7 * result.total.units).ceil_div(result.earning_days)
+      }
+  }
+
   earning = days.earning_days_in(bonuses.map(bonus => bonus.range()))
+  prove every at, bonus in bonuses { bonuses.map(each => each.range())[at] == bonus.range() }
+  prove every bonus in bonuses {
+    bonus.range().has_any(earning) == (days.earning_days(bonus.range()) > 0)
+  }
+
   in_order = bonuses.sorted_by(bonus => bonus.from)
   entries = in_order.map(bonus => Entry { bonus, is_counted: bonus.range().has_any(earning) })
+  prove every entry in entries {
+    entry.is_counted == (days.earning_days(entry.bonus.range()) > 0)
+  }
+
+  prove entries.map(entry => entry.bonus) == in_order by {
+    prove every at in 0..in_order.size { entries.map(entry => entry.bonus)[at] == in_order[at] }
+  }
+
+  proof counted_ones_add_up(entries, bonuses, days)
   total = money.total(entries.filter(entry => entry.is_counted).map(entry => entry.bonus.amount))
+  prove total.units
+    == entries.filter(entry => entry.is_counted).sum(entry => entry.bonus.amount.units)
   per_week = if earning.is_empty() { 0 } else { money.per_week(total, earning.size) }
   Average { entries, total, earning_days: earning.size, per_week }
 }

@@ -13,6 +13,14 @@ pub spec fn is_in(ranges: [Range], day: Int) -> Bool {
   any range in ranges { epoch_day(range.from) <= day <= epoch_day(range.to) }
 }
 
+pub spec fn is_earning_day(periods: [Period], leave: [Range], last_day: Date, day: Int) -> Bool {
+  day <= epoch_day(last_day) and service.has_job(periods, day) and not is_in(leave, day)
+}
+
+pub spec fn Range.has_earning_day(self, periods: [Period], leave: [Range], last_day: Date) -> Bool {
+  any day in epoch_day(@from)..=epoch_day(@to) { is_earning_day(periods, leave, last_day, day) }
+}
+
 // The ranges may overlap.
 internal fn timeline_of(ranges: [Range]) -> Timeline {
   require ranges.all(range => range.from <= range.to)
@@ -28,8 +36,57 @@ internal fn timeline_of(ranges: [Range]) -> Timeline {
 // `jobs` ends with the last day.
 internal data Calendar { jobs: Timeline, leave: Timeline }
 
+internal spec fn Calendar.earns(self, day: Int) -> Bool {
+  @jobs.covers(day) and not @leave.covers(day)
+}
+
+internal spec fn Calendar.earning_days(self, range: Range) -> Int {
+  claim result >= 0
+  claim (result > 0) == any day in epoch_day(range.from)..=epoch_day(range.to) { @earns(day) }
+
+  days = range_list(epoch_day(range.from), epoch_day(range.to) + 1)
+  prove every day in epoch_day(range.from)..=epoch_day(range.to) {
+    days[day - epoch_day(range.from)] == day
+  }
+
+  days.count(day => @earns(day))
+}
+
+internal spec fn Calendar.leave_days(self, range: Range) -> Int {
+  range_list(epoch_day(range.from), epoch_day(range.to) + 1)
+    .count(day => @jobs.covers(day) and @leave.covers(day))
+}
+
 internal fn Calendar.new(periods: [Period], leave: [Range], last_day: Date) -> Calendar
     fails Refusal {
+  claim if succeeds {
+    every range in leave { range.from <= range.to }
+  }
+
+  claim if service.are_usable(periods, last_day)
+      and (every range in leave { range.from <= range.to }) {
+    succeeds
+  }
+
+  claim if succeeds {
+    every day: Int {
+      result.jobs.covers(day) == (day <= epoch_day(last_day) and service.has_job(periods, day))
+        and result.leave.covers(day) == is_in(leave, day)
+    }
+  }
+
+  claim if succeeds {
+    every day: Int {
+      result.earns(day) == is_earning_day(periods, leave, last_day, day)
+    }
+  }
+
+  claim if succeeds {
+    every range: Range {
+      (result.earning_days(range) > 0) == range.has_earning_day(periods, leave, last_day)
+    }
+  }
+
   if leave.first_where(range => range.to < range.from) is some(reversed) {
     fail Refusal.leave_ends_before_it_starts(reversed.from)
   }
@@ -39,6 +96,11 @@ internal fn Calendar.new(periods: [Period], leave: [Range], last_day: Date) -> C
 
 // Counts a range's earning days, and its days of employment that were spent on leave.
 internal fn Calendar.tally(self, range: Range) -> (Size, Size) {
+  require range.from <= range.to
+
+  claim result.0 == @earning_days(range) and result.1 == @leave_days(range)
+  claim result.0 + result.1 <= epoch_day(range.to) + 1 - epoch_day(range.from)
+
   var earning = 0, on_leave = 0
   for day in range.from.day_number()..range.to.day_number() + 1 {
     if not @jobs.covers_any(day, day) { continue }
@@ -51,6 +113,13 @@ internal fn Calendar.tally(self, range: Range) -> (Size, Size) {
 // Lists the earning days that any of the ranges covers, once each and oldest first.
 internal fn Calendar.earning_days_in(self, ranges: [Range]) -> List<Int> {
   require ranges.all(range => range.from <= range.to)
+
+  claim every day: Int { result.has(day) == (is_in(ranges, day) and @earns(day)) }
+  claim are_rising(result)
+  claim every range in ranges {
+    (@earning_days(range) > 0)
+      == any day in result { epoch_day(range.from) <= day <= epoch_day(range.to) }
+  }
 
   first = ranges.map(range => range.from.day_number()).min() else return []
   last = ranges.map(range => range.to.day_number()).max() else return []
@@ -67,8 +136,17 @@ internal fn Calendar.earning_days_in(self, ranges: [Range]) -> List<Int> {
   days
 }
 
-// The days come oldest first.
+internal spec fn are_rising(days: [Int]) -> Bool {
+  every at, day in days {
+    every before in 0..at { days[before] < day }
+  }
+}
+
 internal fn Range.has_any(self, days: [Int]) -> Bool {
+  proved require are_rising(days)
+
+  claim result == any day in days { epoch_day(@from) <= day <= epoch_day(@to) }
+
   first = @from.day_number()
   days.get(days.partition_point(day => day < first)) is some(next) and next <= @to.day_number()
 }

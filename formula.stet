@@ -136,11 +136,9 @@ pub fn Formula.apply(self, employee: Employee) -> Entitlement fails Refusal {
     every week in result.weeks_pay.variable.weeks { week.had_job(employee.periods) }
   }
 
-  // A week is valued at nothing only if there are working weeks to show that it paid nothing.
+  // A week is valued at nothing only if a week or a payslip shows that work paid nothing.
   claim if succeeds and result.weeks_pay.amount == 0 {
-    any week in employee.pay.weeks {
-      week.was_worked(employee.periods, employee.pay.leave) and week.variable == 0
-    }
+    employee.pay.has_unpaid_work(employee.periods, employee.last_day)
   }
 
   if employee.periods.first_where(period => period.from < employee.born) is some(early) {

@@ -40,7 +40,7 @@ pub fn for_weeks(weekly_pay: Amount, weeks: Quantity) -> Amount fails Refusal {
 }
 
 // A week's worth of what was paid for `days`, rounded up to a whole cent.
-pub fn per_week(paid: Amount, days: Size) -> Amount fails Refusal {
+pub fn per_week(paid: Amount, days: Int) -> Amount fails Refusal {
   require days > 0
 
   claim if succeeds { result.units == (paid.units * 7).ceil_div(days) }

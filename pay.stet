@@ -74,22 +74,55 @@ spec fn is_oldest_first(weeks: [Week]) -> Bool {
   }
 }
 
-fn Pay.salary_count(self) -> Size {
-  [@weekly_salary, @monthly_salary, @annual_salary].count(salary => salary > 0)
+spec fn Pay.salary_count(self) -> Int {
+  (if @weekly_salary > 0 { 1 } else { 0 })
+    + (if @monthly_salary > 0 { 1 } else { 0 })
+    + (if @annual_salary > 0 { 1 } else { 0 })
+}
+
+// There's some pay, and nothing is given in two ways.
+spec fn Pay.has_one_of_each(self) -> Bool {
+  @salary_count() <= 1
+    and (@weeks.is_empty() or @payslips.is_empty())
+    and (@salary_count() == 1 or not @weeks.is_empty() or not @payslips.is_empty())
 }
 
 pub spec fn Pay.is_usable(self, periods: [Period], last_day: Date) -> Bool {
-  @salary_count() <= 1
+  @has_one_of_each()
     and has_good_dates(@weeks, last_day)
+    and payslip.have_good_dates(@payslips)
+    and bonus.have_good_dates(@bonuses)
     and (every range in @leave { range.from <= range.to })
-    and if @weeks.is_empty() {
-      @salary_count() == 1
-    } else {
-      any week in @weeks { week.was_worked(periods, @leave) }
+    and (@weeks.is_empty() or any week in @weeks { week.was_worked(periods, @leave) })
+    and (@payslips.is_empty()
+      or any slip in @payslips { slip.range().has_earning_day(periods, @leave, last_day) })
+}
+
+// A week or a payslip that was worked paid nothing.
+pub spec fn Pay.has_unpaid_work(self, periods: [Period], last_day: Date) -> Bool {
+  (any week in @weeks { week.was_worked(periods, @leave) and week.variable == 0 })
+    or any slip in @payslips {
+      slip.range().has_earning_day(periods, @leave, last_day) and slip.variable == 0
     }
 }
 
-// Averages the latest `count` weeks that were worked, or all of them if there are fewer.
+// The two differ only in weeks that weren't worked, and in payslips and bonuses with no earning
+// day.
+pub spec fn Pay.has_same_work(self, other: Pay, periods: [Period], last_day: Date) -> Bool {
+  @weekly_salary == other.weekly_salary
+    and @monthly_salary == other.monthly_salary
+    and @annual_salary == other.annual_salary
+    and @leave == other.leave
+    and @weeks.filter(week => week.was_worked(periods, @leave))
+      == other.weeks.filter(week => week.was_worked(periods, @leave))
+    and @payslips.filter(slip => slip.range().has_earning_day(periods, @leave, last_day))
+      == other.payslips.filter(slip => slip.range().has_earning_day(periods, @leave, last_day))
+    and @bonuses.filter(paid => paid.range().has_earning_day(periods, @leave, last_day))
+      == other.bonuses.filter(paid => paid.range().has_earning_day(periods, @leave, last_day))
+}
+
+// Averages the latest `count` weeks that were worked, or as many weeks' worth of the payslips'
+// earning days, or all of them if there are fewer.
 pub fn weeks_pay(
   pay: Pay,
   periods: [Period],
@@ -98,12 +131,35 @@ pub fn weeks_pay(
   counts_bonuses: Bool = true,
 ) -> WeeksPay fails Refusal {
   claim if succeeds {
-    result.variable == average(pay.weeks.filter(week => week.was_worked(periods, pay.leave)), count)
-      and result.amount.units
-        == result.salary.units
-          + result.variable.per_week.units
-          + (result.bonuses?.per_week.units else 0)
+    result.amount.units
+      == result.salary.units
+        + result.variable.per_week.units
+        + (result.bonuses?.per_week.units else 0)
   }
+
+  claim if succeeds and pay.payslips.is_empty() {
+    result.payslips is none
+      and result.variable
+        == average(pay.weeks.filter(week => week.was_worked(periods, pay.leave)), count)
+  }
+
+  claim if succeeds and not pay.payslips.is_empty() {
+    taken = payslip.average(pay.payslips, Calendar.new(periods, pay.leave, last_day), count)
+    result.payslips == taken
+      and result.variable.weeks.is_empty()
+      and result.variable.total == taken.total
+      and result.variable.per_week == taken.per_week
+  }
+
+  claim if succeeds {
+    if counts_bonuses and not pay.bonuses.is_empty() {
+      result.bonuses == bonus.average(pay.bonuses, Calendar.new(periods, pay.leave, last_day))
+    } else {
+      result.bonuses is none
+    }
+  }
+
+  claim if succeeds and result.amount == 0 { pay.has_unpaid_work(periods, last_day) }
 
   // A week's salary is a 52nd of a year's, rounded up to a whole cent.
   claim if succeeds {
@@ -143,12 +199,7 @@ pub fn weeks_pay(
     succeeds or fails Refusal.too_large
   }
 
-  if pay.salary_count() > 1 { fail Refusal.several_salaries }
-  if not pay.weeks.is_empty() and not pay.payslips.is_empty() { fail Refusal.weeks_and_payslips }
-  if pay.salary_count() == 0 and pay.weeks.is_empty() and pay.payslips.is_empty() {
-    fail Refusal.no_pay
-  }
-
+  pay.check_kinds()
   check_dates(pay.weeks, last_day)
   bonus.check_dates(pay.bonuses)
   days = Calendar.new(periods, pay.leave, last_day)
@@ -207,6 +258,15 @@ pub fn weeks_pay(
   }
 }
 
+fn Pay.check_kinds(self) {
+  claim succeeds == @has_one_of_each()
+
+  salaries = [@weekly_salary, @monthly_salary, @annual_salary].count(salary => salary > 0)
+  if salaries > 1 { fail Refusal.several_salaries }
+  if not @weeks.is_empty() and not @payslips.is_empty() { fail Refusal.weeks_and_payslips }
+  if salaries == 0 and @weeks.is_empty() and @payslips.is_empty() { fail Refusal.no_pay }
+}
+
 fn Pay.salary_for_week(self) -> Amount {
   if @annual_salary > 0 { return @annual_salary.div(52, :ceiling) }
   if @monthly_salary > 0 { return @monthly_salary.mul_div(12, 52, :ceiling) else never }
@@ -222,15 +282,22 @@ fn Week.falls_in(self, days: Timeline) -> Bool {
 fn Week.counts_as_leave(self, leave: Timeline) -> Bool { @is_leave or @falls_in(leave) }
 
 // Adding, removing or changing leave weeks makes no difference to a week's pay.
-pub proof fn leave_is_ignored(a: Pay, b: Pay, periods: [Period], last_day: Date, count: WeekCount) {
+pub proof fn leave_is_ignored(
+  a: Pay,
+  b: Pay,
+  periods: [Period],
+  last_day: Date,
+  count: WeekCount,
+  counts_bonuses: Bool,
+) {
   require b == Pay { ..a, weeks: b.weeks }
   require a.weeks.filter(week => not week.was_leave(a.leave))
     == b.weeks.filter(week => not week.was_leave(a.leave))
-  require weeks_pay(a, periods, last_day, count) succeeds
-  require weeks_pay(b, periods, last_day, count) succeeds
+  require weeks_pay(a, periods, last_day, count, counts_bonuses) succeeds
+  require weeks_pay(b, periods, last_day, count, counts_bonuses) succeeds
 
-  claim weeks_pay(a, periods, last_day, count).amount
-    == weeks_pay(b, periods, last_day, count).amount
+  claim weeks_pay(a, periods, last_day, count, counts_bonuses).amount
+    == weeks_pay(b, periods, last_day, count, counts_bonuses).amount
 
   worked_weeks_are_kept(a.weeks, periods, a.leave)
   worked_weeks_are_kept(b.weeks, periods, a.leave)

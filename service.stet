@@ -343,7 +343,7 @@ internal fn Timeline.new(periods: [Period], last_day: Date) -> Timeline fails Re
   claim if are_usable(periods, last_day) { succeeds }
   claim if succeeds {
     every day: Int {
-      if day <= epoch_day(last_day) { result.covers(day) == has_job(periods, day) }
+      result.covers(day) == (day <= epoch_day(last_day) and has_job(periods, day))
     }
   }
 

@@ -1,0 +1,70 @@
+// The lemmas behind the claims on bonuses.
+
+part of bonus
+
+// A bonus with no earning day adds neither money nor days.
+internal proof fn only_earned_ones_count(a: [Bonus], b: [Bonus], days: Calendar) {
+  require have_good_dates(a), have_good_dates(b)
+  require a.filter(bonus => days.earning_days(bonus.range()) > 0)
+    == b.filter(bonus => days.earning_days(bonus.range()) > 0)
+  require average(a, days) succeeds, average(b, days) succeeds
+
+  claim average(a, days).per_week == average(b, days).per_week
+
+  earned_ones_cover_the_days(a, days)
+  earned_ones_cover_the_days(b, days)
+  first = days.earning_days_in(a.map(bonus => bonus.range()))
+  second = days.earning_days_in(b.map(bonus => bonus.range()))
+  prove every day: Int { first.has(day) == second.has(day) }
+  same_members_sorted(first, second, (x, y) => x < y)
+}
+
+proof fn earned_ones_cover_the_days(bonuses: [Bonus], days: Calendar) {
+  spec earned = bonuses.filter(bonus => days.earning_days(bonus.range()) > 0)
+
+  claim every day: Int {
+    if days.earns(day) {
+      calendar.is_in(bonuses.map(bonus => bonus.range()), day) == any bonus in earned {
+        time.epoch_day(bonus.from) <= day <= time.epoch_day(bonus.to)
+      }
+    }
+  }
+
+  prove every at, bonus in bonuses { bonuses.map(each => each.range())[at] == bonus.range() }
+}
+
+proof fn counted_ones_add_up(entries: [Entry], bonuses: [Bonus], days: Calendar) {
+  require entries.map(entry => entry.bonus) == bonuses.sorted_by(bonus => bonus.from)
+  require every entry in entries {
+    entry.is_counted == (days.earning_days(entry.bonus.range()) > 0)
+  }
+
+  claim entries.filter(entry => entry.is_counted).sum(entry => entry.bonus.amount.units)
+    == bonuses
+      .filter(bonus => days.earning_days(bonus.range()) > 0)
+      .sum(bonus => bonus.amount.units)
+
+  counted = entries.filter(entry => entry.is_counted)
+  in_order = entries.map(entry => entry.bonus)
+  filter_sum(entries, entry => entry.is_counted, entry => entry.bonus.amount.units)
+  prove counted.sum(entry => entry.bonus.amount.units)
+    == entries.sum(entry => entry.bonus.cents_counted(days))
+  prove in_order.sum(bonus => bonus.cents_counted(days))
+    == entries.sum(entry => entry.bonus.cents_counted(days))
+  prove in_order == bonuses.sorted_by(bonus => bonus.from)
+  permutation_sum(
+    bonuses.sorted_by(bonus => bonus.from),
+    bonuses,
+    bonus => bonus.cents_counted(days),
+  )
+  sum_same(
+    bonuses,
+    bonus => bonus.cents_counted(days),
+    bonus => if days.earning_days(bonus.range()) > 0 { bonus.amount.units } else { 0 },
+  )
+  filter_sum(bonuses, bonus => days.earning_days(bonus.range()) > 0, bonus => bonus.amount.units)
+}
+
+spec fn Bonus.cents_counted(self, days: Calendar) -> Int {
+  if days.earning_days(@range()) > 0 { @amount.units } else { 0 }
+}

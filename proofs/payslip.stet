@@ -1,0 +1,118 @@
+// The lemmas behind the claims on payslips.
+
+part of payslip
+
+proof fn later_ones_follow(oldest_first: [Payslip], at: Int, days: Calendar) {
+  require are_oldest_first(oldest_first), 0 <= at < oldest_first.size
+
+  claim oldest_first[at].days_later(oldest_first, days)
+    == oldest_first[at + 1..].sum(later => later.earning_days(days))
+}
+
+proof fn order_is_ignored(a: [Payslip], b: [Payslip], days: Calendar, wanted: Int) {
+  require is_permutation(a, b)
+
+  claim every payslip in a {
+    payslip.days_due(a, days, wanted) == payslip.days_due(b, days, wanted)
+  } by {
+    permutation_sum(a, b, other => if other.from > payslip.to {
+      other.earning_days(days)
+    } else {
+      0
+    })
+  }
+
+  claim a.sum(payslip => payslip.earning_days(days)) == b.sum(payslip => payslip.earning_days(days))
+}
+
+// There's one share for each payslip, and it's the one that's due.
+spec fn are_shares_of(shares: [Share], payslips: [Payslip], days: Calendar, wanted: Int) -> Bool {
+  is_permutation(shares.map(share => share.payslip), payslips) and every share in shares {
+    share.is_right(days) and share.days_taken == share.payslip.days_due(payslips, days, wanted)
+  }
+}
+
+proof fn shares_add_up(shares: [Share], payslips: [Payslip], days: Calendar, wanted: Int) {
+  require are_shares_of(shares, payslips, days, wanted)
+
+  claim shares.sum(share => share.days_taken)
+    == payslips.sum(payslip => payslip.days_due(payslips, days, wanted))
+  claim shares.sum(share => share.amount.units)
+    == payslips.sum(payslip => payslip.cents_for(payslip.days_due(payslips, days, wanted), days))
+  claim (payslips.sum(payslip => payslip.earning_days(days)) > 0)
+    == any payslip in payslips { payslip.earning_days(days) > 0 }
+
+  permutation_sum(
+    shares.map(share => share.payslip),
+    payslips,
+    payslip => payslip.days_due(payslips, days, wanted),
+  )
+  permutation_sum(
+    shares.map(share => share.payslip),
+    payslips,
+    payslip => payslip.cents_for(payslip.days_due(payslips, days, wanted), days),
+  )
+}
+
+proof fn listed_shares_add_up(shares: [Share], days: Calendar) {
+  require every share in shares { share.is_right(days) }
+
+  spec listed = shares.filter(share => share.is_listed())
+
+  claim listed.sum(share => share.days_taken) == shares.sum(share => share.days_taken)
+  claim listed.sum(share => share.amount.units) == shares.sum(share => share.amount.units)
+  claim listed.sum(share => share.leave_days) <= shares.sum(share => share.leave_days)
+}
+
+proof fn listed_shares_are_in_order(shares: [Share]) {
+  require are_oldest_first(shares.map(share => share.payslip))
+
+  claim are_oldest_first(shares.filter(share => share.is_listed()).map(share => share.payslip))
+
+  prove every at, share in shares {
+    share.payslip.from <= share.payslip.to
+      and every before in 0..at { shares[before].payslip.to < share.payslip.from }
+  }
+
+  listed = shares.filter(share => share.is_listed())
+  prove every at, share in listed {
+    share.payslip.from <= share.payslip.to
+      and every before in 0..at { listed[before].payslip.to < share.payslip.from }
+  }
+}
+
+proof fn the_right_ones_are_listed(
+  shares: [Share],
+  payslips: [Payslip],
+  days: Calendar,
+  wanted: Int,
+) {
+  require are_shares_of(shares, payslips, days, wanted)
+
+  spec listed = shares.filter(share => share.is_listed())
+
+  claim every share in listed { payslips.has(share.payslip) }
+  claim every payslip in payslips {
+    (any share in listed { share.payslip == payslip })
+      == (payslip.days_due(payslips, days, wanted) > 0 or payslip.earning_days(days) == 0)
+  }
+
+  prove every at, share in shares { shares.map(each => each.payslip)[at] == share.payslip }
+  prove every share in shares { payslips.has(share.payslip) }
+  prove every payslip in payslips {
+    any share in shares { share.payslip == payslip }
+  }
+}
+
+proof fn some_work_paid_nothing(shares: [Share], days: Calendar) {
+  require every share in shares {
+    share.is_right(days) and share.days_taken <= share.earning_days
+  }
+
+  require shares.sum(share => share.days_taken) > 0, shares.sum(share => share.amount.units) == 0
+
+  claim any share in shares { share.earning_days > 0 and share.payslip.variable == 0 }
+
+  prove every share in shares { share.amount == 0 }
+  prove any share in shares { share.days_taken > 0 }
+}
