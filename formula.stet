@@ -175,16 +175,18 @@ pub fn Formula.apply(self, employee: Employee) -> Entitlement fails Refusal {
   }
 }
 
-// Of the pay weeks, only those that were worked affect an amount.
+// Of the pay weeks, payslips and bonuses, only those that were worked affect an amount.
 internal proof fn same_work_earns_the_same(terms: Formula, a: Employee, b: Employee) {
-  require b == Employee { ..a, pay: b.pay }, b.pay == Pay { ..a.pay, weeks: b.pay.weeks }
-  require a.pay.weeks.filter(week => week.was_worked(a.periods, a.pay.leave))
-    == b.pay.weeks.filter(week => week.was_worked(a.periods, a.pay.leave))
+  require b == Employee { ..a, pay: b.pay }, a.pay.has_same_work(b.pay, a.periods, a.last_day)
   require terms.apply(a) succeeds, terms.apply(b) succeeds
 
   claim terms.apply(a).severance.amount == terms.apply(b).severance.amount
   claim terms.apply(a).notice.amount == terms.apply(b).notice.amount
   claim terms.apply(a).leave_pay == terms.apply(b).leave_pay
+
+  pay.same_work_pays_the_same(
+    a.pay, b.pay, a.periods, a.last_day, terms.averaging_weeks, terms.counts_bonuses,
+  )
 }
 
 // A day's pay isn't rounded on the way, so a week of leave is worth exactly a week's pay.

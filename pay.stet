@@ -303,6 +303,62 @@ pub proof fn leave_is_ignored(
   worked_weeks_are_kept(b.weeks, periods, a.leave)
 }
 
+// Of the pay weeks, payslips and bonuses, only those that were worked affect a week's pay.
+internal proof fn same_work_pays_the_same(
+  a: Pay,
+  b: Pay,
+  periods: [Period],
+  last_day: Date,
+  count: WeekCount,
+  counts_bonuses: Bool,
+) {
+  require a.has_same_work(b, periods, last_day)
+  require weeks_pay(a, periods, last_day, count, counts_bonuses) succeeds
+  require weeks_pay(b, periods, last_day, count, counts_bonuses) succeeds
+
+  claim weeks_pay(a, periods, last_day, count, counts_bonuses).amount
+    == weeks_pay(b, periods, last_day, count, counts_bonuses).amount
+
+  first = weeks_pay(a, periods, last_day, count, counts_bonuses)
+  second = weeks_pay(b, periods, last_day, count, counts_bonuses)
+  days = Calendar.new(periods, a.leave, last_day)
+  calendar_agrees(a, periods, last_day)
+  calendar_agrees(b, periods, last_day)
+  prove a.payslips.is_empty() == b.payslips.is_empty()
+  if not a.payslips.is_empty() {
+    payslip.only_earned_ones_count(a.payslips, b.payslips, days, count)
+  }
+
+  prove first.variable.per_week == second.variable.per_week
+  if counts_bonuses and not a.bonuses.is_empty() and not b.bonuses.is_empty() {
+    bonus.only_earned_ones_count(a.bonuses, b.bonuses, days)
+  }
+
+  prove (first.bonuses?.per_week.units else 0) == (second.bonuses?.per_week.units else 0)
+}
+
+proof fn calendar_agrees(pay: Pay, periods: [Period], last_day: Date) {
+  require Calendar.new(periods, pay.leave, last_day) succeeds
+
+  spec days = Calendar.new(periods, pay.leave, last_day)
+
+  claim pay.payslips.filter(slip => slip.range().has_earning_day(periods, pay.leave, last_day))
+    == pay.payslips.filter(slip => days.earning_days(slip.range()) > 0)
+  claim pay.bonuses.filter(paid => paid.range().has_earning_day(periods, pay.leave, last_day))
+    == pay.bonuses.filter(paid => days.earning_days(paid.range()) > 0)
+
+  filter_same(
+    pay.payslips,
+    slip => slip.range().has_earning_day(periods, pay.leave, last_day),
+    slip => days.earning_days(slip.range()) > 0,
+  )
+  filter_same(
+    pay.bonuses,
+    paid => paid.range().has_earning_day(periods, pay.leave, last_day),
+    paid => days.earning_days(paid.range()) > 0,
+  )
+}
+
 // Taking out the leave, or the weeks with no job, takes out no week that was worked.
 internal proof fn worked_weeks_are_kept(weeks: [Week], periods: [Period], leave: [Range]) {
   spec worked = weeks.filter(week => week.was_worked(periods, leave))

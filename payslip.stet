@@ -69,6 +69,10 @@ spec fn Payslip.cents_for(self, taken: Int, days: Calendar) -> Int {
   if @earning_days(days) == 0 { 0 } else { (@variable.units * taken).ceil_div(@earning_days(days)) }
 }
 
+spec fn total_due(all: [Payslip], days: Calendar, wanted: Int) -> Int {
+  all.sum(payslip => payslip.cents_for(payslip.days_due(all, days, wanted), days))
+}
+
 spec fn Share.is_right(self, days: Calendar) -> Bool {
   @earning_days == @payslip.earning_days(days)
     and @leave_days == days.leave_days(@payslip.range())
@@ -93,11 +97,7 @@ internal fn average(payslips: [Payslip], days: Calendar, weeks: Int) -> Average 
       and result.days_taken == payslips.sum(payslip => payslip.days_due(payslips, days, 7 * weeks))
   }
 
-  claim if succeeds {
-    result.total.units == payslips.sum(
-      payslip => payslip.cents_for(payslip.days_due(payslips, days, 7 * weeks), days)
-    )
-  }
+  claim if succeeds { result.total.units == total_due(payslips, days, 7 * weeks) }
 
   claim if succeeds {
     result.days_taken > 0

@@ -137,6 +137,19 @@ pub proof fn weeks_with_no_job_are_ignored(a: Case, b: Case) {
 
   pay.worked_weeks_are_kept(a.employee.pay.weeks, periods, a.employee.pay.leave)
   pay.worked_weeks_are_kept(b.employee.pay.weeks, periods, a.employee.pay.leave)
+  only_work_is_paid_for(a, b)
+}
+
+// Nor does adding, removing or changing payslips or bonuses with no earning day.
+pub proof fn only_work_is_paid_for(a: Case, b: Case) {
+  require b == Case { ..a, employee: Employee { ..a.employee, pay: b.employee.pay } }
+  require a.employee.pay.has_same_work(b.employee.pay, a.employee.periods, a.employee.last_day)
+  require calculate(a) succeeds, calculate(b) succeeds
+
+  claim calculate(a).lines == calculate(b).lines
+  claim calculate(a).total == calculate(b).total
+  claim calculate(a).exempt == calculate(b).exempt and calculate(a).taxable == calculate(b).taxable
+
   formula.same_work_earns_the_same(a.statutory, a.employee, b.employee)
   if a.employer is some(own) {
     formula.same_work_earns_the_same(own, a.employee, b.employee)

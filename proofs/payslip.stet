@@ -37,8 +37,7 @@ proof fn shares_add_up(shares: [Share], payslips: [Payslip], days: Calendar, wan
 
   claim shares.sum(share => share.days_taken)
     == payslips.sum(payslip => payslip.days_due(payslips, days, wanted))
-  claim shares.sum(share => share.amount.units)
-    == payslips.sum(payslip => payslip.cents_for(payslip.days_due(payslips, days, wanted), days))
+  claim shares.sum(share => share.amount.units) == total_due(payslips, days, wanted)
   claim (payslips.sum(payslip => payslip.earning_days(days)) > 0)
     == any payslip in payslips { payslip.earning_days(days) > 0 }
 
@@ -115,4 +114,49 @@ proof fn some_work_paid_nothing(shares: [Share], days: Calendar) {
 
   prove every share in shares { share.amount == 0 }
   prove any share in shares { share.days_taken > 0 }
+}
+
+// A payslip with no earning day adds neither money nor days.
+internal proof fn only_earned_ones_count(a: [Payslip], b: [Payslip], days: Calendar, weeks: Int) {
+  require weeks >= 1
+  require a.filter(payslip => days.earning_days(payslip.range()) > 0)
+    == b.filter(payslip => days.earning_days(payslip.range()) > 0)
+  require average(a, days, weeks) succeeds, average(b, days, weeks) succeeds
+
+  claim average(a, days, weeks).per_week == average(b, days, weeks).per_week
+
+  earned_ones_give_the_totals(a, days, 7 * weeks)
+  earned_ones_give_the_totals(b, days, 7 * weeks)
+  prove average(a, days, weeks).days_taken == average(b, days, weeks).days_taken
+  prove total_due(a, days, 7 * weeks) == total_due(b, days, 7 * weeks)
+  prove average(a, days, weeks).total == average(b, days, weeks).total
+}
+
+proof fn earned_ones_give_the_totals(all: [Payslip], days: Calendar, wanted: Int) {
+  spec earned = all.filter(payslip => days.earning_days(payslip.range()) > 0)
+
+  claim all.sum(payslip => payslip.earning_days(days))
+    == earned.sum(payslip => payslip.earning_days(days))
+  claim total_due(all, days, wanted) == total_due(earned, days, wanted)
+
+  prove every payslip in earned {
+    payslip.days_later(all, days) == payslip.days_later(earned, days)
+  } by {
+    filter_sum(
+      all,
+      other => days.earning_days(other.range()) > 0,
+      other => if other.from > payslip.to { other.earning_days(days) } else { 0 },
+    )
+  }
+
+  filter_sum(
+    all,
+    payslip => days.earning_days(payslip.range()) > 0,
+    payslip => payslip.cents_for(payslip.days_due(all, days, wanted), days),
+  )
+  sum_same(
+    earned,
+    payslip => payslip.cents_for(payslip.days_due(all, days, wanted), days),
+    payslip => payslip.cents_for(payslip.days_due(earned, days, wanted), days),
+  )
 }
