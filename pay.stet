@@ -303,6 +303,30 @@ pub proof fn leave_is_ignored(
   worked_weeks_are_kept(b.weeks, periods, a.leave)
 }
 
+// If payslips paid the same for each earning day, their average is exactly seven times that,
+// however they were cut and whatever leave was taken.
+pub proof fn steady_pay_is_kept(
+  pay: Pay,
+  periods: [Period],
+  last_day: Date,
+  count: WeekCount,
+  counts_bonuses: Bool,
+  weekly: Amount,
+) {
+  require weeks_pay(pay, periods, last_day, count, counts_bonuses) succeeds
+  require not pay.payslips.is_empty()
+  require payslip.are_steady(pay.payslips, Calendar.new(periods, pay.leave, last_day), weekly)
+
+  claim weeks_pay(pay, periods, last_day, count, counts_bonuses).variable.per_week == weekly
+
+  payslip.steady_pay_is_its_average(
+    pay.payslips,
+    Calendar.new(periods, pay.leave, last_day),
+    count,
+    weekly,
+  )
+}
+
 // Of the pay weeks, payslips and bonuses, only those that were worked affect a week's pay.
 internal proof fn same_work_pays_the_same(
   a: Pay,

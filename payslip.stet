@@ -79,6 +79,14 @@ spec fn Share.is_right(self, days: Calendar) -> Bool {
     and @amount.units == @payslip.cents_for(@days_taken, days)
 }
 
+// Each earning day paid a seventh of `weekly`, which needn't be a whole number of cents.
+internal spec fn are_steady(payslips: [Payslip], days: Calendar, weekly: Amount) -> Bool {
+  every payslip in payslips {
+    payslip.earning_days(days) == 0
+      or 7 * payslip.variable.units == weekly.units * payslip.earning_days(days)
+  }
+}
+
 // Takes the latest `weeks` weeks' worth of earning days, or all of them if there are fewer.
 internal fn average(payslips: [Payslip], days: Calendar, weeks: Int) -> Average fails Refusal {
   require weeks >= 1

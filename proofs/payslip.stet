@@ -160,3 +160,92 @@ proof fn earned_ones_give_the_totals(all: [Payslip], days: Calendar, wanted: Int
     payslip => payslip.cents_for(payslip.days_due(earned, days, wanted), days),
   )
 }
+
+internal proof fn steady_pay_is_its_average(
+  all: [Payslip],
+  days: Calendar,
+  weeks: Int,
+  weekly: Amount,
+) {
+  require weeks >= 1, are_steady(all, days, weekly), average(all, days, weeks) succeeds
+
+  claim average(all, days, weeks).per_week == weekly
+
+  prove every payslip in all {
+    7 * payslip.cents_for(payslip.days_due(all, days, 7 * weeks), days)
+      == weekly.units * payslip.days_due(all, days, 7 * weeks)
+  } by {
+    steady_share_is_exact(payslip, all, days, weeks, weekly)
+  }
+
+  sum_scaled(
+    all,
+    7,
+    payslip => payslip.cents_for(payslip.days_due(all, days, 7 * weeks), days),
+    payslip => weekly.units * payslip.days_due(all, days, 7 * weeks),
+  )
+  sum_scaled(
+    all,
+    weekly.units,
+    payslip => payslip.days_due(all, days, 7 * weeks),
+    payslip => weekly.units * payslip.days_due(all, days, 7 * weeks),
+  )
+  taken = average(all, days, weeks)
+  prove 7 * taken.total.units == weekly.units * taken.days_taken
+  divides_exactly(7 * taken.total.units, taken.days_taken, weekly.units)
+}
+
+// Nothing is rounded. A payslip that's taken in part makes up some whole weeks' pay with the later
+// ones, and those paid whole cents.
+proof fn steady_share_is_exact(
+  payslip: Payslip,
+  all: [Payslip],
+  days: Calendar,
+  weeks: Int,
+  weekly: Amount,
+) {
+  require are_steady(all, days, weekly), all.has(payslip)
+
+  spec taken = payslip.days_due(all, days, 7 * weeks)
+
+  claim 7 * payslip.cents_for(taken, days) == weekly.units * taken
+
+  earning = payslip.earning_days(days)
+  paid_later = all.sum(other => other.paid_after(payslip, days))
+  sum_scaled(
+    all,
+    7,
+    other => other.paid_after(payslip, days),
+    other => 7 * other.paid_after(payslip, days),
+  )
+  sum_scaled(
+    all,
+    weekly.units,
+    other => if other.from > payslip.to { other.earning_days(days) } else { 0 },
+    other => 7 * other.paid_after(payslip, days),
+  )
+  prove 7 * paid_later == weekly.units * payslip.days_later(all, days)
+  cents = if taken == 0 {
+    0
+  } else if taken == earning {
+    payslip.variable.units
+  } else {
+    weekly.units * weeks - paid_later
+  }
+
+  prove 7 * cents == weekly.units * taken
+  if earning > 0 {
+    prove payslip.variable.units * taken == cents * earning
+    divides_exactly(payslip.variable.units * taken, earning, cents)
+  }
+}
+
+spec fn Payslip.paid_after(self, other: Payslip, days: Calendar) -> Int {
+  if @from > other.to and @earning_days(days) > 0 { @variable.units } else { 0 }
+}
+
+proof fn divides_exactly(whole: Int, parts: Int, part: Int) {
+  require parts > 0, whole == part * parts
+
+  claim whole.ceil_div(parts) == part
+}
