@@ -118,6 +118,9 @@ pub fn calculate(case: Case) -> Offer fails Refusal {
   lines = Item.all.map(item => better_line(item, statutory, employer))
   total = money.total(lines.map(line => line.amount))
   exempt = exempt_portion(lines, case.tax)
+
+  // So the taxable portion can't be negative.
+  prove exempt <= total
   Offer { statutory, employer, lines, total, exempt, taxable: total - exempt }
 }
 
@@ -183,6 +186,7 @@ fn better_line(item: Item, statutory: Entitlement, employer: Entitlement?) -> Li
 
 fn exempt_portion(lines: [Line], rule: TaxRule) -> Amount {
   claim succeeds or fails Refusal.too_large
+  claim if succeeds { result.units <= lines.sum(line => line.amount.units) }
 
   eligible = lines.filter(line => rule.exempt_items.has(line.item))
   min(money.total(eligible.map(line => line.amount)), rule.exempt_limit)
