@@ -87,7 +87,8 @@ internal fn average(bonuses: [Bonus], days: Calendar) -> Average fails Refusal {
   }
 
   earning = days.earning_days_in(bonuses.map(bonus => bonus.range()))
-  prove every at, bonus in bonuses { bonuses.map(each => each.range())[at] == bonus.range() }
+
+  // A bonus's earning days are all among those, so it's enough to look there.
   prove every bonus in bonuses {
     bonus.range().has_any(earning) == (days.earning_days(bonus.range()) > 0)
   }

@@ -156,6 +156,7 @@ pub fn Formula.apply(self, employee: Employee) -> Entitlement fails Refusal {
     }
   }
 
+  // So each of those ages is one with a job.
   prove if not @breaks.counts_as_service {
     every age in ages { employee.had_job_at(age) }
   }

@@ -165,8 +165,10 @@ pub fn establish(periods: [Period], last_day: Date, rule: BreakRule) -> Service 
 
   var year_starts = List<Date>()
   for at in 0..years {
-    // There's a start for each year so far, and each is as far back as its year reaches.
+    // There's a start for each year so far.
     invariant year_starts.size == at
+
+    // Each is as far back as its year reaches.
     invariant every done, day in year_starts {
       start <= day
         and is_as_far_back(periods, last_day, rule, day, years_back(last_day, years - done))

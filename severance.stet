@@ -158,12 +158,15 @@ pub proof fn only_work_is_paid_for(a: Case, b: Case) {
     formula.same_work_earns_the_same(own, a.employee, b.employee)
   }
 
-  // Both formulas give the same amounts for the two cases, and those settle each line.
   first = calculate(a)
   second = calculate(b)
+
+  // Both formulas give the same amounts for the two cases.
   prove every item: Item { paid_for(first, item) == paid_for(second, item) }
   each_item_has_one_line(first)
   each_item_has_one_line(second)
+
+  // Those amounts settle each line.
   prove every at in 0..3 { first.lines[at] == second.lines[at] }
   prove first.lines == second.lines
 }

@@ -29,8 +29,6 @@ proof fn earned_ones_cover_the_days(bonuses: [Bonus], days: Calendar) {
       }
     }
   }
-
-  prove every at, bonus in bonuses { bonuses.map(each => each.range())[at] == bonus.range() }
 }
 
 proof fn counted_ones_add_up(entries: [Entry], bonuses: [Bonus], days: Calendar) {

@@ -14,12 +14,6 @@ proof fn order_is_ignored(a: [Payslip], b: [Payslip], days: Calendar, wanted: In
 
   claim every payslip in a {
     payslip.days_due(a, days, wanted) == payslip.days_due(b, days, wanted)
-  } by {
-    permutation_sum(a, b, other => if other.from > payslip.to {
-      other.earning_days(days)
-    } else {
-      0
-    })
   }
 
   claim a.sum(payslip => payslip.earning_days(days)) == b.sum(payslip => payslip.earning_days(days))
@@ -67,17 +61,6 @@ proof fn listed_shares_are_in_order(shares: [Share]) {
   require are_oldest_first(shares.map(share => share.payslip))
 
   claim are_oldest_first(shares.filter(share => share.is_listed()).map(share => share.payslip))
-
-  prove every at, share in shares {
-    share.payslip.from <= share.payslip.to
-      and every before in 0..at { shares[before].payslip.to < share.payslip.from }
-  }
-
-  listed = shares.filter(share => share.is_listed())
-  prove every at, share in listed {
-    share.payslip.from <= share.payslip.to
-      and every before in 0..at { listed[before].payslip.to < share.payslip.from }
-  }
 }
 
 proof fn the_right_ones_are_listed(
@@ -97,10 +80,6 @@ proof fn the_right_ones_are_listed(
   }
 
   prove every at, share in shares { shares.map(each => each.payslip)[at] == share.payslip }
-  prove every share in shares { payslips.has(share.payslip) }
-  prove every payslip in payslips {
-    any share in shares { share.payslip == payslip }
-  }
 }
 
 proof fn some_work_paid_nothing(shares: [Share], days: Calendar) {
@@ -111,9 +90,6 @@ proof fn some_work_paid_nothing(shares: [Share], days: Calendar) {
   require shares.sum(share => share.days_taken) > 0, shares.sum(share => share.amount.units) == 0
 
   claim any share in shares { share.earning_days > 0 and share.payslip.variable == 0 }
-
-  prove every share in shares { share.amount == 0 }
-  prove any share in shares { share.days_taken > 0 }
 }
 
 // A payslip with no earning day adds neither money nor days.
@@ -127,9 +103,6 @@ internal proof fn only_earned_ones_count(a: [Payslip], b: [Payslip], days: Calen
 
   earned_ones_give_the_totals(a, days, 7 * weeks)
   earned_ones_give_the_totals(b, days, 7 * weeks)
-  prove average(a, days, weeks).days_taken == average(b, days, weeks).days_taken
-  prove total_due(a, days, 7 * weeks) == total_due(b, days, 7 * weeks)
-  prove average(a, days, weeks).total == average(b, days, weeks).total
 }
 
 proof fn earned_ones_give_the_totals(all: [Payslip], days: Calendar, wanted: Int) {
@@ -192,7 +165,6 @@ internal proof fn steady_pay_is_its_average(
   )
   taken = average(all, days, weeks)
   prove 7 * taken.total.units == weekly.units * taken.days_taken
-  divides_exactly(7 * taken.total.units, taken.days_taken, weekly.units)
 }
 
 // Nothing is rounded. A payslip that's taken in part makes up some whole weeks' pay with the later
@@ -214,12 +186,6 @@ proof fn steady_share_is_exact(
   paid_later = all.sum(other => other.paid_after(payslip, days))
   sum_scaled(
     all,
-    7,
-    other => other.paid_after(payslip, days),
-    other => 7 * other.paid_after(payslip, days),
-  )
-  sum_scaled(
-    all,
     weekly.units,
     other => if other.from > payslip.to { other.earning_days(days) } else { 0 },
     other => 7 * other.paid_after(payslip, days),
@@ -234,18 +200,9 @@ proof fn steady_share_is_exact(
   }
 
   prove 7 * cents == weekly.units * taken
-  if earning > 0 {
-    prove payslip.variable.units * taken == cents * earning
-    divides_exactly(payslip.variable.units * taken, earning, cents)
-  }
+  if earning > 0 { prove payslip.variable.units * taken == cents * earning }
 }
 
 spec fn Payslip.paid_after(self, other: Payslip, days: Calendar) -> Int {
   if @from > other.to and @earning_days(days) > 0 { @variable.units } else { 0 }
-}
-
-proof fn divides_exactly(whole: Int, parts: Int, part: Int) {
-  require parts > 0, whole == part * parts
-
-  claim whole.ceil_div(parts) == part
 }
