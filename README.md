@@ -25,16 +25,21 @@ It exits with 1 if the case is refused, 2 for a wrong option or a file that it c
 the output was lost.
 
 ## A case
-Start from [examples/redundancy.json](examples/redundancy.json). Dates are YYYY-MM-DD, and both ends
-of a period are included. Money has up to two decimal places, and weeks and days of pay up to four.
-Nothing may be negative, and an unknown field is refused. Part of a cent is rounded up.
+Start from [examples/redundancy.json](examples/redundancy.json). Dates are YYYY-MM-DD. A range needs
+`from` and `to`, and both ends of a range or a period are included. Lists come in any order. Money
+has up to two decimal places, and weeks and days of pay up to four. Nothing may be negative, and an
+unknown field is refused. Part of a cent is rounded up.
 
 | Field | Meaning | Default |
 |-|-|-|
 | `employee.born`, `.last_day` | the date of birth, and the last day of employment | required |
 | `employee.periods` | each has `from`, and `to` unless it runs through the last day | required |
-| `employee.pay.weekly_salary` | fixed pay for a week. With no pay weeks, it must be above 0 | 0 |
+| `employee.pay.weekly_salary` | fixed pay for a week. With no pay weeks or payslips, one salary must be above 0 | 0 |
+| `employee.pay.monthly_salary`, `.annual_salary` | either may replace it, as x 12 / 52 or as / 52 | 0 |
 | `employee.pay.weeks` | each has `ending`, and may have `variable` pay and `is_leave` | none |
+| `employee.pay.payslips` | in place of `weeks`: ranges that don't overlap, and may have `variable` pay | none |
+| `employee.pay.leave` | ranges, which may overlap. They don't affect service | none |
+| `employee.pay.bonuses` | ranges of at least 84 days, each with an `amount`. They may overlap | none |
 | `employee.notice_weeks_worked` | notice that was already worked | 0 |
 | `employee.unused_leave_days`, `.days_per_week` | leave to pay out, and the working week | 0, 5 |
 | `statutory`, `employer` | the two formulas, as below | required, none |
@@ -43,7 +48,8 @@ Nothing may be negative, and an unknown field is refused. Part of a cent is roun
 
 | In a formula | Meaning | Default |
 |-|-|-|
-| `averaging_weeks` | how many of the latest working weeks are averaged | required |
+| `averaging_weeks` | how many of the latest working weeks are averaged, or 7 times as many earning days | required |
+| `counts_bonuses` | whether bonuses are part of a week's pay | true |
 | `breaks.longest_days` | the longest gap between periods that keeps service continuous | 0 |
 | `breaks.counts_as_service` | whether the days of such a gap count | false |
 | `severance.bands` | each has `from_age`, and the `weeks` that a year begun at that age earns | required |
@@ -51,8 +57,9 @@ Nothing may be negative, and an unknown field is refused. Part of a cent is roun
 | `severance.max_years`, `.max_weeks`, `.max_weekly_pay`, `.max_amount` | caps, in that order. The latest years are kept | none |
 | `notice.weeks_per_year`, `.min_weeks`, `.max_weeks` | the notice that's due | 0, 0, none |
 
-A working week is one that isn't marked as leave, and in which a period covers at least one day. The
-statement lists the weeks with no job, so that a wrong date gets noticed.
+A working week is one that isn't marked as leave or touched by any `leave`, and in which a period
+covers at least one day. The statement lists the weeks with no job, so that a wrong date gets
+noticed.
 
 Without `breaks`, even a weekend between two jobs ends continuous service. Under each formula, the
 statement says how much earlier employment was left out, and which break was over the limit.
@@ -62,6 +69,28 @@ later by its days. So one-year contracts from 2023-02-01 and 2024-03-01 count as
 2023-03-02, which is a day short of two years.
 
 [NOTES.md](NOTES.md) has the finer rules.
+
+## Payslips, leave and bonuses
+Enter monthly pay as payslips, and never as pay weeks, which would count a month's pay as a week's.
+[src/cases/monthly_payroll.json](src/cases/monthly_payroll.json) is an example, with its statement
+beside it.
+
+An *earning day* is any calendar day, through the last day, that a period covers and no leave
+covers. A payslip or a bonus with no earning day is listed as left out.
+
+- **Payslips** may lie past the last day. Each formula takes the latest 7 x `averaging_weeks`
+  earning days that they cover, or all if there are fewer. A payslip's share is its pay x its days
+  taken / its earning days. Average variable pay is the shares' total x 7 / the days taken.
+- **Bonuses** count however old they are. A week's pay gains their total x 7 / the earning days that
+  they cover, with overlaps counted once. One for under 84 days belongs in variable pay.
+
+**Give leave through the day before the return, weekends included.** Two weeks off from Monday the
+9th run through Sunday the 22nd. Odd days off are only approximate, since each takes out a seventh
+of a week, whatever the working week is.
+
+**A bonus that wasn't reduced for long leave comes out high,** since all of it is spread over the
+days that were left. Only `leave` takes days out, and `is_leave` on a pay week doesn't. So where a
+bonus was reduced for leave, give that leave in `leave`, or the bonus comes out low.
 
 ## The library
 Add this folder to your project with `stet add DIR acme/severance`, using any scope for `acme`. The
@@ -84,6 +113,15 @@ what `--json` prints. Under each formula, `weeks_pay.weeks_without_job` has the 
 and `service.left_out` has the employment before continuous service: its last day as `through`, its
 `days_employed`, and the `break_days` that followed. If there was none, the JSON omits `left_out`.
 
+`weeks_pay.salary` is a week's salary, and `weeks_pay.variable` has the `total` and `per_week` of
+pay weeks or payslips alike. These parts of `weeks_pay` are there only if they apply:
+
+| Field | When | What it has |
+|-|-|-|
+| `leave_weeks` | `leave` was given | how many pay weeks are marked as leave or touched by it |
+| `payslips` | payslips were given | `shares`, `leave_days`, `days_wanted`, `days_taken`, `total` and `per_week`. Each share has its `payslip`, `earning_days` (0 if it's left out), `leave_days`, `days_taken` and `amount` |
+| `bonuses` | bonuses were given, and the formula counts them | `entries`, `total`, `earning_days` and `per_week`. Each entry has its `bonus` and `is_counted` |
+
 ## What's proved, and what's tested
 The proofs start at a `Case` and stop at its `Offer`. These hold for every offer that's made:
 - The employee gets at least what the statutory formula works out to, for each item and in total.
@@ -98,11 +136,21 @@ The proofs start at a `Case` and stop at its `Offer`. These hold for every offer
 - Under each formula, every day of employment through the last day is either in continuous service
   or counted as left out, and never both. What's left out has the right last day, and the right
   length for the break that followed, which was over the formula's limit.
-- Leave weeks make no difference to a week's pay, which is the salary plus variable pay. Variable
-  pay is the mean of the latest working weeks, each used once, rounded up. It's never below the
-  worst of them. A week's pay is 0.00 only if a working week paid nothing.
+- A week's pay is a 52nd of a year's salary, rounded up, plus variable pay, plus the average bonus
+  if the formula counts it. It's 0.00 only if a working week or a payslip with an earning day paid
+  nothing.
+- Pay weeks that count as leave make no difference to a week's pay. From pay weeks, variable pay is
+  the mean of the latest working weeks, each used once, rounded up. It's never below the worst of
+  them.
 - Weeks with no job make no difference to any amount that's offered. Each is listed once, oldest
-  first, unless it's marked as leave, and no other week is listed.
+  first, unless it counts as leave, and no other week is listed.
+- From payslips, the days taken, the shares and the average are as described above, and so are the
+  bonuses' total, days and average. Neither average uses a day twice, and no payslip's share is more
+  than it paid.
+- If the payslips paid the same for each earning day, average variable pay is exactly seven times
+  that, however they were cut and whatever leave was taken. That's for any rate at which seven days
+  come to a whole number of cents.
+- Payslips and bonuses with no earning day make no difference to any amount that's offered.
 - Each year that counts earns the weeks of the band for the employee's age on the day it began, and
   the caps take away no more than they must. Years are counted back from the last day. Unless breaks
   count as service, no year is paid at an age at which the employee had no job.
@@ -123,8 +171,8 @@ These are only tested:
   layout of the columns is checked on the example and the cases in src/cases/ alone.
 - **JSON.** Each field's name, default and range, and that `--json` prints the whole offer.
 - **The package.** Another project can add the library and call it.
-- **The command.** Which mistake a refusal names, each exit code, and two 9,999-year careers, one
-  unbroken and one with a break in every month.
+- **The command.** Which mistake a refusal names, each exit code, and 9,999-year careers: one unbroken,
+  one with a break in every month, and two with a payslip, leave and a bonus for every month.
 
 These are checked at run time: the range of each field as a case is read, and that each figure fits
 in 64 bits.
