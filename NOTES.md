@@ -1,13 +1,16 @@
 # Notes
 
 ## Open questions
-- **Should a pay week that's marked `is_leave` take its days out of a bonus's average?** It doesn't:
-  only `leave` does, as in the ticket's case that divides 790.00 by 79 days. So if a bonus was
-  reduced for leave that's only marked on pay weeks, its average comes out low, which is against the
-  spirit of rule 3. README.md says to give such leave in `leave` as well.
+- **What should happen when `package_limit` is below what the statutory formula gives?** The limit
+  and rule 1 can't both hold, so rule 1 wins: each item is paid at its statutory amount, and the
+  package stays over the limit. The case isn't refused. The statement's layout has no line for
+  this, so the command warns on standard error. Should the statement say so too?
+- **May the limit take one item below its statutory amount, if another makes up for it?** It
+  doesn't, since rule 1 goes item by item. So severance gives way only down to its statutory amount,
+  and then notice pay does, even though some severance is left.
 
 ## Rules that must always hold
-1. I never get less than the statutory formula gives me.
+1. I never get less than the statutory formula gives me, for any item, whatever the package limit.
 2. A day on which I held two jobs counts once, and no day of my continuous service is lost.
 3. My weeks on leave never drag down my average pay.
 4. Each year of my service earns the weeks for my age in that year, and only a cap takes any away.
@@ -20,6 +23,9 @@
    seven times that, however payroll cut them and whatever leave I took.
 10. No day is averaged twice, and no payslip's share is more than it paid.
 11. A payslip or bonus with no earning day never changes an amount that I'm offered.
+12. The package limit never takes away more than my package was over it.
+13. My items, less their reductions, add up to my package to the cent.
+14. Marking a pay week as leave gives me the same amounts as giving its seven days in `leave`.
 
 ## Other rules that a user would notice
 - A period that runs past the last day counts through the last day. One that starts after it or
@@ -42,7 +48,8 @@
 - A week has no job if no period covers any of its seven days. It's left out of the average,
   whatever it paid, and earlier working weeks take its place. One covered day is enough for a week
   to count in full, even in a period from before continuous service.
-- A pay week that any `leave` touches counts as marked leave, even if that day had no job.
+- A pay week that any `leave` touches counts as a leave week, even if that day had no job. But a
+  bonus loses only the days that `leave` covers, and all seven only if `is_leave` is true.
 - A well-paid leave week is left out too, so a commission that arrived during leave doesn't raise
   the average. To count it, don't mark that week as leave or give `leave` that touches it.
 - If there are too few working weeks, those that were supplied are averaged, and the statement says
@@ -63,5 +70,7 @@
 - Notice that was worked beyond what's due isn't deducted from anything.
 - The formulas are compared item by item, so generous severance can't make up for short notice.
 - If the two formulas tie on an item, the statement credits the statutory one.
-- A figure that doesn't fit in 64 bits is refused, even if a cap would have brought it down.
-  With payslips, 7 x `averaging_weeks` is such a figure.
+- An item that the package limit reduces is still credited to the employer's formula, even if only
+  its statutory amount is left. A limit of 0 is a limit.
+- A figure that doesn't fit in 64 bits is refused, even if a cap or the package limit would have
+  brought it down. With payslips, 7 x `averaging_weeks` is such a figure.
