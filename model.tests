@@ -308,8 +308,16 @@ fn model_weeks(person: Person, terms: Terms) -> List<(Date, Int)> {
   used
 }
 
+fn Person.was_marked_as_leave(self, days_ago: Int) -> Bool {
+  weeks_ago = (days_ago - @days_since_pay_week).floor_div(7)
+  not @has_payslips() and @pay_weeks.get(weeks_ago) is some((_, is_leave)) and is_leave
+}
+
 fn Person.earned(self, days_ago: Int) -> Bool {
-  days_ago >= 0 and @had_job(days_ago) and not @was_on_leave(days_ago)
+  days_ago >= 0
+    and @had_job(days_ago)
+    and not @was_on_leave(days_ago)
+    and not @was_marked_as_leave(days_ago)
 }
 
 // This walks back through the payslips a day at a time.
@@ -519,6 +527,22 @@ test "an offer agrees with the model" (sample: Sample) {
   offer = severance.calculate(sample.case())
   expect offer.lines.map(line => line.amount.units) == items
   expect (offer.exempt.units, offer.taxable.units) == (exempt, items.sum() - exempt)
+}
+
+test "marking a pay week as leave gives the same amounts as giving its days in leave" (
+  sample: Sample,
+  which: Few,
+) {
+  var marked = sample.case(), ranged = sample.case()
+  if which >= marked.employee.pay.weeks.size { return }
+  ending = marked.employee.pay.weeks[which].ending
+  marked.employee.pay.weeks[which].is_leave = true
+  ranged.employee.pay.weeks[which].is_leave = false
+  ranged.employee.pay.leave.push(Range { from: days_after(ending, -6), to: ending })
+
+  expect refusal_of(marked) == refusal_of(ranged)
+  if refusal_of(marked) is not none { return }
+  expect severance.calculate(marked).lines == severance.calculate(ranged).lines
 }
 
 type Stretch = Int where 1 <= it <= 480

@@ -144,7 +144,7 @@ pub fn weeks_pay(
   }
 
   claim if succeeds and not pay.payslips.is_empty() {
-    taken = payslip.average(pay.payslips, Calendar.new(periods, pay.leave, last_day), count)
+    taken = payslip.average(pay.payslips, Calendar.new(periods, pay.all_leave(), last_day), count)
     result.payslips == taken
       and result.variable.weeks.is_empty()
       and result.variable.total == taken.total
@@ -153,7 +153,7 @@ pub fn weeks_pay(
 
   claim if succeeds {
     if counts_bonuses and not pay.bonuses.is_empty() {
-      result.bonuses == bonus.average(pay.bonuses, Calendar.new(periods, pay.leave, last_day))
+      result.bonuses == bonus.average(pay.bonuses, Calendar.new(periods, pay.all_leave(), last_day))
     } else {
       result.bonuses is none
     }
@@ -202,7 +202,7 @@ pub fn weeks_pay(
   pay.check_kinds()
   check_dates(pay.weeks, last_day)
   bonus.check_dates(pay.bonuses)
-  days = Calendar.new(periods, pay.leave, last_day)
+  days = Calendar.new(periods, pay.all_leave(), last_day)
   Calendar { jobs, leave } = days
 
   // The timelines give the same answer for each week as a search of the periods and leave would.
@@ -271,6 +271,16 @@ fn Pay.salary_for_week(self) -> Amount {
   if @annual_salary > 0 { return @annual_salary.div(52, :ceiling) }
   if @monthly_salary > 0 { return @monthly_salary.mul_div(12, 52, :ceiling) else never }
   @weekly_salary
+}
+
+// A week that's marked as leave is seven more days of it.
+fn Pay.all_leave(self) -> List<Range> {
+  @leave + @weeks.filter(week => week.is_leave).map(week => week.range())
+}
+
+// A week may begin before the calendar does, and nobody had a job then.
+fn Week.range(self) -> Range {
+  Range { from: @ending.plus_days(-6) else Date { year: 0, month: 1, day: 1 }, to: @ending }
 }
 
 // One day is enough.

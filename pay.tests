@@ -152,6 +152,38 @@ test "leave may lie past the last day, but can't touch every week" {
   }) fails :only_leave_weeks
 }
 
+// The bonus is for the last 13 weeks.
+fn bonus_days(take weeks: List<Week>, take leave: List<Range> = []) -> Size? {
+  bonuses: List<Bonus> = [Bonus { from: date("2026-10-02"), to: last_day(), amount: 910 }]
+  weeks_pay(Pay { weeks, leave, bonuses }, one_long_job(), last_day(), 12).bonuses?.earning_days
+}
+
+test "a bonus loses all of a marked week, but only the days of leave in any other" {
+  one_day: List<Range> = [range("2026-12-20", "2026-12-20")]
+  expect bonus_days([worked(0, 0), worked(1, 0)]) == 91
+  expect bonus_days([worked(0, 0), worked(1, 0)], one_day) == 90
+  expect bonus_days([worked(0, 0), on_leave(1, 0)]) == 84
+  expect bonus_days([worked(0, 0), on_leave(1, 0)], one_day) == 84
+  expect bonus_days([worked(0, 0), on_leave(13, 0)]) == 91
+  expect bonus_days([worked(0, 0), Week { ending: date("2026-10-02"), is_leave: true }]) == 90
+}
+
+test "a bonus for nothing but marked weeks is left out" {
+  expect bonus_days(List.filled_by(13, ago => on_leave(ago, 0)) + [worked(13, 0)]) == 0
+}
+
+test "a marked week may begin before the calendar does" {
+  from = date("0000-01-01")
+  days = each(1..=8)
+  pay = Pay {
+    weeks: [worked(0, 0), Week { ending: days_after(from, days - 1), is_leave: true }],
+    bonuses: [Bonus { from, to: days_after(from, 99), amount: 100 }],
+  }
+
+  expect weeks_pay(pay, [Period { from }], last_day(), 1).bonuses?.earning_days
+    == 100 - min(days, 7)
+}
+
 type FewWeeks = Int where 1 <= it <= 5
 
 test "the average agrees with walking back through the pay weeks" (

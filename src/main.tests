@@ -112,6 +112,10 @@ test "bonuses are spread over their earning days, unless the formula ignores the
   expect_statement(each("monthly_payroll", "overlapping_bonuses", "weeks_with_leave_and_bonus"))
 }
 
+test "the days of a week that's marked as leave aren't earning days" with scenarios {
+  expect_statement("marked_weeks_and_bonus")
+}
+
 test "payslips and bonuses with no earning day are listed as left out" with scenarios {
   expect_statement("payslips_left_out")
 }

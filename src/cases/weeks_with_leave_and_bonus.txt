@@ -13,22 +13,22 @@ A week's pay
     Supplied: only 3 of 4 working weeks
   Average variable pay, 1,770.01 / 3                       590.01
     Bonus 2026-10-01 to 2026-12-27                         790.00
-  Average bonus, 790.00 x 7 / 79 days                       70.00
-  Total                                                    960.01
+  Average bonus, 790.00 x 7 / 73 days                       75.76
+  Total                                                    965.77
 Severance
   Aged 41 to 50: 10 years x 1 week                       10 weeks
-  10 weeks x 960.01                                      9,600.10
+  10 weeks x 965.77                                      9,657.70
 Notice pay
   Due: a fixed period                                     0 weeks
   Worked                                                  0 weeks
-  0 weeks x 960.01                                           0.00
+  0 weeks x 965.77                                           0.00
 Unused leave
-  0 days / 5 a week x 960.01                                 0.00
+  0 days / 5 a week x 965.77                                 0.00
 
 OFFER
-  Severance, by the statutory formula                    9,600.10
+  Severance, by the statutory formula                    9,657.70
   Notice pay, by the statutory formula                       0.00
   Unused leave, by the statutory formula                     0.00
-Package                                                  9,600.10
-  Exempt: severance up to 30,000.00                      9,600.10
+Package                                                  9,657.70
+  Exempt: severance up to 30,000.00                      9,657.70
   Taxable                                                    0.00
