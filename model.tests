@@ -18,6 +18,7 @@ type Some = Int where 0 <= it <= 40
 type Days = Int where 0 <= it <= 2000
 pub type Cents = Int where 0 <= it <= 200_000
 type LumpSum = Int where 0 <= it <= 100_000_000
+type Percent = Int where 0 <= it <= 120
 type PartDay = Int where 0 <= it < 10_000
 type BandGap = Int where 0 <= it <= 18
 type Jobs = List<(Days, Days)> where it.size <= 4
@@ -475,6 +476,9 @@ pub data Sample {
   own: Terms?,
   limit: LumpSum,
   exempt_items: List<Item>,
+  // Places the package limit, from a little under the statutory package to a little over the full
+  // one.
+  approved: Percent?,
 }
 
 pub fn Sample.case(self) -> Case {
@@ -483,6 +487,7 @@ pub fn Sample.case(self) -> Case {
     statutory: @law.formula(),
     employer: @own?.formula(),
     tax: TaxRule { exempt_limit: Money.units(@limit), exempt_items: @exempt_items },
+    package_limit: @package_limit().map(cents => Money.units(cents)),
   }
 }
 
@@ -501,11 +506,31 @@ pub fn Sample.refusal(self) -> Refusal? {
   if pay_weeks.all(((_, is_leave)) => is_leave) { :only_leave_weeks } else { :no_working_weeks }
 }
 
-// What's paid for each item.
-pub fn Sample.items(self) -> List<Int> {
+// What the better formula gives for each item.
+pub fn Sample.full_items(self) -> List<Int> {
   by_law = work_out(@person, @law).items
   by_own = work_out(@person, @own else @law).items
   [0, 1, 2].map(at => max(by_law[at], by_own[at]))
+}
+
+pub fn Sample.package_limit(self) -> Int? {
+  percent = try @approved
+  by_law = work_out(@person, @law).items.sum()
+  if percent < 10 { return by_law * percent / 10 }
+  by_law + (@full_items().sum() - by_law) * (percent - 10) / 100
+}
+
+// What's paid for each item. This starts from the statutory amounts, and spends what's left of the
+// limit on leave, then notice pay, then severance.
+pub fn Sample.items(self) -> List<Int> {
+  full = @full_items()
+  limit = @package_limit() else return full
+  var paid = copy work_out(@person, @law).items[..]
+  for at in [2, 1, 0] {
+    paid[at] = min(full[at], paid[at] + max(limit - paid.sum(), 0))
+  }
+
+  paid
 }
 
 pub fn Sample.exempt(self) -> Int {
@@ -526,6 +551,8 @@ test "an offer agrees with the model" (sample: Sample) {
   exempt = sample.exempt()
   offer = severance.calculate(sample.case())
   expect offer.lines.map(line => line.amount.units) == items
+  expect offer.lines.map(line => line.amount.units + (line.reduction?.units else 0))
+    == sample.full_items()
   expect (offer.exempt.units, offer.taxable.units) == (exempt, items.sum() - exempt)
 }
 

@@ -193,11 +193,16 @@ fn formula_lines(title: Str, person: Person, terms: Terms) -> List<Text> {
 
 fn offer_lines(sample: Sample) -> List<Text> {
   items = sample.items()
+  full = sample.full_items()
   by_law = work_out(sample.person, sample.law).items
   var lines: List<Text> = ["", "OFFER"], exempt_names = List<Text>()
   for at, title in ["Severance", "Notice pay", "Unused leave"] {
-    source = if items[at] == by_law[at] { "statutory" } else { "employer's" }
-    lines.push("{title}, by the {source} formula {cash(items[at])}")
+    source = if full[at] == by_law[at] { "statutory" } else { "employer's" }
+    lines.push("{title}, by the {source} formula {cash(full[at])}")
+    if items[at] < full[at] and sample.package_limit() is some(limit) {
+      lines.push("Less, for the package limit of {cash(limit)} -{cash(full[at] - items[at])}")
+    }
+
     if sample.exempt_items.any(item => Int(item) == at) { exempt_names.push(title.lower_ascii()) }
   }
 

@@ -11,11 +11,22 @@ import ./refusal { Refusal }
 // The items in `exempt_items` share one allowance, and everything else is taxable.
 pub data TaxRule { exempt_limit: Amount, exempt_items: List<Item> = [:severance] }
 
-pub data Case { employee: Employee, statutory: Formula, employer: Formula? = none, tax: TaxRule }
+pub data Case {
+  employee: Employee,
+  statutory: Formula,
+  employer: Formula? = none,
+  tax: TaxRule,
+  package_limit: Amount? = none,  // It never takes an item below its statutory amount.
+}
 
 pub type Source = statutory | employer
 
-pub data Line { item: Item, source: Source, amount: Amount }
+pub data Line {
+  item: Item,
+  source: Source,             // the formula that gave the amount before any reduction
+  amount: Amount,             // what's paid
+  reduction: Amount? = none,  // what the package limit took off, if it took anything
+}
 
 pub data Offer {
   statutory: Entitlement,
@@ -115,7 +126,13 @@ pub fn calculate(case: Case) -> Offer fails Refusal {
 
   statutory = case.statutory.apply(case.employee)
   employer = case.employer.map(own => own.apply(case.employee))
-  lines = Item.all.map(item => better_line(item, statutory, employer))
+  in_full = Item.all.map(item => better_line(item, statutory, employer))
+  lines = if case.package_limit is some(limit) {
+    held_to(limit, in_full, statutory)
+  } else {
+    in_full
+  }
+
   total = money.total(lines.map(line => line.amount))
   exempt = exempt_portion(lines, case.tax)
 
@@ -185,6 +202,23 @@ fn better_line(item: Item, statutory: Entitlement, employer: Entitlement?) -> Li
   } else {
     Line { item, source: :statutory, amount: statutory.amount(item) }
   }
+}
+
+// Takes the excess off each line in turn. The statutory amounts outrank the limit, so the lines may
+// still be over it.
+fn held_to(limit: Amount, take in_full: List<Line>, statutory: Entitlement) -> List<Line> {
+  var excess = money.total(in_full.map(line => line.amount)) - limit
+  var lines = in_full
+  for edit line in lines {
+    reduction = min(excess, line.amount - statutory.amount(line.item))
+    if reduction > 0 {
+      line.amount -= reduction
+      line.reduction = reduction
+      excess -= reduction
+    }
+  }
+
+  lines
 }
 
 fn exempt_portion(lines: [Line], rule: TaxRule) -> Amount {

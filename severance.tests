@@ -52,6 +52,7 @@ test "the exempt items share one allowance" {
 test "a package that doesn't fit is refused" {
   var case = Case { ..sample_case(), employer: flat(1) }
   case.employee.pay.weekly_salary = Money.units(Int.max_value() / 15)
+  case.package_limit = each(none, 1)
   expect calculate(case) fails :too_large
 }
 
@@ -67,6 +68,47 @@ test "the largest package that fits is offered, and a cent more is refused" {
 
   case.statutory.severance.max_amount = Money.units(Int.max_value() / 2)
   expect calculate(case).total.units == Int.max_value()
+}
+
+// The employer gives 30,000, 12,000 and 500, which is 21,250, 3,000 and 50 more than the statute.
+fn generous_case(package_limit: Amount?) -> Case {
+  var case = Case { ..sample_case(), package_limit }
+  case.employee.pay.bonuses = [
+    Bonus { from: date("2026-10-02"), to: date("2026-12-31"), amount: 1300 },
+  ]
+  case.statutory.counts_bonuses = false
+  case.employer = Formula { ..flat(3), notice: notice.Rule { min_weeks: 12 } }
+  case
+}
+
+// What's paid for each item, and its reduction.
+fn paid_within(limit: Amount) -> List<(Amount, Amount?)> {
+  calculate(generous_case(limit)).lines.map(line => (line.amount, line.reduction))
+}
+
+test "a package at or under its limit is the same as with none" {
+  limit = each<Amount>(42_500, 42_500.01, Money.units(Int.max_value()))
+  expect calculate(generous_case(limit)) == calculate(generous_case(none))
+}
+
+test "the excess comes off severance, then notice pay, then leave, each down to the statute's" {
+  expect paid_within(42_499.99) == [(29_999.99, 0.01), (12_000, none), (500, none)]
+  expect paid_within(21_250) == [(8750, 21_250), (12_000, none), (500, none)]
+  expect paid_within(21_249.99) == [(8750, 21_250), (11_999.99, 0.01), (500, none)]
+  expect paid_within(18_250) == [(8750, 21_250), (9000, 3000), (500, none)]
+  expect paid_within(18_249.99) == [(8750, 21_250), (9000, 3000), (499.99, 0.01)]
+}
+
+test "a limit below the statutory package leaves the statutory package" {
+  limit = each<Amount>(18_200, 18_199.99, 0)
+  expect paid_within(limit) == [(8750, 21_250), (9000, 3000), (450, 50)]
+  expect calculate(generous_case(limit)).total == 18_200
+  expect calculate(Case { ..sample_case(), package_limit: limit }) == calculate(sample_case())
+}
+
+test "the exempt and taxable portions come from what the limit leaves" {
+  offer = calculate(generous_case(22_000))
+  expect (offer.total, offer.exempt, offer.taxable) == (22_000, 9500, 12_500)
 }
 
 // No two of its numbers are the same.
@@ -104,7 +146,8 @@ const every_field: Str = `
       "notice": {"weeks_per_year": 15.5, "min_weeks": 16.5, "max_weeks": 17.5}
     },
     "employer": {"averaging_weeks": 12, "severance": {"bands": [{"from_age": 0, "weeks": 18}]}},
-    "tax": {"exempt_limit": 19.19, "exempt_items": ["leave", "notice", "severance"]}
+    "tax": {"exempt_limit": 19.19, "exempt_items": ["leave", "notice", "severance"]},
+    "package_limit": 28.29
   }
   `
 
@@ -143,12 +186,13 @@ test "every field that README.md lists is read under its name" {
     },
     employer: flat(18),
     tax: TaxRule { exempt_limit: 19.19, exempt_items: [:leave, :notice, :severance] },
+    package_limit: 28.29,
   }
 }
 
 test "no number may be negative" {
   numbers = "900.01 2.02 3.0003 4.0004 2.5 6 7 8 9.0009 10 11 12.5 13.13 14.14 15.5 16.5 17.5 19.19"
-  for number in "{numbers} 20.21 22.23 24.25 26.27".words() {
+  for number in "{numbers} 20.21 22.23 24.25 26.27 28.29".words() {
     expect read_case(every_field.replace(": {number}", ": -1")) fails
   }
 }
@@ -156,6 +200,7 @@ test "no number may be negative" {
 test "money has two decimal places at most, and weeks and days have four" {
   amount = each("900.01", "2.02", "13.13", "14.14", "19.19", "20.21", "22.23", "24.25", "26.27")
   expect read_case(every_field.replace(amount, "1.001")) fails
+  expect read_case(every_field.replace("28.29", "1.001")) fails
   expect read_case(every_field.replace("4.0004", "4.00004")) fails
 }
 
@@ -201,7 +246,7 @@ test "a field that's left out has the default that README.md gives" {
     notice: notice.Rule { weeks_per_year: 0, min_weeks: 0, max_weeks: none },
   }
 
-  expect case.employer is none
+  expect case.employer is none and case.package_limit is none
   expect case.tax.exempt_items == [:severance]
 }
 

@@ -172,7 +172,10 @@ fn Sheet.add_offer(edit self, case: Case, offer: Offer) {
       :employer => "the employer's formula"
     }
 
-    @add("  {line.item.title}, by {source}", cash(line.amount))
+    @add("  {line.item.title}, by {source}", cash(line.amount + (line.reduction else 0)))
+    if line.reduction is some(reduction) and case.package_limit is some(limit) {
+      @add("    Less, for the package limit of {cash(limit)}", "-{cash(reduction)}")
+    }
   }
 
   @add("Package", cash(offer.total))

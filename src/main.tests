@@ -157,7 +157,76 @@ test "--json counts the weeks of leave, and has nothing new for a case without t
     expect offer.at("statutory").at("weeks_pay").at("leave_weeks").int() == 3
 
     plain = run_command("case.json --json").stdout
-    expect not ["leave_weeks", "payslips", "bonuses"].any(name => plain.contains(name))
+    expect not ["leave_weeks", "payslips", "bonuses", "reduction"].any(name => plain.contains(name))
+  })
+}
+
+fn example_within(limit: Str) -> Text {
+  example.replace(`"tax":`, `"package_limit": ` + limit + `, "tax":`)
+}
+
+// The formulas' working is the same as with no limit, so only the offer's lines are given.
+fn expect_offer_within(limit: Str, offer: Str) {
+  (working, _) = example_statement.cut_text("OFFER\n")
+  with_tool(() => {
+    expect run_command("", input: example_within(limit))
+      == CommandResult { stdout: "{working}OFFER\n{offer}\n" }
+  })
+}
+
+test "a package that's over its limit loses severance first" with scenarios {
+  offer = """
+      Severance, by the employer's formula                  32,786.25
+        Less, for the package limit of 40,000.00            -1,375.55
+      Notice pay, by the statutory formula                   7,371.52
+      Unused leave, by the employer's formula                1,217.78
+    Package                                                 40,000.00
+      Exempt: severance up to 30,000.00                     30,000.00
+      Taxable                                               10,000.00
+    """
+  expect_offer_within("40000", offer)
+}
+
+test "severance that the limit took isn't counted as exempt" with scenarios {
+  offer = """
+      Severance, by the employer's formula                  32,786.25
+        Less, for the package limit of 35,000.00            -6,375.55
+      Notice pay, by the statutory formula                   7,371.52
+      Unused leave, by the employer's formula                1,217.78
+    Package                                                 35,000.00
+      Exempt: severance up to 30,000.00                     26,410.70
+      Taxable                                                8,589.30
+    """
+  expect_offer_within("35000", offer)
+}
+
+test "the limit may take a single cent, or all severance and some notice pay" with scenarios {
+  expect_statement(each("limit_of_a_cent_less", "limit_reaches_notice"))
+}
+
+test "a package at or under its limit is printed as it is with none" with scenarios {
+  with_tool(() => {
+    args = each("", "--json")
+    expect run_command(args, input: example_within(each("41375.55", "50000")))
+      == run_command(args, input: example)
+  })
+}
+
+test "a negative limit is refused" with scenarios {
+  with_tool(() => {
+    result = run_command("", input: case_file("limit_reaches_notice.json").replace("25000", "-1"))
+    expect (result.exit_code, result.stdout) == (1, "")
+    expect result.stderr.contains("package_limit")
+  })
+}
+
+test "--json has what's paid for each item, and any reduction" with scenarios {
+  with_tool(() => {
+    offer = json.parse(run_command("--json", input: case_file("limit_reaches_notice.json")).stdout)
+    lines = offer.at("lines").items().list()
+    expect lines.map(line => line.at("amount").json()) == ["0.00", "23000.00", "2000.00"]
+    expect lines[..2].map(line => line.at("reduction").json()) == ["8000.00", "1000.00"]
+    expect lines[2].at("reduction").opt_text() is none
   })
 }
 

@@ -72,6 +72,11 @@ fn main() {
     Console.print("{weekly.salary} {payslips.shares[0].amount} {bonuses.per_week} {weekly.amount}")
   }
 
+  var limited = severance.read_case(example)
+  limited.package_limit = 40_000
+  line = severance.calculate(limited).lines[0]
+  Console.print("{line.amount} after {line.reduction else 0}")
+
   case.employee.periods = []
   _ = severance.calculate(case) catch Refusal(reason) { Console.print("{reason}") }
 }
@@ -84,5 +89,6 @@ stet run > out
   echo no job 2016-06-05
   echo left out 2016-01-01
   echo 1000.00 840.00 7.00 1077.00
+  echo 31410.70 after 1375.55
   echo no employment period includes the last day
 } | diff - out
