@@ -27,12 +27,22 @@ fn describe(case: Case, as_json: Bool) -> Text {
   }
 }
 
+// The statement doesn't say so, and the officer has to know before the offer is made.
+fn over_limit_warning(case: Case) -> Text? {
+  limit = try case.package_limit
+  total = severance.calculate(case).total
+  if total <= limit { return none }
+  excess = (total - limit).text().with_commas()
+  "the package is {excess} over its limit, to meet the statutory formula"
+}
+
 fn main() -> u8 {
   options = cli.read<Options>("severance") catch e { return cli.report(e) }
   source = io.reader_or_stdin(options.file?.path()).read_all() catch e { return report(2, "{e}") }
   case = severance.read_case(source) catch e { return report(1, "{e}") }
   output = describe(case, options.as_json) catch e { return report(1, "{e}") }
+  warning = over_limit_warning(case) catch e { return report(1, "{e}") }
   io.with_stdout(add => add(output)) catch e { return report(3, "the output is incomplete: {e}") }
 
-  0
+  if warning is some(message) { report(0, message) } else { 0 }
 }

@@ -212,6 +212,19 @@ test "a package at or under its limit is printed as it is with none" with scenar
   })
 }
 
+test "a limit below the statutory package gives that package, with a warning" with scenarios {
+  with_tool(() => {
+    args = each("", "--json")
+    expect run_command(args, input: example_within("18719.40")).stderr == ""
+
+    result = run_command(args, input: example_within("10000"))
+    expect result.exit_code == 0
+    expect result.stdout.contains(if args == "" { " 18,719.40\n" } else { `"total": 18719.40` })
+    expect result.stderr
+      == "severance: the package is 8,719.40 over its limit, to meet the statutory formula\n"
+  })
+}
+
 test "a negative limit is refused" with scenarios {
   with_tool(() => {
     result = run_command("", input: case_file("limit_reaches_notice.json").replace("25000", "-1"))
