@@ -48,6 +48,22 @@ spec fn paid_for(offer: Offer, item: Item) -> Int {
   offer.lines.sum(line => if line.item == item { line.amount.units } else { 0 })
 }
 
+// What the package limit took off one item, in cents.
+spec fn taken_from(offer: Offer, item: Item) -> Int {
+  offer.lines.sum(line => if line.item == item { line.cents_taken() } else { 0 })
+}
+
+spec fn Line.cents_taken(self) -> Int { @reduction?.units else 0 }
+
+// What the higher of the two formulas gives for one item, in cents.
+spec fn full_for(offer: Offer, item: Item) -> Int {
+  max(offer.statutory.amount(item).units, offer.employer?.amount(item).units else 0)
+}
+
+spec fn full_package(offer: Offer) -> Int {
+  full_for(offer, :severance) + full_for(offer, :notice) + full_for(offer, :leave)
+}
+
 spec fn Case.is_usable(self) -> Bool {
   @statutory.can_apply_to(@employee)
     and if @employer is some(own) { own.can_apply_to(@employee) } else { true }
@@ -75,7 +91,7 @@ pub fn calculate(case: Case) -> Offer fails Refusal {
         + result.statutory.leave_pay.units
   }
 
-  // Each item is paid once, at the higher of the two formulas.
+  // Each item is paid once, at the higher of the two formulas less its reduction.
   claim if succeeds {
     if case.employer is some(own) {
       result.employer == own.apply(case.employee)
@@ -86,8 +102,7 @@ pub fn calculate(case: Case) -> Offer fails Refusal {
 
   claim if succeeds {
     every item: Item {
-      paid_for(result, item)
-        == max(result.statutory.amount(item).units, result.employer?.amount(item).units else 0)
+      paid_for(result, item) == full_for(result, item) - taken_from(result, item)
     }
   }
 
@@ -98,8 +113,39 @@ pub fn calculate(case: Case) -> Offer fails Refusal {
 
   claim if succeeds {
     every line in result.lines {
-      (line.source == :employer) == (line.amount > result.statutory.amount(line.item))
+      (line.source == :employer)
+        == (line.amount.units + line.cents_taken() > result.statutory.amount(line.item).units)
     }
+  }
+
+  // The limit never takes away more than the package was over it.
+  claim if succeeds {
+    if case.package_limit is some(limit) and full_package(result) > limit.units {
+      result.lines.sum(line => line.cents_taken()) <= full_package(result) - limit.units
+    } else {
+      every line in result.lines { line.reduction is none }
+    }
+  }
+
+  // The package stays over its limit only if nothing but the statutory amounts is left.
+  claim if succeeds and case.package_limit is some(limit) and result.total > limit {
+    every line in result.lines { line.amount == result.statutory.amount(line.item) }
+  }
+
+  // An item is reduced only once those before it are down to their statutory amounts.
+  claim if succeeds {
+    every at, line in result.lines {
+      if line.reduction is some(reduction) {
+        reduction > 0 and every before in 0..at {
+          result.lines[before].amount == result.statutory.amount(result.lines[before].item)
+        }
+      }
+    }
+  }
+
+  // The items, less their reductions, add up to the package.
+  claim if succeeds {
+    result.total.units == full_package(result) - result.lines.sum(line => line.cents_taken())
   }
 
   // The lines add up to the package, and so do its two portions.
@@ -138,7 +184,9 @@ pub fn calculate(case: Case) -> Offer fails Refusal {
 
   // So the taxable portion can't be negative.
   prove exempt <= total
-  Offer { statutory, employer, lines, total, exempt, taxable: total - exempt }
+  offer = Offer { statutory, employer, lines, total, exempt, taxable: total - exempt }
+  proof three_lines_add_up(offer)
+  offer
 }
 
 // Adding, removing or changing weeks with no job makes no difference to what's offered.
@@ -179,20 +227,38 @@ pub proof fn only_work_is_paid_for(a: Case, b: Case) {
   second = calculate(b)
 
   // Both formulas give the same amounts for the two cases.
-  prove every item: Item { paid_for(first, item) == paid_for(second, item) }
-  each_item_has_one_line(first)
-  each_item_has_one_line(second)
+  prove every item: Item {
+    full_for(first, item) == full_for(second, item)
+      and first.statutory.amount(item) == second.statutory.amount(item)
+  }
 
-  // Those amounts settle each line.
-  prove every at in 0..3 { first.lines[at] == second.lines[at] }
+  three_lines_add_up(first)
+  three_lines_add_up(second)
+
+  // Those amounts and the limit settle each line.
+  prove first.total == second.total
+  prove first.lines[0] == second.lines[0]
+  prove first.lines[1] == second.lines[1]
+  prove first.lines[2] == second.lines[2]
   prove first.lines == second.lines
 }
 
-proof fn each_item_has_one_line(offer: Offer) {
-  require offer.lines.map(line => line.item) == [:severance, :notice, :leave]
+proof fn three_lines_add_up(offer: Offer) {
+  spec lines = offer.lines
 
-  claim offer.lines.size == 3
-  claim every line in offer.lines { line.amount.units == paid_for(offer, line.item) }
+  require lines.size == 3,
+    lines[0].item == :severance,
+    lines[1].item == :notice,
+    lines[2].item == :leave
+
+  claim lines.sum(line => line.amount.units)
+    == lines[0].amount.units + lines[1].amount.units + lines[2].amount.units
+  claim lines.sum(line => line.cents_taken())
+    == lines[0].cents_taken() + lines[1].cents_taken() + lines[2].cents_taken()
+  claim every item: Item {
+    paid_for(offer, item) == lines[Int(item)].amount.units
+      and taken_from(offer, item) == lines[Int(item)].cents_taken()
+  }
 }
 
 // A tie is put down to the statute, since the employer's formula then adds nothing.
@@ -204,11 +270,41 @@ fn better_line(item: Item, statutory: Entitlement, employer: Entitlement?) -> Li
   }
 }
 
+// It's `full`, less as much of `excess` as its statutory amount allows.
+spec fn Line.is_reduced(self, full: Line, excess: Int, statutory: Entitlement) -> Bool {
+  taken = min(max(excess, 0), full.amount.units - statutory.amount(full.item).units)
+  @item == full.item
+    and @source == full.source
+    and @amount.units == full.amount.units - taken
+    and @cents_taken() == taken
+    and (@reduction is none) == (taken == 0)
+}
+
 // Takes the excess off each line in turn. The statutory amounts outrank the limit, so the lines may
 // still be over it.
-fn held_to(limit: Amount, take in_full: List<Line>, statutory: Entitlement) -> List<Line> {
+fn held_to(limit: Amount, in_full: [Line], statutory: Entitlement) -> List<Line> {
+  proved require in_full.size == 3
+  proved require every line in in_full {
+    line.reduction is none and line.amount >= statutory.amount(line.item)
+  }
+
+  spec over =
+    in_full[0].amount.units + in_full[1].amount.units + in_full[2].amount.units - limit.units
+
+  claim succeeds or fails Refusal.too_large
+  claim if succeeds {
+    result.size == 3
+      and result[0].is_reduced(in_full[0], over, statutory)
+      and result[1].is_reduced(in_full[1], over - result[0].cents_taken(), statutory)
+      and result[2].is_reduced(
+        in_full[2],
+        over - result[0].cents_taken() - result[1].cents_taken(),
+        statutory,
+      )
+  }
+
   var excess = money.total(in_full.map(line => line.amount)) - limit
-  var lines = in_full
+  var lines = copy in_full
   for edit line in lines {
     reduction = min(excess, line.amount - statutory.amount(line.item))
     if reduction > 0 {
@@ -224,6 +320,14 @@ fn held_to(limit: Amount, take in_full: List<Line>, statutory: Entitlement) -> L
 fn exempt_portion(lines: [Line], rule: TaxRule) -> Amount {
   claim succeeds or fails Refusal.too_large
   claim if succeeds { result.units <= lines.sum(line => line.amount.units) }
+  claim if succeeds {
+    result.units
+      == min(rule.exempt_limit.units, lines.sum(line => if rule.exempt_items.has(line.item) {
+        line.amount.units
+      } else {
+        0
+      }))
+  }
 
   eligible = lines.filter(line => rule.exempt_items.has(line.item))
   min(money.total(eligible.map(line => line.amount)), rule.exempt_limit)
