@@ -38,6 +38,12 @@ pub spec fn have_good_dates(bonuses: [Bonus]) -> Bool {
   }
 }
 
+pub spec fn cover(bonuses: [Bonus], day: Int) -> Bool {
+  any bonus in bonuses {
+    time.epoch_day(bonus.from) <= day <= time.epoch_day(bonus.to)
+  }
+}
+
 // A short range would turn one payment into a high rate for every week.
 internal fn check_dates(bonuses: [Bonus]) fails Refusal {
   claim succeeds == have_good_dates(bonuses)

@@ -106,19 +106,61 @@ pub spec fn Pay.has_unpaid_work(self, periods: [Period], last_day: Date) -> Bool
     }
 }
 
-// The two differ only in weeks that weren't worked, and in payslips and bonuses with no earning
-// day.
+// The day has a job, and is neither in `leave` nor in a week that's marked as leave.
+pub spec fn Pay.earns(self, periods: [Period], last_day: Date, day: Int) -> Bool {
+  calendar.is_earning_day(periods, @leave, last_day, day) and not is_marked(@weeks, day)
+}
+
+spec fn is_marked(weeks: [Week], day: Int) -> Bool {
+  any week in weeks {
+    week.is_leave and time.epoch_day(week.ending) - 6 <= day <= time.epoch_day(week.ending)
+  }
+}
+
+pub spec fn Pay.earned_bonuses(self, periods: [Period], last_day: Date) -> [Bonus] {
+  @bonuses.filter(paid => @has_earned(paid, periods, last_day))
+}
+
+spec fn Pay.has_earned(self, paid: Bonus, periods: [Period], last_day: Date) -> Bool {
+  any day in time.epoch_day(paid.from)..=time.epoch_day(paid.to) { @earns(periods, last_day, day) }
+}
+
+// The same bonuses count in both, and `other` gives them no earning day that this doesn't.
+pub spec fn Pay.has_bonus_days_of(self, other: Pay, periods: [Period], last_day: Date) -> Bool {
+  @earned_bonuses(periods, last_day) == other.earned_bonuses(periods, last_day) and every day: Int {
+    if other.earns(periods, last_day, day) and bonus.cover(other.bonuses, day) {
+      @earns(periods, last_day, day)
+    }
+  }
+}
+
+// The two differ only in weeks that weren't worked, in payslips and bonuses with no earning day,
+// and in leave that changes no payslip's or bonus's earning days.
 pub spec fn Pay.has_same_work(self, other: Pay, periods: [Period], last_day: Date) -> Bool {
   @weekly_salary == other.weekly_salary
     and @monthly_salary == other.monthly_salary
     and @annual_salary == other.annual_salary
-    and @leave == other.leave
+    and (@leave == other.leave or @payslips.is_empty() and other.payslips.is_empty())
     and @weeks.filter(week => week.was_worked(periods, @leave))
-      == other.weeks.filter(week => week.was_worked(periods, @leave))
+      == other.weeks.filter(week => week.was_worked(periods, other.leave))
     and @payslips.filter(slip => slip.range().has_earning_day(periods, @leave, last_day))
       == other.payslips.filter(slip => slip.range().has_earning_day(periods, @leave, last_day))
-    and @bonuses.filter(paid => paid.range().has_earning_day(periods, @leave, last_day))
-      == other.bonuses.filter(paid => paid.range().has_earning_day(periods, @leave, last_day))
+    and @has_bonus_days_of(other, periods, last_day)
+    and other.has_bonus_days_of(self, periods, last_day)
+}
+
+// This is `marked`, except that one of its leave weeks isn't marked, and has its seven days in
+// `leave` instead.
+pub spec fn Pay.gives_as_leave(self, marked: Pay, at: Int, range: Range) -> Bool {
+  0 <= at < marked.weeks.size
+    and marked.weeks[at].is_leave
+    and range.to == marked.weeks[at].ending
+    and time.epoch_day(range.from) == time.epoch_day(range.to) - 6
+    and self == Pay { ..marked, weeks: @weeks, leave: @leave }
+    and @weeks == marked.weeks.with_item_at(at, Week { ..marked.weeks[at], is_leave: false })
+    and every other: Range {
+      @leave.has(other) == (other == range or marked.leave.has(other))
+    }
 }
 
 // Averages the latest `count` weeks that were worked, or as many weeks' worth of the payslips'
@@ -144,7 +186,7 @@ pub fn weeks_pay(
   }
 
   claim if succeeds and not pay.payslips.is_empty() {
-    taken = payslip.average(pay.payslips, Calendar.new(periods, pay.all_leave(), last_day), count)
+    taken = payslip.average(pay.payslips, Calendar.new(periods, pay.leave, last_day), count)
     result.payslips == taken
       and result.variable.weeks.is_empty()
       and result.variable.total == taken.total
@@ -275,11 +317,22 @@ fn Pay.salary_for_week(self) -> Amount {
 
 // A week that's marked as leave is seven more days of it.
 fn Pay.all_leave(self) -> List<Range> {
+  claim if @weeks.is_empty() { result == @leave }
+  claim (every range in result { range.from <= range.to })
+    == (every range in @leave { range.from <= range.to })
+  claim every day: Int {
+    calendar.is_in(result, day)
+      == (calendar.is_in(@leave, day) or day >= service.calendar_start and is_marked(@weeks, day))
+  }
+
   @leave + @weeks.filter(week => week.is_leave).map(week => week.range())
 }
 
 // A week may begin before the calendar does, and nobody had a job then.
 fn Week.range(self) -> Range {
+  claim result.to == @ending and result.from <= result.to
+  claim time.epoch_day(result.from) == max(time.epoch_day(@ending) - 6, service.calendar_start)
+
   Range { from: @ending.plus_days(-6) else Date { year: 0, month: 1, day: 1 }, to: @ending }
 }
 
@@ -291,7 +344,8 @@ fn Week.falls_in(self, days: Timeline) -> Bool {
 
 fn Week.counts_as_leave(self, leave: Timeline) -> Bool { @is_leave or @falls_in(leave) }
 
-// Adding, removing or changing leave weeks makes no difference to a week's pay.
+// Adding, removing or changing leave weeks makes no difference to a week's pay, except through the
+// earning days of a bonus.
 pub proof fn leave_is_ignored(
   a: Pay,
   b: Pay,
@@ -306,11 +360,65 @@ pub proof fn leave_is_ignored(
   require weeks_pay(a, periods, last_day, count, counts_bonuses) succeeds
   require weeks_pay(b, periods, last_day, count, counts_bonuses) succeeds
 
-  claim weeks_pay(a, periods, last_day, count, counts_bonuses).amount
-    == weeks_pay(b, periods, last_day, count, counts_bonuses).amount
+  spec first = weeks_pay(a, periods, last_day, count, counts_bonuses)
+  spec second = weeks_pay(b, periods, last_day, count, counts_bonuses)
+
+  claim first.salary == second.salary and first.variable.per_week == second.variable.per_week
+  claim if not counts_bonuses { first.amount == second.amount }
+
+  // Leave that costs a bonus some of its earning days, or none of them, never lowers a week's pay.
+  claim if a.has_bonus_days_of(b, periods, last_day) { first.amount <= second.amount }
 
   worked_weeks_are_kept(a.weeks, periods, a.leave)
   worked_weeks_are_kept(b.weeks, periods, a.leave)
+  if a.has_bonus_days_of(b, periods, last_day) {
+    fewer_bonus_days_pay_no_less(a, b, periods, last_day, count, counts_bonuses)
+  }
+}
+
+// Marking a week as leave is the same as giving its seven days in `leave`.
+internal proof fn marking_is_the_same_work(
+  marked: Pay,
+  ranged: Pay,
+  at: Int,
+  range: Range,
+  periods: [Period],
+  last_day: Date,
+) {
+  require ranged.gives_as_leave(marked, at, range)
+  require marked.is_usable(periods, last_day)
+
+  claim marked.has_same_work(ranged, periods, last_day)
+
+  prove every day: Int {
+    calendar.is_in(ranged.leave, day)
+      == (calendar.is_in(marked.leave, day)
+        or time.epoch_day(range.from) <= day <= time.epoch_day(range.to))
+  }
+
+  prove every day: Int {
+    is_marked(marked.weeks, day)
+      == (is_marked(ranged.weeks, day)
+        or time.epoch_day(range.from) <= day <= time.epoch_day(range.to))
+  }
+
+  prove every day: Int {
+    marked.earns(periods, last_day, day) == ranged.earns(periods, last_day, day)
+  }
+
+  same_days_are_same_bonus_days(marked, ranged, periods, last_day)
+
+  // No other week has any of those days.
+  prove every week in marked.weeks { week.was_leave(marked.leave) == week.was_leave(ranged.leave) }
+  filter_same(
+    marked.weeks,
+    week => week.was_worked(periods, marked.leave),
+    week => week.was_worked(periods, ranged.leave),
+  )
+  prove not marked.weeks[at].was_worked(periods, ranged.leave)
+    and not ranged.weeks[at].was_worked(periods, ranged.leave)
+  prove marked.weeks.filter(week => week.was_worked(periods, ranged.leave))
+    == ranged.weeks.filter(week => week.was_worked(periods, ranged.leave))
 }
 
 // If payslips paid the same for each earning day, their average is exactly seven times that,
@@ -355,36 +463,132 @@ internal proof fn same_work_pays_the_same(
 
   first = weeks_pay(a, periods, last_day, count, counts_bonuses)
   second = weeks_pay(b, periods, last_day, count, counts_bonuses)
-  days = Calendar.new(periods, a.leave, last_day)
   calendar_agrees(a, periods, last_day)
   calendar_agrees(b, periods, last_day)
   prove a.payslips.is_empty() == b.payslips.is_empty()
   if not a.payslips.is_empty() {
-    payslip.only_earned_ones_count(a.payslips, b.payslips, days, count)
+    payslip.only_earned_ones_count(
+      a.payslips,
+      b.payslips,
+      Calendar.new(periods, a.leave, last_day),
+      count,
+    )
   }
 
   prove first.variable.per_week == second.variable.per_week
-  if counts_bonuses and not a.bonuses.is_empty() and not b.bonuses.is_empty() {
-    bonus.only_earned_ones_count(a.bonuses, b.bonuses, days)
-  }
-
+  fewer_bonus_days_pay_no_less(a, b, periods, last_day, count, counts_bonuses)
+  fewer_bonus_days_pay_no_less(b, a, periods, last_day, count, counts_bonuses)
   prove (first.bonuses?.per_week.units else 0) == (second.bonuses?.per_week.units else 0)
 }
 
-// A Calendar finds the same payslips and bonuses as a search of the periods and leave would.
+// A bonus is spread over fewer days only to its gain.
+proof fn fewer_bonus_days_pay_no_less(
+  a: Pay,
+  b: Pay,
+  periods: [Period],
+  last_day: Date,
+  count: WeekCount,
+  counts_bonuses: Bool,
+) {
+  require a.has_bonus_days_of(b, periods, last_day)
+  require weeks_pay(a, periods, last_day, count, counts_bonuses) succeeds
+  require weeks_pay(b, periods, last_day, count, counts_bonuses) succeeds
+
+  claim (weeks_pay(a, periods, last_day, count, counts_bonuses).bonuses?.per_week.units else 0)
+    <= (weeks_pay(b, periods, last_day, count, counts_bonuses).bonuses?.per_week.units else 0)
+
+  calendar_agrees(a, periods, last_day)
+  calendar_agrees(b, periods, last_day)
+  if counts_bonuses and not a.bonuses.is_empty() {
+    days = Calendar.new(periods, a.all_leave(), last_day)
+    if b.bonuses.is_empty() {
+      bonus.unearned_ones_pay_nothing(a.bonuses, days)
+    } else {
+      bonus.fewer_days_pay_no_less(
+        a.bonuses,
+        b.bonuses,
+        days,
+        Calendar.new(periods, b.all_leave(), last_day),
+      )
+    }
+  }
+}
+
+// A Calendar finds the same days, payslips and bonuses as a search of the periods, leave and weeks
+// would.
 proof fn calendar_agrees(pay: Pay, periods: [Period], last_day: Date) {
-  require Calendar.new(periods, pay.leave, last_day) succeeds
+  require Calendar.new(periods, pay.all_leave(), last_day) succeeds
 
-  spec days = Calendar.new(periods, pay.leave, last_day)
+  spec days = Calendar.new(periods, pay.all_leave(), last_day)
 
-  claim pay.payslips.filter(slip => slip.range().has_earning_day(periods, pay.leave, last_day))
-    == pay.payslips.filter(slip => days.earning_days(slip.range()) > 0)
-  claim pay.bonuses.filter(paid => paid.range().has_earning_day(periods, pay.leave, last_day))
+  claim every day: Int { days.earns(day) == pay.earns(periods, last_day, day) }
+  claim if pay.weeks.is_empty() {
+    pay.payslips.filter(slip => slip.range().has_earning_day(periods, pay.leave, last_day))
+      == pay.payslips.filter(slip => days.earning_days(slip.range()) > 0)
+  }
+
+  claim pay.earned_bonuses(periods, last_day)
     == pay.bonuses.filter(paid => days.earning_days(paid.range()) > 0)
+
+  prove every day: Int { days.earns(day) == pay.earns(periods, last_day, day) }
+  filter_same(
+    pay.bonuses,
+    paid => pay.has_earned(paid, periods, last_day),
+    paid => days.earning_days(paid.range()) > 0,
+  )
+}
+
+// A week with no job has no earning day to lose.
+internal proof fn weeks_with_no_job_are_no_work(a: Pay, b: Pay, periods: [Period], last_day: Date) {
+  require b == Pay { ..a, weeks: b.weeks }
+  require a.weeks.filter(week => week.had_job(periods))
+    == b.weeks.filter(week => week.had_job(periods))
+
+  claim a.has_same_work(b, periods, last_day)
+
+  worked_weeks_are_kept(a.weeks, periods, a.leave)
+  worked_weeks_are_kept(b.weeks, periods, a.leave)
+  prove every day: Int {
+    if service.has_job(periods, day) {
+      is_marked(a.weeks, day) == is_marked(a.weeks.filter(week => week.had_job(periods)), day)
+    }
+  }
+
+  prove every day: Int {
+    if service.has_job(periods, day) {
+      is_marked(b.weeks, day) == is_marked(b.weeks.filter(week => week.had_job(periods)), day)
+    }
+  }
+
+  prove every day: Int {
+    a.earns(periods, last_day, day) == b.earns(periods, last_day, day)
+  }
+
+  same_days_are_same_bonus_days(a, b, periods, last_day)
+}
+
+proof fn same_days_are_same_bonus_days(a: Pay, b: Pay, periods: [Period], last_day: Date) {
+  require a.bonuses == b.bonuses
+  require every day: Int {
+    a.earns(periods, last_day, day) == b.earns(periods, last_day, day)
+  }
+
+  claim a.has_bonus_days_of(b, periods, last_day) and b.has_bonus_days_of(a, periods, last_day)
+
+  prove every paid in a.bonuses {
+    a.has_earned(paid, periods, last_day) == b.has_earned(paid, periods, last_day)
+  }
+
+  filter_same(
+    a.bonuses,
+    paid => a.has_earned(paid, periods, last_day),
+    paid => b.has_earned(paid, periods, last_day),
+  )
+  prove a.earned_bonuses(periods, last_day) == b.earned_bonuses(periods, last_day)
 }
 
 // Taking out the leave, or the weeks with no job, takes out no week that was worked.
-internal proof fn worked_weeks_are_kept(weeks: [Week], periods: [Period], leave: [Range]) {
+proof fn worked_weeks_are_kept(weeks: [Week], periods: [Period], leave: [Range]) {
   spec worked = weeks.filter(week => week.was_worked(periods, leave))
 
   claim weeks

@@ -28,7 +28,7 @@ pub data Service {
   left_out: LeftOut? = none,
 }
 
-const calendar_start: DayNumber = -719_528  // 0000-01-01
+internal const calendar_start: DayNumber = -719_528  // 0000-01-01
 
 // A range in day numbers. A period's is cut off at the last day.
 internal data Span { first: DayNumber, last: DayNumber } where first <= last

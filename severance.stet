@@ -3,6 +3,7 @@
 pub module
 
 import json { Json }
+import ./calendar { Range }
 import ./formula { Employee, Entitlement, Formula, Item }
 import ./money { Amount }
 import ./pay { Pay }
@@ -203,8 +204,7 @@ pub proof fn weeks_with_no_job_are_ignored(a: Case, b: Case) {
   claim calculate(a).total == calculate(b).total
   claim calculate(a).exempt == calculate(b).exempt and calculate(a).taxable == calculate(b).taxable
 
-  pay.worked_weeks_are_kept(a.employee.pay.weeks, periods, a.employee.pay.leave)
-  pay.worked_weeks_are_kept(b.employee.pay.weeks, periods, a.employee.pay.leave)
+  pay.weeks_with_no_job_are_no_work(a.employee.pay, b.employee.pay, periods, a.employee.last_day)
   only_work_is_paid_for(a, b)
 }
 
@@ -241,6 +241,22 @@ pub proof fn only_work_is_paid_for(a: Case, b: Case) {
   prove first.lines[1] == second.lines[1]
   prove first.lines[2] == second.lines[2]
   prove first.lines == second.lines
+}
+
+// Marking a pay week as leave gives the same amounts as giving its seven days in `leave`.
+pub proof fn marking_is_giving_leave(a: Case, b: Case, at: Int, range: Range) {
+  require b == Case { ..a, employee: Employee { ..a.employee, pay: b.employee.pay } }
+  require b.employee.pay.gives_as_leave(a.employee.pay, at, range)
+  require calculate(a) succeeds, calculate(b) succeeds
+
+  claim calculate(a).lines == calculate(b).lines
+  claim calculate(a).total == calculate(b).total
+  claim calculate(a).exempt == calculate(b).exempt and calculate(a).taxable == calculate(b).taxable
+
+  pay.marking_is_the_same_work(
+    a.employee.pay, b.employee.pay, at, range, a.employee.periods, a.employee.last_day,
+  )
+  only_work_is_paid_for(a, b)
 }
 
 proof fn three_lines_add_up(offer: Offer) {

@@ -2,21 +2,35 @@
 
 part of bonus
 
-// A bonus with no earning day adds neither money nor days.
-internal proof fn only_earned_ones_count(a: [Bonus], b: [Bonus], days: Calendar) {
+// A bonus with no earning day adds neither money nor days, and the others only gain by losing days.
+internal proof fn fewer_days_pay_no_less(a: [Bonus], b: [Bonus], more: Calendar, fewer: Calendar) {
+  spec earned = a.filter(bonus => more.earning_days(bonus.range()) > 0)
+
   require have_good_dates(a), have_good_dates(b)
-  require a.filter(bonus => days.earning_days(bonus.range()) > 0)
-    == b.filter(bonus => days.earning_days(bonus.range()) > 0)
-  require average(a, days) succeeds, average(b, days) succeeds
+  require earned == b.filter(bonus => fewer.earning_days(bonus.range()) > 0)
+  require every day: Int {
+    if fewer.earns(day) and cover(b, day) { more.earns(day) }
+  }
 
-  claim average(a, days).per_week == average(b, days).per_week
+  require average(a, more) succeeds, average(b, fewer) succeeds
 
-  earned_ones_cover_the_days(a, days)
-  earned_ones_cover_the_days(b, days)
-  first = days.earning_days_in(a.map(bonus => bonus.range()))
-  second = days.earning_days_in(b.map(bonus => bonus.range()))
-  prove every day: Int { first.has(day) == second.has(day) }
-  same_members_sorted(first, second, (x, y) => x < y)
+  claim average(a, more).per_week <= average(b, fewer).per_week
+
+  earned_ones_cover_the_days(a, more)
+  earned_ones_cover_the_days(b, fewer)
+  first = more.earning_days_in(a.map(bonus => bonus.range()))
+  second = fewer.earning_days_in(b.map(bonus => bonus.range()))
+  prove every day in second { first.has(day) }
+  pigeonhole(second, day => day, first)
+  prove if second.is_empty() { earned.is_empty() }
+  prove average(a, more).total == average(b, fewer).total
+}
+
+internal proof fn unearned_ones_pay_nothing(bonuses: [Bonus], days: Calendar) {
+  require have_good_dates(bonuses), average(bonuses, days) succeeds
+  require bonuses.filter(bonus => days.earning_days(bonus.range()) > 0).is_empty()
+
+  claim average(bonuses, days).per_week == 0
 }
 
 proof fn earned_ones_cover_the_days(bonuses: [Bonus], days: Calendar) {
