@@ -269,6 +269,7 @@ pub fn weeks_pay(
   }
 
   // Weeks that passed `check_dates` end on different days, so neither list repeats one.
+  prove pay.weeks.all_distinct(week => week.ending)
   prove worked.all_distinct(week => week.ending)
   prove without_job.all_distinct(week => week.ending)
   payslips = if pay.payslips.is_empty() { none } else { payslip.average(pay.payslips, days, count) }
@@ -396,12 +397,7 @@ internal proof fn marking_is_the_same_work(
         or time.epoch_day(range.from) <= day <= time.epoch_day(range.to))
   }
 
-  prove every day: Int {
-    is_marked(marked.weeks, day)
-      == (is_marked(ranged.weeks, day)
-        or time.epoch_day(range.from) <= day <= time.epoch_day(range.to))
-  }
-
+  // So the two have the same earning days.
   prove every day: Int {
     marked.earns(periods, last_day, day) == ranged.earns(periods, last_day, day)
   }
@@ -417,8 +413,6 @@ internal proof fn marking_is_the_same_work(
   )
   prove not marked.weeks[at].was_worked(periods, ranged.leave)
     and not ranged.weeks[at].was_worked(periods, ranged.leave)
-  prove marked.weeks.filter(week => week.was_worked(periods, ranged.leave))
-    == ranged.weeks.filter(week => week.was_worked(periods, ranged.leave))
 }
 
 // If payslips paid the same for each earning day, their average is exactly seven times that,
@@ -461,8 +455,6 @@ internal proof fn same_work_pays_the_same(
   claim weeks_pay(a, periods, last_day, count, counts_bonuses).amount
     == weeks_pay(b, periods, last_day, count, counts_bonuses).amount
 
-  first = weeks_pay(a, periods, last_day, count, counts_bonuses)
-  second = weeks_pay(b, periods, last_day, count, counts_bonuses)
   calendar_agrees(a, periods, last_day)
   calendar_agrees(b, periods, last_day)
   prove a.payslips.is_empty() == b.payslips.is_empty()
@@ -475,10 +467,8 @@ internal proof fn same_work_pays_the_same(
     )
   }
 
-  prove first.variable.per_week == second.variable.per_week
   fewer_bonus_days_pay_no_less(a, b, periods, last_day, count, counts_bonuses)
   fewer_bonus_days_pay_no_less(b, a, periods, last_day, count, counts_bonuses)
-  prove (first.bonuses?.per_week.units else 0) == (second.bonuses?.per_week.units else 0)
 }
 
 // A bonus is spread over fewer days only to its gain.
@@ -530,7 +520,6 @@ proof fn calendar_agrees(pay: Pay, periods: [Period], last_day: Date) {
   claim pay.earned_bonuses(periods, last_day)
     == pay.bonuses.filter(paid => days.earning_days(paid.range()) > 0)
 
-  prove every day: Int { days.earns(day) == pay.earns(periods, last_day, day) }
   filter_same(
     pay.bonuses,
     paid => pay.has_earned(paid, periods, last_day),
@@ -554,12 +543,7 @@ internal proof fn weeks_with_no_job_are_no_work(a: Pay, b: Pay, periods: [Period
     }
   }
 
-  prove every day: Int {
-    if service.has_job(periods, day) {
-      is_marked(b.weeks, day) == is_marked(b.weeks.filter(week => week.had_job(periods)), day)
-    }
-  }
-
+  // The same goes for `b`, so the two have the same earning days.
   prove every day: Int {
     a.earns(periods, last_day, day) == b.earns(periods, last_day, day)
   }
@@ -584,7 +568,6 @@ proof fn same_days_are_same_bonus_days(a: Pay, b: Pay, periods: [Period], last_d
     paid => a.has_earned(paid, periods, last_day),
     paid => b.has_earned(paid, periods, last_day),
   )
-  prove a.earned_bonuses(periods, last_day) == b.earned_bonuses(periods, last_day)
 }
 
 // Taking out the leave, or the weeks with no job, takes out no week that was worked.

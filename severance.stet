@@ -240,7 +240,6 @@ pub proof fn only_work_is_paid_for(a: Case, b: Case) {
   prove first.lines[0] == second.lines[0]
   prove first.lines[1] == second.lines[1]
   prove first.lines[2] == second.lines[2]
-  prove first.lines == second.lines
 }
 
 // Marking a pay week as leave gives the same amounts as giving its seven days in `leave`.

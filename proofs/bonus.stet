@@ -20,6 +20,8 @@ internal proof fn fewer_days_pay_no_less(a: [Bonus], b: [Bonus], more: Calendar,
   earned_ones_cover_the_days(b, fewer)
   first = more.earning_days_in(a.map(bonus => bonus.range()))
   second = fewer.earning_days_in(b.map(bonus => bonus.range()))
+
+  // The same total is spread over some of the same days.
   prove every day in second { first.has(day) }
   pigeonhole(second, day => day, first)
   prove if second.is_empty() { earned.is_empty() }
