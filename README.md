@@ -45,6 +45,7 @@ unknown field is refused. Part of a cent is rounded up.
 | `statutory`, `employer` | the two formulas, as below | required, none |
 | `tax.exempt_limit` | how much of the tax-free allowance is left | required |
 | `tax.exempt_items` | which of `"severance"`, `"notice"` and `"leave"` share it | `["severance"]` |
+| `package_limit` | the most that's approved for the whole package, as below | none |
 
 | In a formula | Meaning | Default |
 |-|-|-|
@@ -70,13 +71,32 @@ later by its days. So one-year contracts from 2023-02-01 and 2024-03-01 count as
 
 [NOTES.md](NOTES.md) has the finer rules.
 
+## The package limit
+Where the package would be over `package_limit`, the excess comes off severance, then notice pay,
+then unused leave. The exempt and taxable portions are worked out from what's left. With a limit of
+40,000, the example ends:
+
+    OFFER
+      Severance, by the employer's formula                  32,786.25
+        Less, for the package limit of 40,000.00            -1,375.55
+      Notice pay, by the statutory formula                   7,371.52
+      Unused leave, by the employer's formula                1,217.78
+    Package                                                 40,000.00
+      Exempt: severance up to 30,000.00                     30,000.00
+      Taxable                                               10,000.00
+
+**No item goes below what the statutory formula gives for it.** So if the limit is below the
+statutory package, that package is offered, and it's over the limit. The command then warns on
+standard error, and still exits with 0. A library caller should compare `total` with the limit.
+
 ## Payslips, leave and bonuses
 Enter monthly pay as payslips, and never as pay weeks, which would count a month's pay as a week's.
 [src/cases/monthly_payroll.json](src/cases/monthly_payroll.json) is an example, with its statement
 beside it.
 
-An *earning day* is any calendar day, through the last day, that a period covers and no leave
-covers. A payslip or a bonus with no earning day is listed as left out.
+An *earning day* is any calendar day, through the last day, that a period covers, and that isn't
+in `leave` or in a pay week with `is_leave` true. A payslip or a bonus with no earning day is listed
+as left out.
 
 - **Payslips** may lie past the last day. Each formula takes the latest 7 x `averaging_weeks`
   earning days that they cover, or all if there are fewer. A payslip's share is its pay x its days
@@ -89,8 +109,8 @@ covers. A payslip or a bonus with no earning day is listed as left out.
 of a week, whatever the working week is.
 
 **A bonus that wasn't reduced for long leave comes out high,** since all of it is spread over the
-days that were left. Only `leave` takes days out, and `is_leave` on a pay week doesn't. So where a
-bonus was reduced for leave, give that leave in `leave`, or the bonus comes out low.
+days that were left. `is_leave` takes out all seven days of a pay week, and `leave` only the days
+that it covers.
 
 ## The library
 Add this folder to your project with `stet add DIR acme/severance`, using any scope for `acme`. The
@@ -113,6 +133,9 @@ what `--json` prints. Under each formula, `weeks_pay.weeks_without_job` has the 
 and `service.left_out` has the employment before continuous service: its last day as `through`, its
 `days_employed`, and the `break_days` that followed. If there was none, the JSON omits `left_out`.
 
+In the offer's `lines`, each `amount` is what's paid. If the package limit took something off it,
+the line also has that `reduction`, as a positive figure.
+
 `weeks_pay.salary` is a week's salary, and `weeks_pay.variable` has the `total` and `per_week` of
 pay weeks or payslips alike. These parts of `weeks_pay` are there only if they apply:
 
@@ -124,9 +147,12 @@ pay weeks or payslips alike. These parts of `weeks_pay` are there only if they a
 
 ## What's proved, and what's tested
 The proofs start at a `Case` and stop at its `Offer`. These hold for every offer that's made:
-- The employee gets at least what the statutory formula works out to, for each item and in total.
-  Each item is paid once, at the higher of the two formulas, and is credited to the employer's only
-  if that gives more.
+- The employee gets at least what the statutory formula works out to, for each item and in total,
+  whatever the package limit. Each item is paid once, at the higher of the two formulas less its
+  reduction, and is credited to the employer's only if that gives more.
+- The limit never takes away more than the package was over it, and the items less their reductions
+  add up to the package. An item is reduced only once those before it are down to their statutory
+  amounts, and the package stays over the limit only if all three are.
 - The taxable and exempt portions add up to the package exactly. The exempt portion is the exempt
   items' total or the limit, whichever is less.
 - A day counts once however many of the given periods cover it, and continuous service reaches back
@@ -139,9 +165,12 @@ The proofs start at a `Case` and stop at its `Offer`. These hold for every offer
 - A week's pay is a 52nd of a year's salary, rounded up, plus variable pay, plus the average bonus
   if the formula counts it. It's 0.00 only if a working week or a payslip with an earning day paid
   nothing.
-- Pay weeks that count as leave make no difference to a week's pay. From pay weeks, variable pay is
-  the mean of the latest working weeks, each used once, rounded up. It's never below the worst of
+- Pay weeks that count as leave make no difference to variable pay. Adding them never lowers a
+  week's pay, so long as each bonus that counted keeps an earning day. From pay weeks, variable pay
+  is the mean of the latest working weeks, each used once, rounded up. It's never below the worst of
   them.
+- Marking a pay week as leave gives the same amounts as giving its seven days in `leave`. That the
+  two cases are refused alike is only tested.
 - Weeks with no job make no difference to any amount that's offered. Each is listed once, oldest
   first, unless it counts as leave, and no other week is listed.
 - From payslips, the days taken, the shares and the average are as described above, and so are the
@@ -171,8 +200,9 @@ These are only tested:
   layout of the columns is checked on the example and the cases in src/cases/ alone.
 - **JSON.** Each field's name, default and range, and that `--json` prints the whole offer.
 - **The package.** Another project can add the library and call it.
-- **The command.** Which mistake a refusal names, each exit code, and 9,999-year careers: one unbroken,
-  one with a break in every month, and two with a payslip, leave and a bonus for every month.
+- **The command.** Which mistake a refusal names, each exit code, the warning for a package over its
+  limit, and 9,999-year careers: one unbroken, also with a bonus and a limit, one with a break in
+  every month, and two with a payslip, leave and a bonus for every month.
 
 These are checked at run time: the range of each field as a case is read, and that each figure fits
 in 64 bits.
