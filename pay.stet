@@ -244,7 +244,13 @@ pub fn weeks_pay(
   pay.check_kinds()
   check_dates(pay.weeks, last_day)
   bonus.check_dates(pay.bonuses)
-  days = Calendar.new(periods, pay.all_leave(), last_day)
+
+  // Only a bonus needs the days of the marked weeks, and they take time to sort.
+  days = Calendar.new(
+    periods,
+    if pay.bonuses.is_empty() { pay.leave } else { pay.all_leave() },
+    last_day,
+  )
   Calendar { jobs, leave } = days
 
   // The timelines give the same answer for each week as a search of the periods and leave would.
@@ -455,10 +461,11 @@ internal proof fn same_work_pays_the_same(
   claim weeks_pay(a, periods, last_day, count, counts_bonuses).amount
     == weeks_pay(b, periods, last_day, count, counts_bonuses).amount
 
-  calendar_agrees(a, periods, last_day)
-  calendar_agrees(b, periods, last_day)
   prove a.payslips.is_empty() == b.payslips.is_empty()
+
   if not a.payslips.is_empty() {
+    calendar_agrees(a, periods, last_day)
+    calendar_agrees(b, periods, last_day)
     payslip.only_earned_ones_count(
       a.payslips,
       b.payslips,
@@ -487,13 +494,13 @@ proof fn fewer_bonus_days_pay_no_less(
   claim (weeks_pay(a, periods, last_day, count, counts_bonuses).bonuses?.per_week.units else 0)
     <= (weeks_pay(b, periods, last_day, count, counts_bonuses).bonuses?.per_week.units else 0)
 
-  calendar_agrees(a, periods, last_day)
-  calendar_agrees(b, periods, last_day)
   if counts_bonuses and not a.bonuses.is_empty() {
+    calendar_agrees(a, periods, last_day)
     days = Calendar.new(periods, a.all_leave(), last_day)
     if b.bonuses.is_empty() {
       bonus.unearned_ones_pay_nothing(a.bonuses, days)
     } else {
+      calendar_agrees(b, periods, last_day)
       bonus.fewer_days_pay_no_less(
         a.bonuses,
         b.bonuses,
