@@ -146,40 +146,51 @@ pay weeks or payslips alike. These parts of `weeks_pay` are there only if they a
 | `bonuses` | bonuses were given, and the formula counts them | `entries`, `total`, `earning_days` and `per_week`. Each entry has its `bonus` and `is_counted` |
 
 ## What's proved, and what's tested
-The proofs start at a `Case` and stop at its `Offer`. These hold for every offer that's made:
+The proofs start at a `Case` and stop at its `Offer`. The rules below hold for every offer that's
+made. A rule that compares two cases is proved where both get an offer, and one of them may be
+refused: for example, a case whose only pay week has no job.
+
+**The package**
 - The employee gets at least what the statutory formula works out to, for each item and in total,
   whatever the package limit. Each item is paid once, at the higher of the two formulas less its
-  reduction, and is credited to the employer's only if that gives more.
-- The limit never takes away more than the package was over it, and the items less their reductions
-  add up to the package. An item is reduced only once those before it are down to their statutory
-  amounts, and the package stays over the limit only if all three are.
-- The taxable and exempt portions add up to the package exactly. The exempt portion is the exempt
-  items' total or the limit, whichever is less.
+  reduction. It's credited to the employer's formula only if that gives more before the reduction.
+- The package limit never takes away more than the package was over it, and the items less their
+  reductions add up to the package. An item is reduced only once those before it are down to their
+  statutory amounts, and the package stays over the limit only if all three are.
+- The taxable and exempt portions add up to the package exactly. The exempt portion is what's paid
+  for the exempt items, up to `tax.exempt_limit`.
+
+**Service, under each formula**
 - A day counts once however many of the given periods cover it, and continuous service reaches back
   to the latest break that's too long. Shorter breaks count only if the formula says so, and
   otherwise move the start later by their days. Years of service are the anniversaries of that start
   that have come by the morning after the last day.
-- Under each formula, every day of employment through the last day is either in continuous service
-  or counted as left out, and never both. What's left out has the right last day, and the right
-  length for the break that followed, which was over the formula's limit.
+- Every day of employment through the last day is either in continuous service or counted as left
+  out, and never both. What's left out has the right last day, and the right length for the break
+  that followed, which was longer than the formula allows.
+
+**A week's pay, under each formula**
 - A week's pay is a 52nd of a year's salary, rounded up, plus variable pay, plus the average bonus
   if the formula counts it. It's 0.00 only if a working week or a payslip with an earning day paid
   nothing.
-- Pay weeks that count as leave make no difference to variable pay. Adding them never lowers a
-  week's pay, so long as each bonus that counted keeps an earning day. From pay weeks, variable pay
-  is the mean of the latest working weeks, each used once, rounded up. It's never below the worst of
-  them.
+- From pay weeks, variable pay is the mean of the latest working weeks, each used once, rounded up.
+  It's never below the worst of them.
+- Adding leave weeks to the pay weeks never changes variable pay. Nor does it lower a week's pay, so
+  long as each bonus that counted keeps an earning day. **Recording leave can still lower a week's
+  pay,** by leaving out a well-paid week, or a payslip or bonus that has no earning day left.
 - Marking a pay week as leave gives the same amounts as giving its seven days in `leave`. That the
   two cases are refused alike is only tested.
 - Weeks with no job make no difference to any amount that's offered. Each is listed once, oldest
-  first, unless it counts as leave, and no other week is listed.
-- From payslips, the days taken, the shares and the average are as described above, and so are the
-  bonuses' total, days and average. Neither average uses a day twice, and no payslip's share is more
-  than it paid.
+  first, unless it counts as leave, and no other week is listed as having no job.
+- Payslips and bonuses are averaged as "Payslips, leave and bonuses" describes. Neither average uses
+  a day twice, and no payslip's share is more than it paid. With under seven earning days to divide
+  by, a week's average can still be more than all that was paid.
 - If the payslips paid the same for each earning day, average variable pay is exactly seven times
   that, however they were cut and whatever leave was taken. That's for any rate at which seven days
   come to a whole number of cents.
 - Payslips and bonuses with no earning day make no difference to any amount that's offered.
+
+**Each formula's items, before the package limit takes anything off**
 - Each year that counts earns the weeks of the band for the employee's age on the day it began, and
   the caps take away no more than they must. Years are counted back from the last day. Unless breaks
   count as service, no year is paid at an age at which the employee had no job.
@@ -190,9 +201,8 @@ The proofs start at a `Case` and stop at its `Offer`. These hold for every offer
 
 It's also proved that `calculate` never panics, and which cases it refuses: those with one of the
 mistakes that NOTES.md lists in their periods, pay or age bands, or a last day of 9999-12-31.
-The only other refusal is that a figure is too large. For a single sum of money that's proved to
-happen only beyond 64 bits, but that a whole case isn't refused as too large without cause is only
-tested.
+The only other refusal is that a figure is too large. That a case gets this refusal only when a
+figure doesn't fit in 64 bits is only tested.
 
 These are only tested:
 - **The statement.** On generated cases, every line is compared with a separate, slow model, which
