@@ -61,3 +61,53 @@ Unless it says otherwise, each case is this one, whose package is 5,000.00, and 
    | a bonus of 9,000 for the first quarter of 2005, in a job that service leaves out | 12,000.00 |
    | a bonus of 5,200 for 2026, entered twice | 6,994.60 |
    | `"bands": []` in the statutory formula | 0.00 |
+
+## 2027-01-07, second review, at 8483397
+**No bug found.** This one looked where the review above didn't. Its cases for the owner also
+follow the rules as they're written.
+
+### What was tried
+- The program as it stood after each of three earlier tickets, on 13,000 random cases that later
+  tickets weren't meant to change. The amounts and which cases are refused agreed, and for the last
+  two, so did the whole statement and the JSON.
+- 4,700 random cases, each with one thing changed at a time. With rates that rise by age, the
+  package never fell for an older employee, a kinder rule on breaks, a cap removed, a higher limit
+  or more pay. Nor did it for a later last day, which was tried without payslips or bonuses.
+  Shuffling the lists, splitting a period, moving every date by 1,600 years, or swapping the two
+  formulas where there's no limit, left it the same. Adding a bonus could lower it (case 7).
+- 1,449 combinations of birth, hiring and last day around February 29, with 2100 and the year 4
+  among them. The years of service were right. For the ages, see case 9.
+- Each of 59 places in a case, given each of 55 odd values. Also numbers with millions of digits,
+  deep nesting, a byte-order mark, UTF-16, and the example cut at every byte. None panicked.
+- A case reached through a link, a named pipe or a slow pipe, odd file names, and closed streams.
+- A library caller that used each step by itself, read offers saved by the three earlier versions,
+  and made 100,000 statements in under two seconds. 200,000 equal periods, or as many equal bonuses
+  and leave ranges, took under a second. `stet release --scripts` passes.
+
+### For the owner to decide
+Each case changes the 5,000.00 case above, and gives no warning.
+
+7. **One more bonus can lower the package,** and the statutory floor with it. A bonus of 5,200 for
+   2026 gives 5,997.30. Add a long-service award of 500 for 2016-06-01 to 2026-05-31, and it's
+   **5,103.30**, since both are now spread over 3,866 days. So being paid 500 more costs 894.00.
+   README.md gives the formula, but warns only of bonuses that come out high. Should each bonus be
+   spread over its own days, or should README.md warn of this?
+8. **The statement's ages can't be worked out from the date that it gives.** With 1 week a year, and
+   1.5 from age 41, it says "Whole years from 2016-06-01", and then "Aged 36 to 40" and "Aged 41 to
+   45", for 6,250.00. But the employee was 35 on that date, and counting from it gives 6,000.00. The
+   years are counted back from the last day, so they began on 2017-01-01. NOTES.md says so, but the
+   statement doesn't, and the officer has to explain each line. Should it give that date?
+9. **An age can be paid twice, and the next one skipped, in unbroken service.** It takes a birthday
+   of March 1 and a last day of February 28 in a leap year. With case 8's bands, take someone born
+   1983-03-01, employed from 2020-06-01 through 2028-02-28. The statement says "Aged 38 to 40: 4
+   years" and "Aged 42 to 44: 3 years", for **4,250.00**. One year is taken to begin on 2024-02-29,
+   and the rest on March 1. If all began on March 1, it would be 4,500.00.
+10. **Where rates fall with age, `max_years` keeps the worst years.** Give 1 week a year, 0 from age
+    65, and `max_years` 10, to someone born 1957-01-01 and employed from 2002-01-01. A last day of
+    2021-12-31 gives 5,000.00, and five more years of work give **2,500.00**. README.md does say
+    that the latest years are kept. Should a year that earns nothing use up the cap?
+11. **Leave that raises a bonus can be missing from the statement.** With a bonus of 5,200 for 2026
+    and `leave` from 2026-07-01 on, it says "5,200.00 x 7 / 181 days", for 7,011.10. With no pay
+    weeks or payslips, no line says that any leave was taken, so a wrong date there is easy to miss.
+12. **Case 3's warning can be lost.** If standard error is closed or its disk is full, the command
+    still prints the offer that's over its limit, and exits with 0.
