@@ -87,6 +87,10 @@ test "--json has the employment that was left out, if there is any" with scenari
   })
 }
 
+test "each line of ages has the day on which the first of its years began" with scenarios {
+  expect_statement("two_rates")
+}
+
 test "payslips are averaged over their latest earning days" with scenarios {
   expect_statement("payslips_with_leave")
 }
