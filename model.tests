@@ -216,6 +216,9 @@ pub fn Listed.share(self) -> Int {
   if @earning == 0 { 0 } else { (@paid * @taken).ceil_div(@earning) }
 }
 
+// A year of service that counts, and the weeks that it earns.
+pub data Awarded { began: Date, age: Int, weeks: Int }
+
 // Every figure that one formula uses. Money is in cents, and weeks in ten-thousandths.
 pub data Working {
   start: Date,
@@ -235,7 +238,7 @@ pub data Working {
   bonus_days: Int,
   bonus_mean: Int,
   weekly: Int,
-  awards: List<(Int, Int)>,  // the age and the weeks of each year that counts, earliest first
+  awards: List<Awarded>,  // earliest first
   weeks_earned: Int,
   weeks_paid: Int,
   capped_weekly: Int,
@@ -379,29 +382,31 @@ fn model_weeks_without_job(person: Person) -> List<Date> {
   endings
 }
 
-// The age at which each year began, latest first. This walks back through the real days, and winds
+// The day on which each year began, latest first. This walks back through the real days, and winds
 // a calendar back by a day for each one that counts. A year begins whenever that shows an
 // anniversary.
-fn model_ages(person: Person, terms: Terms, days_since_start: Int) -> List<Int> {
+fn model_year_starts(person: Person, terms: Terms, days_since_start: Int) -> List<Date> {
   gone = days_after(person.last_day(), 1)
-  var ages = List<Int>(), calendar = gone
+  var starts = List<Date>(), calendar = gone
   for ago in 0..days_since_start {
     if not terms.breaks_count and not person.had_job(ago) { continue }
     calendar = days_after(calendar, -1)
     if anniversaries(gone, calendar) != anniversaries(gone, days_after(calendar, -1)) {
-      ages.push(anniversaries(person.born(), days_after(gone, -1 - ago)))
+      starts.push(days_after(gone, -1 - ago))
     }
   }
 
-  ages
+  starts
 }
 
-fn model_awards(terms: Terms, years: Int, ages: [Int]) -> List<(Int, Int)> {
+fn model_awards(person: Person, terms: Terms, years: Int, starts: [Date]) -> List<Awarded> {
   if years < terms.minimum_years { return [] }
-  var awards = List<(Int, Int)>()
-  for age in ages[..at_most(years, terms.max_years)] {
+  var awards = List<Awarded>()
+  for began in starts[..at_most(years, terms.max_years)] {
+    age = anniversaries(person.born(), began)
     reached = [0, 1, 2].find_where(band => age >= terms.band_age(band))
-    awards.insert(0, (age, reached.map(band => terms.rates[band] * terms.step.units) else 0))
+    weeks = reached.map(band => terms.rates[band] * terms.step.units) else 0
+    awards.insert(0, Awarded { began, age, weeks })
   }
 
   awards
@@ -428,8 +433,9 @@ pub fn work_out(person: Person, terms: Terms) -> Working {
   weekly = salary + variable_mean + bonus_mean
 
   step = terms.step.units
-  awards = model_awards(terms, years, model_ages(person, terms, days_employed + break_days))
-  weeks_earned = awards.sum(((_, weeks)) => weeks)
+  year_starts = model_year_starts(person, terms, days_employed + break_days)
+  awards = model_awards(person, terms, years, year_starts)
+  weeks_earned = awards.sum(year => year.weeks)
   weeks_paid = at_most(weeks_earned, terms.max_weeks.map(count => count * step))
   capped_weekly = at_most(weekly, terms.max_weekly_pay)
   amount_earned = (weeks_paid * capped_weekly).ceil_div(10_000)
@@ -595,6 +601,9 @@ test "a career with breaks earns the years that the model gives" (
   }
 
   terms = Terms { ..any_terms, longest_break: 2000, minimum_years: 0, max_years: none }
-  years = terms.formula().apply(person.employee()).severance.years
-  expect years.map(year => (Int(year.age), year.weeks.units)) == work_out(person, terms).awards
+  due = terms.formula().apply(person.employee())
+  awards = work_out(person, terms).awards
+  expect due.service.year_starts == awards.map(year => year.began)
+  expect due.severance.years.map(year => (Int(year.age), year.weeks.units))
+    == awards.map(year => (year.age, year.weeks))
 }

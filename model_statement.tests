@@ -1,7 +1,7 @@
 // Checks that every line of a statement has the figures that the model used. The model writes them
 // from plain integers, with none of the statement's own helpers.
 import ./helpers { days_after }
-import ./model { Cents, Person, Sample, Terms, Working, work_out }
+import ./model { Awarded, Cents, Person, Sample, Terms, Working, work_out }
 import ./statement
 
 fn cash(cents: Int) -> Text { "{(cents / 100).with_commas()}.{(cents % 100).zero_pad(2)}" }
@@ -113,15 +113,17 @@ fn bonus_lines(person: Person, terms: Terms, work: Working) -> List<Text> {
   lines + ["Average bonus, {mean} {cash(work.bonus_mean)}"]
 }
 
-// There's a line for each run of years that earned the same rate.
-fn award_lines(awards: [(Int, Int)]) -> List<Text> {
+// There's a line for each run of years that earned the same rate. It has the day on which the run
+// began, so that the employee can check the age.
+fn award_lines(awards: [Awarded]) -> List<Text> {
   var lines = List<Text>(), count = 0
-  for at, (age, rate) in awards {
+  for at, year in awards {
     count += 1
-    if at + 1 < awards.size and awards[at + 1].1 == rate { continue }
-    youngest = awards[at + 1 - count].0
-    ages = if youngest == age { "{age}" } else { "{youngest} to {age}" }
-    lines.push("Aged {ages}: {whole(count, "year")} x {weeks(rate)} {weeks(count * rate)}")
+    if at + 1 < awards.size and awards[at + 1].weeks == year.weeks { continue }
+    first = awards[at + 1 - count]
+    ages = if first.age == year.age { "{year.age}" } else { "{first.age} to {year.age}" }
+    sum = "{whole(count, "year")} x {weeks(year.weeks)} {weeks(count * year.weeks)}"
+    lines.push("Aged {ages}, from {first.began}: {sum}")
     count = 0
   }
 
