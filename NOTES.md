@@ -35,7 +35,8 @@
   of the break that followed. Where nothing is left out, those lines don't appear.
 - Only whole years earn severance or notice. In a common year, February 29's anniversary is March 1.
 - A year earns the rate for the age on the day that it really began. Years are counted back from the
-  last day, passing over any break that doesn't count.
+  last day, passing over any break that doesn't count. Each "Aged" line of the statement gives that
+  day for the first of its years.
 - A break that doesn't count moves the start later by its days, even where a leap day then costs a
   year.
 - A year below the lowest age band earns nothing. Two bands that start at one age are refused.

@@ -42,7 +42,7 @@ fn Sheet.add_formula(edit self, title: Str, terms: Formula, employee: Employee, 
   @add_heading(title)
   @add_service(due.service, terms.breaks)
   @add_weeks_pay(due.weeks_pay, terms, employee.pay)
-  @add_severance(due.severance, terms.severance, due.service.years, due.weeks_pay.amount)
+  @add_severance(due.severance, terms.severance, due.service, due.weeks_pay.amount)
 
   weekly = cash(due.weeks_pay.amount)
   @add(Item.notice.title)
@@ -141,18 +141,21 @@ fn Sheet.add_bonuses(edit self, average: bonus.Average) {
 }
 
 // A cap is mentioned only where it took something away.
-fn Sheet.add_severance(edit self, award: Award, terms: Scale, served: Size, weekly: Amount) {
+fn Sheet.add_severance(edit self, award: Award, terms: Scale, served: Service, weekly: Amount) {
   @add(Item.severance.title)
-  if not terms.is_qualifying(served) {
+  if not terms.is_qualifying(served.years) {
     return @add("  Needs {years(terms.minimum_years)} of service", cash(award.amount))
   }
 
-  if award.years.size < served { @add("  Capped at the latest", years(award.years.size)) }
+  if award.years.size < served.years { @add("  Capped at the latest", years(award.years.size)) }
+  var starts = served.year_starts.last_items(award.years.size)
   for run in award.years.chunks_by(year => year.weeks) {
     first = run[0]
     last = run[run.size - 1]
     ages = if first.age == last.age { "{first.age}" } else { "{first.age} to {last.age}" }
-    @add("  Aged {ages}: {years(run.size)} x {weeks(first.weeks)}", weeks(first.weeks * run.size))
+    product = "{years(run.size)} x {weeks(first.weeks)}"
+    @add("  Aged {ages}, from {starts[0]}: {product}", weeks(first.weeks * run.size))
+    starts = starts[run.size..]
   }
 
   if award.weeks_paid < award.weeks_earned {

@@ -70,7 +70,7 @@ test "the notice line has the minimum that raised it" {
 test "two years at one rate have both their ages" {
   var case = sample_case()
   case.statutory.severance.max_years = 2
-  expect lines_of(case).has("Aged 44 to 45: 2 years x 1.5 weeks 3 weeks")
+  expect lines_of(case).has("Aged 44 to 45, from 2025-01-01: 2 years x 1.5 weeks 3 weeks")
 }
 
 test "two years that began at one age name it once" {
@@ -79,7 +79,7 @@ test "two years that began at one age name it once" {
   case.employee.born = date("1984-03-01")
   case.employee.last_day = date("2028-02-28")
   case.statutory.severance.max_years = 5
-  expect lines_of(case).has("Aged 39: 2 years x 1 week 2 weeks")
+  expect lines_of(case).has("Aged 39, from 2023-03-01: 2 years x 1 week 2 weeks")
 }
 
 test "a case that has changed since its offer is explained with figures that add up" {

@@ -17,8 +17,8 @@ A week's pay
   Average variable pay, 565.75 / 4                         141.44
   Total                                                    921.44
 Severance
-  Aged 34 to 40: 7 years x 1 week                         7 weeks
-  Aged 41 to 45: 5 years x 1.5 weeks                    7.5 weeks
+  Aged 34 to 40, from 2015-01-01: 7 years x 1 week        7 weeks
+  Aged 41 to 45, from 2022-01-01: 5 years x 1.5 weeks   7.5 weeks
   A week's pay capped at                                   700.00
   14.5 weeks x 700.00                                   10,150.00
 Notice pay
@@ -44,8 +44,8 @@ A week's pay
   Average variable pay, 470.25 / 3                         156.75
   Total                                                    936.75
 Severance
-  Aged 34 to 44: 11 years x 3 weeks                      33 weeks
-  Aged 45: 1 year x 4 weeks                               4 weeks
+  Aged 34 to 44, from 2014-12-30: 11 years x 3 weeks     33 weeks
+  Aged 45, from 2026-01-01: 1 year x 4 weeks              4 weeks
   37 weeks capped at                                     35 weeks
   35 weeks x 936.75                                     32,786.25
 Notice pay

@@ -16,7 +16,7 @@ A week's pay
   Average variable pay, 2,400.00 / 4                       600.00
   Total                                                    600.00
 Severance
-  Aged 41 to 50: 10 years x 1 week                       10 weeks
+  Aged 41 to 50, from 2016-12-28: 10 years x 1 week      10 weeks
   10 weeks x 600.00                                      6,000.00
 Notice pay
   Due: a fixed period                                     0 weeks

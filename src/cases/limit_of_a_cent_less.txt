@@ -8,7 +8,7 @@ A week's pay
   Salary, 6,500.00 a month x 12 / 52                     1,500.00
   Total                                                  1,500.00
 Severance
-  Aged 46 to 55: 10 years x 1 week                       10 weeks
+  Aged 46 to 55, from 2017-01-01: 10 years x 1 week      10 weeks
   A week's pay capped at                                   700.00
   10 weeks x 700.00                                      7,000.00
 Notice pay
@@ -26,7 +26,7 @@ A week's pay
   Salary, 6,500.00 a month x 12 / 52                     1,500.00
   Total                                                  1,500.00
 Severance
-  Aged 46 to 55: 10 years x 3 weeks                      30 weeks
+  Aged 46 to 55, from 2017-01-01: 10 years x 3 weeks     30 weeks
   30 weeks x 1,500.00                                   45,000.00
 Notice pay
   Due: a fixed period                                     0 weeks

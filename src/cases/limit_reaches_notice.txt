@@ -24,7 +24,7 @@ A week's pay
   Salary, 104,000.00 a year / 52                        2,000.00
   Total                                                 2,000.00
 Severance
-  Aged 37: 1 year x 4 weeks                              4 weeks
+  Aged 37, from 2026-01-01: 1 year x 4 weeks             4 weeks
   4 weeks x 2,000.00                                    8,000.00
 Notice pay
   Due: a fixed period                                   12 weeks

@@ -14,7 +14,7 @@ A week's pay
   Average bonus, 1,400.00 x 7 / 70 days                    140.00
   Total                                                    740.00
 Severance
-  Aged 41 to 50: 10 years x 1 week                       10 weeks
+  Aged 41 to 50, from 2016-12-28: 10 years x 1 week      10 weeks
   10 weeks x 740.00                                      7,400.00
 Notice pay
   Due: a fixed period                                     0 weeks

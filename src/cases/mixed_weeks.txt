@@ -17,7 +17,7 @@ A week's pay
   Average variable pay, 600.01 / 3                         200.01
   Total                                                    300.01
 Severance
-  Aged 41 to 50: 10 years x 1 week                       10 weeks
+  Aged 41 to 50, from 2016-12-28: 10 years x 1 week      10 weeks
   10 weeks x 300.01                                      3,000.10
 Notice pay
   Due: a fixed period                                     0 weeks
@@ -41,7 +41,7 @@ A week's pay
   Average variable pay, 490.01 / 2                         245.01
   Total                                                    345.01
 Severance
-  Aged 41 to 50: 10 years x 2 weeks                      20 weeks
+  Aged 41 to 50, from 2016-12-28: 10 years x 2 weeks     20 weeks
   20 weeks x 345.01                                      6,900.20
 Notice pay
   Due: a fixed period                                     0 weeks

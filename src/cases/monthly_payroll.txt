@@ -15,7 +15,7 @@ A week's pay
   Bonuses, under this formula                                    left out
   Total                                                          1,384.35
 Severance
-  Aged 41 to 50: 10 years x 1.5 weeks                            15 weeks
+  Aged 41 to 50, from 2017-01-01: 10 years x 1.5 weeks           15 weeks
   A week's pay capped at                                           700.00
   15 weeks x 700.00                                             10,500.00
 Notice pay
@@ -43,7 +43,7 @@ A week's pay
   Average bonus, 5,200.00 x 7 / 351 days                           103.71
   Total                                                          1,513.15
 Severance
-  Aged 41 to 50: 10 years x 2 weeks                              20 weeks
+  Aged 41 to 50, from 2017-01-01: 10 years x 2 weeks             20 weeks
   20 weeks x 1,513.15                                           30,263.00
 Notice pay
   Due: a fixed period                                             8 weeks

@@ -16,7 +16,7 @@ A week's pay
     Bonus 2015-01-01 to 2015-12-31                              left out
   Total                                                           102.78
 Severance
-  Aged 41 to 50: 10 years x 1 week                              10 weeks
+  Aged 41 to 50, from 2017-01-01: 10 years x 1 week             10 weeks
   10 weeks x 102.78                                             1,027.80
 Notice pay
   Due: a fixed period                                            0 weeks

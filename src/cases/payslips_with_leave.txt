@@ -14,7 +14,7 @@ A week's pay
   Average variable pay, 2,800.00 x 7 / 28 days                     700.00
   Total                                                          1,161.54
 Severance
-  Aged 41 to 50: 10 years x 1 week                               10 weeks
+  Aged 41 to 50, from 2016-12-16: 10 years x 1 week              10 weeks
   10 weeks x 1,161.54                                           11,615.40
 Notice pay
   Due: a fixed period                                             0 weeks
@@ -39,7 +39,7 @@ A week's pay
   Average variable pay, 7,000.00 x 7 / 70 days                     700.00
   Total                                                          1,161.54
 Severance
-  Aged 41 to 50: 10 years x 2 weeks                              20 weeks
+  Aged 41 to 50, from 2016-12-16: 10 years x 2 weeks             20 weeks
   20 weeks x 1,161.54                                           23,230.80
 Notice pay
   Due: a fixed period                                             0 weeks

@@ -11,7 +11,7 @@ A week's pay
   Salary                                                   800.00
   Total                                                    800.00
 Severance
-  Aged 45 to 50: 6 years x 1 week                         6 weeks
+  Aged 45 to 50, from 2020-12-27: 6 years x 1 week        6 weeks
   6 weeks x 800.00                                       4,800.00
 Notice pay
   Due: a fixed period                                     0 weeks

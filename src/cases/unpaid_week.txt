@@ -11,7 +11,7 @@ A week's pay
   Average variable pay, 0.00 / 1                             0.00
   Total                                                      0.00
 Severance
-  Aged 41 to 50: 10 years x 1 week                       10 weeks
+  Aged 41 to 50, from 2016-12-28: 10 years x 1 week      10 weeks
   10 weeks x 0.00                                            0.00
 Notice pay
   Due: a fixed period                                     0 weeks

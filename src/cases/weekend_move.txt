@@ -9,7 +9,7 @@ A week's pay
   Salary                                                   800.00
   Total                                                    800.00
 Severance
-  Aged 30 to 50: 21 years x 1 week                       21 weeks
+  Aged 30 to 50, from 2005-12-28: 21 years x 1 week      21 weeks
   21 weeks x 800.00                                     16,800.00
 Notice pay
   Due: a fixed period                                     0 weeks
@@ -28,7 +28,7 @@ A week's pay
   Salary                                                   800.00
   Total                                                    800.00
 Severance
-  Aged 50: 1 year x 3 weeks                               3 weeks
+  Aged 50, from 2025-12-28: 1 year x 3 weeks              3 weeks
   3 weeks x 800.00                                       2,400.00
 Notice pay
   Due: a fixed period                                     0 weeks

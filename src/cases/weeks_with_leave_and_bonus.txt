@@ -16,7 +16,7 @@ A week's pay
   Average bonus, 790.00 x 7 / 73 days                       75.76
   Total                                                    965.77
 Severance
-  Aged 41 to 50: 10 years x 1 week                       10 weeks
+  Aged 41 to 50, from 2016-12-28: 10 years x 1 week      10 weeks
   10 weeks x 965.77                                      9,657.70
 Notice pay
   Due: a fixed period                                     0 weeks
