@@ -104,6 +104,11 @@ test "payslips with no earning day are refused, even with a salary" with scenari
   expect_refusal("no_payslip_worked", message)
 }
 
+test "payslips with under 7 earning days are refused, even with a salary" with scenarios {
+  message = "the payslips have under 7 earning days between them, so supply earlier payslips too"
+  expect_refusal("few_payslip_days", message)
+}
+
 test "a payslip that ends before it starts is refused" with scenarios {
   with_tool(() => {
     input = case_file("payslips_with_leave.json").replace("2026-09-30", "2026-08-31")
@@ -127,6 +132,16 @@ test "payslips and bonuses with no earning day are listed as left out" with scen
 test "a short bonus is refused, even by a formula that ignores bonuses" with scenarios {
   message = "the bonus from 2026-10-10 covers under 84 days, so put it in variable pay"
   expect_refusal("short_bonus", message)
+}
+
+test "bonuses with 1 to 27 earning days are refused" with scenarios {
+  message = "the bonuses have under 28 earning days between them, "
+    + "so supply earlier bonuses too, or leave them out"
+  expect_refusal("few_bonus_days", message)
+}
+
+test "7 earning days are enough for payslips, and 28 for bonuses" with scenarios {
+  expect_statement("just_enough_days")
 }
 
 test "--json has the figures for the salary, payslips and bonuses" with scenarios {
