@@ -92,6 +92,11 @@ internal fn average(bonuses: [Bonus], days: Calendar) -> Average fails Refusal {
       }
   }
 
+  // A week is never worth more than a quarter of all that was paid.
+  claim if succeeds {
+    result.per_week.units <= bonuses.sum(bonus => bonus.amount.units).ceil_div(4)
+  }
+
   earning = days.earning_days_in(bonuses.map(bonus => bonus.range()))
 
   // A bonus's earning days are all among those, so it's enough to look there.

@@ -218,6 +218,15 @@ pub fn weeks_pay(
     }
   }
 
+  // However few days earned it, no pay is worth more for a week than all of it came to.
+  claim if succeeds and not pay.payslips.is_empty() {
+    result.variable.per_week.units <= pay.payslips.sum(slip => slip.variable.units)
+  }
+
+  claim if succeeds and result.bonuses is some(spread) {
+    spread.per_week.units <= pay.bonuses.sum(paid => paid.amount.units)
+  }
+
   // No week is averaged twice.
   claim if succeeds { is_oldest_first(result.variable.weeks) }
 

@@ -147,6 +147,11 @@ internal fn average(payslips: [Payslip], days: Calendar, weeks: Int) -> Average 
     any payslip in payslips { payslip.earning_days(days) > 0 and payslip.variable == 0 }
   }
 
+  // A week is never worth more than all that was paid.
+  claim if succeeds {
+    result.per_week.units <= payslips.sum(payslip => payslip.variable.units)
+  }
+
   oldest_first = in_order(payslips)
   days_wanted = weeks.checked_mul(7) else fail Refusal.too_large
   all_shares = share_out(oldest_first, days, days_wanted)
