@@ -26,6 +26,7 @@
 12. The package limit never takes away more than my package was over it.
 13. My items, less their reductions, add up to my package to the cent.
 14. Marking a pay week as leave gives me the same amounts as giving its seven days in `leave`.
+15. My average from payslips, or from bonuses, is never more for a week than all that they paid.
 
 ## Other rules that a user would notice
 - A period that runs past the last day counts through the last day. One that starts after it or
@@ -61,7 +62,9 @@
 - Payslips are taken as supplied: a day that none covers isn't a zero, and a payslip of zero counts.
   An earning day may be in a period from before continuous service.
 - Payslips that overlap are refused, even where they have no earning day. If payslips were supplied
-  and none has an earning day, the case is refused, even with a salary.
+  and have under 7 earning days between them, the case is refused, even with a salary.
+- Bonuses that have 1 to 27 earning days between them, with overlaps counted once, are refused if
+  either formula counts bonuses, even if they paid nothing.
 - The statement lists payslips oldest first: those with a day taken, and every one with no earning
   day, however old. "Leave left out" is the days of employment on leave within those, and "Supplied:
   only" follows if days fell short.

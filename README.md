@@ -104,6 +104,10 @@ as left out.
 - **Bonuses** count however old they are. A week's pay gains their total x 7 / the earning days that
   they cover, with overlaps counted once. One for under 84 days belongs in variable pay.
 
+**All of a payslip or bonus is taken as earned by the last day,** so enter only the part that was.
+A few earning days would multiply it, so payslips need at least 7 between them. Bonuses need 28 if
+either formula counts them, unless they have none at all.
+
 **Give leave through the day before the return, weekends included.** Two weeks off from Monday the
 9th run through Sunday the 22nd. Odd days off are only approximate, since each takes out a seventh
 of a week, whatever the working week is.

@@ -24,6 +24,7 @@ pub data Average {
 }
 
 const fewest_days = 84
+const fewest_earning_days = 28
 
 pub fn Bonus.range(self) -> Range {
   // The other claims call this too, so they wouldn't notice a slip here.
@@ -59,7 +60,13 @@ internal fn check_dates(bonuses: [Bonus]) fails Refusal {
 internal fn average(bonuses: [Bonus], days: Calendar) -> Average fails Refusal {
   require bonuses.all(bonus => bonus.from <= bonus.to)
 
-  claim succeeds or fails Refusal.too_large
+  spec covered = days.earning_days_in(bonuses.map(bonus => bonus.range())).size
+
+  claim if 1 <= covered <= 27 {
+    fails Refusal.too_few_bonus_days
+  } else {
+    succeeds or fails Refusal.too_large
+  }
 
   // Every bonus is listed, and counts if it has an earning day.
   claim if succeeds {
@@ -79,9 +86,7 @@ internal fn average(bonuses: [Bonus], days: Calendar) -> Average fails Refusal {
   }
 
   // No day is averaged twice, however many bonuses cover it.
-  claim if succeeds {
-    result.earning_days == days.earning_days_in(bonuses.map(bonus => bonus.range())).size
-  }
+  claim if succeeds { result.earning_days == covered }
 
   claim if succeeds {
     result.per_week.units
@@ -98,6 +103,9 @@ internal fn average(bonuses: [Bonus], days: Calendar) -> Average fails Refusal {
   }
 
   earning = days.earning_days_in(bonuses.map(bonus => bonus.range()))
+
+  // A long range doesn't stop a few earning days from turning one payment into a high rate.
+  if 0 < earning.size < fewest_earning_days { fail Refusal.too_few_bonus_days }
 
   // A bonus's earning days are all among those, so it's enough to look there.
   prove every bonus in bonuses {

@@ -27,10 +27,24 @@ test "days that two bonuses share count once, and days between bonuses don't cou
 }
 
 test "one earning day at either end is enough for a bonus to count" {
-  expect averaged([paid("2026-03-31", "2026-06-30", 10)]).per_week == 70
-  expect averaged([paid("2026-04-01", "2026-07-01", 10)]).per_week == 70
-  expect averaged([paid("0000-01-01", "2026-01-01", 10)]).per_week == 70
-  expect averaged([paid("2026-12-31", "9999-12-31", 10)]).per_week == 70
+  one_day = each(
+    paid("2026-03-31", "2026-06-30", 10),
+    paid("2026-04-01", "2026-07-01", 10),
+    paid("0000-01-01", "2026-01-01", 10),
+    paid("2026-12-31", "9999-12-31", 10),
+  )
+  expect averaged([one_day]) fails :too_few_bonus_days
+
+  result = averaged([one_day, paid("2026-08-01", "2026-11-07", 90)])
+  expect (result.total, result.earning_days, result.per_week) == (100, 100, 7)
+}
+
+test "bonuses need 28 earning days between them, with overlaps counted once" {
+  days_27 = paid("2026-03-05", "2026-06-30", 100)
+  expect averaged([days_27, days_27]) fails :too_few_bonus_days
+  expect averaged([paid("2026-03-05", "2026-06-30", 0)]) fails :too_few_bonus_days
+  expect averaged([paid("2026-03-04", "2026-06-30", 100)]).per_week == 25
+  expect averaged([days_27, paid("2026-04-01", "2026-07-01", 0)]).per_week == 25
 }
 
 test "a bonus with no earning day is left out, however large" {

@@ -61,6 +61,8 @@ pub fn Entitlement.amount(self, item: Item) -> Amount {
 pub spec fn Formula.can_apply_to(self, employee: Employee) -> Bool {
   @severance.is_usable()
     and employee.pay.is_usable(employee.periods, employee.last_day)
+    and (not @counts_bonuses
+      or employee.pay.can_spread_bonuses(employee.periods, employee.last_day))
     and service.are_usable(employee.periods, employee.last_day)
     and every period in employee.periods { employee.born <= period.from }
 }

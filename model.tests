@@ -498,9 +498,18 @@ pub fn Sample.case(self) -> Case {
 }
 
 pub fn Sample.refusal(self) -> Refusal? {
+  if @refusal_of_variable_pay() is some(reason) { return reason }
+  has_few_days = [@law, @own else @law].any(terms => 1 <= model_bonuses(@person, terms).1 <= 27)
+  if has_few_days { :too_few_bonus_days } else { none }
+}
+
+fn Sample.refusal_of_variable_pay(self) -> Refusal? {
   if @person.has_payslips() {
-    has_worked = model_payslips(@person, @law).any(slip => slip.earning > 0)
-    return if has_worked { none } else { :no_earning_days }
+    return match model_payslips(@person, @law).sum(slip => slip.earning) {
+      0 => :no_earning_days
+      1..=6 => :too_few_payslip_days
+      else => none
+    }
   }
 
   pay_weeks = @person.marked_weeks()
@@ -598,6 +607,7 @@ test "a career with breaks earns the years that the model gives" (
     salary: max(anyone.salary, 1),  // A case with no pay is refused.
     pay_weeks: [],
     payslips: [],
+    bonuses: [],  // So is one whose bonuses have too few earning days.
   }
 
   terms = Terms { ..any_terms, longest_break: 2000, minimum_years: 0, max_years: none }

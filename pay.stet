@@ -94,8 +94,26 @@ pub spec fn Pay.is_usable(self, periods: [Period], last_day: Date) -> Bool {
     and bonus.have_good_dates(@bonuses)
     and (every range in @leave { range.from <= range.to })
     and (@weeks.is_empty() or any week in @weeks { week.was_worked(periods, @leave) })
-    and (@payslips.is_empty()
-      or any slip in @payslips { slip.range().has_earning_day(periods, @leave, last_day) })
+    and (@payslips.is_empty() or @payslip_days(periods, last_day) >= 7)
+}
+
+// Only a formula that counts bonuses asks for this.
+pub spec fn Pay.can_spread_bonuses(self, periods: [Period], last_day: Date) -> Bool {
+  not 1 <= @bonus_days(periods, last_day) <= 27
+}
+
+// How many earning days the payslips have between them.
+spec fn Pay.payslip_days(self, periods: [Period], last_day: Date) -> Int {
+  @payslips.sum(
+    slip => range_list(time.epoch_day(slip.from), time.epoch_day(slip.to) + 1)
+      .count(day => @earns(periods, last_day, day))
+  )
+}
+
+// The same for the bonuses, with overlaps counted once.
+spec fn Pay.bonus_days(self, periods: [Period], last_day: Date) -> Int {
+  range_list(service.calendar_start, time.epoch_day(last_day) + 1)
+    .count(day => bonus.cover(@bonuses, day) and @earns(periods, last_day, day))
 }
 
 // A week or a payslip that was worked paid nothing.
@@ -244,9 +262,13 @@ pub fn weeks_pay(
     weeks == pay.weeks.count(week => week.was_leave(pay.leave))
   }
 
-  // Bad dates are always refused, and a usable history only if a figure is too large.
-  claim if succeeds { pay.is_usable(periods, last_day) }
-  claim if pay.is_usable(periods, last_day) and service.are_usable(periods, last_day) {
+  spec is_usable = pay.is_usable(periods, last_day)
+    and (not counts_bonuses or pay.can_spread_bonuses(periods, last_day))
+
+  // Bad dates and too few days are always refused, and a usable history only if a figure is too
+  // large.
+  claim if succeeds { is_usable }
+  claim if is_usable and service.are_usable(periods, last_day) {
     succeeds or fails Refusal.too_large
   }
 

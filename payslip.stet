@@ -91,8 +91,8 @@ internal spec fn are_steady(payslips: [Payslip], days: Calendar, weekly: Amount)
 internal fn average(payslips: [Payslip], days: Calendar, weeks: Int) -> Average fails Refusal {
   require weeks >= 1
 
-  spec is_usable = have_good_dates(payslips)
-    and any payslip in payslips { payslip.earning_days(days) > 0 }
+  spec is_usable =
+    have_good_dates(payslips) and payslips.sum(payslip => payslip.earning_days(days)) >= 7
 
   claim never panics
   claim if succeeds { is_usable }
@@ -168,6 +168,9 @@ internal fn average(payslips: [Payslip], days: Calendar, weeks: Int) -> Average 
   // An average of nothing would be zero, and then leave or a break would have cost all of the
   // variable pay.
   if days_taken == 0 { fail Refusal.no_earning_days }
+
+  // Less than a week would be multiplied up to more than was ever paid.
+  if days_taken < 7 { fail Refusal.too_few_payslip_days }
   total = money.total(shares.map(share => share.amount))
   prove if total == 0 {
     any share in shares { share.earning_days > 0 and share.payslip.variable == 0 }

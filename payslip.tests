@@ -30,12 +30,20 @@ test "an earlier payslip isn't listed once there are just enough days" {
   expect (result.shares.size, result.days_taken, result.per_week) == (1, 14, 70)
 }
 
-test "payslips need one earning day between them" {
+test "payslips need seven earning days between them" {
   before_the_job = slip("0000-01-01", "2025-12-31", 10)
   on_leave = slip("2026-06-01", "2026-06-30", 10)
   after_the_job = slip("2027-01-01", "9999-12-31", 10)
   expect averaged([before_the_job, on_leave, after_the_job], 12) fails :no_earning_days
-  expect averaged([on_leave, slip("2026-12-31", "9999-12-31", 10)], 12).per_week == 70
+
+  weeks = each(1, 12)
+  one_day = slip("2026-12-31", "9999-12-31", 10)
+  expect averaged([on_leave, one_day], weeks) fails :too_few_payslip_days
+  expect averaged(
+    [slip("2026-05-27", "2026-06-30", 60), one_day],
+    weeks,
+  ) fails :too_few_payslip_days
+  expect averaged([slip("2026-05-26", "2026-06-30", 60), one_day], weeks).per_week == 70
 }
 
 test "payslips may not share a day, even one that doesn't earn" {
@@ -52,7 +60,7 @@ test "only a figure that's used can be too large" {
   expect averaged([week, slip("2026-06-01", "2026-06-30", most)], 12).per_week == most
   expect averaged([week, slip("2026-12-24", "2026-12-24", 0.01)], 1).per_week == most
   expect averaged([week, slip("2026-12-24", "2026-12-24", 0.01)], 2) fails :too_large
-  expect averaged([slip("2026-12-26", "2026-12-31", most)], 1) fails :too_large
+  expect averaged([slip("2026-12-26", "2026-12-31", most)], 1) fails :too_few_payslip_days
   expect averaged([week], Int.max_value() / 7).per_week == most
   expect averaged([week], Int.max_value() / 7 + 1) fails :too_large
 }

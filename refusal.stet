@@ -16,8 +16,10 @@ pub type Refusal =
   | payslip_ends_before_it_starts(Date)
   | payslips_overlap(Date, Date)
   | no_earning_days
+  | too_few_payslip_days
   | bonus_ends_before_it_starts(Date)
   | bonus_too_short(Date)
+  | too_few_bonus_days
   | weeks_and_payslips
   | several_salaries
   | no_pay
@@ -40,9 +42,13 @@ Refusal is Shown {
       :payslip_ends_before_it_starts(from) => "the payslip from {from} ends before it starts"
       :payslips_overlap(earlier, later) => "the payslips from {earlier} and {later} overlap"
       :no_earning_days => "no payslip has an earning day, so supply payslips that were worked"
+      :too_few_payslip_days =>
+        "the payslips have under 7 earning days between them, so supply earlier payslips too"
       :bonus_ends_before_it_starts(from) => "the bonus from {from} ends before it starts"
       :bonus_too_short(from) =>
         "the bonus from {from} covers under 84 days, so put it in variable pay"
+      :too_few_bonus_days => "the bonuses have under 28 earning days between them, "
+        + "so supply earlier bonuses too, or leave them out"
       :weeks_and_payslips => "both pay weeks and payslips were supplied, so give just one kind"
       :several_salaries => "more than one salary is above zero, so give just one of them"
       :no_pay => "no pay was supplied, so give a salary above zero or some pay weeks or payslips"

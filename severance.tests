@@ -49,6 +49,20 @@ test "the exempt items share one allowance" {
   expect exempt_under(0, [:severance]) == 0
 }
 
+test "bonuses with too few earning days are refused if either formula counts them" {
+  var case = sample_case()
+  case.employee.pay.bonuses = [
+    Bonus { from: date("2026-12-05"), to: date("2027-12-04"), amount: 5200 },
+  ]
+  case.statutory.counts_bonuses = each(false, true)
+  case.employer = Formula { ..flat(0.5), counts_bonuses: each(false, true) }
+  if case.statutory.counts_bonuses or case.employer?.counts_bonuses == true {
+    expect calculate(case) fails :too_few_bonus_days
+  } else {
+    expect calculate(case).total == 18_200
+  }
+}
+
 test "a package that doesn't fit is refused" {
   var case = Case { ..sample_case(), employer: flat(1) }
   case.employee.pay.weekly_salary = Money.units(Int.max_value() / 15)
