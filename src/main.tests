@@ -134,6 +134,12 @@ test "a short bonus is refused, even by a formula that ignores bonuses" with sce
   expect_refusal("short_bonus", message)
 }
 
+test "a bonus for over 371 days is refused" with scenarios {
+  message = "the bonus from 2016-06-01 covers over 371 days, "
+    + "so enter a year's share of it over the dates of the other bonuses"
+  expect_refusal("long_bonus", message)
+}
+
 test "bonuses with 1 to 27 earning days are refused" with scenarios {
   message = "the bonuses have under 28 earning days between them, "
     + "so supply earlier bonuses too, or leave them out"

@@ -1,0 +1,16 @@
+{
+  "employee": {
+    "born": "1980-06-15",
+    "last_day": "2026-12-31",
+    "periods": [{"from": "2016-06-01"}],
+    "pay": {
+      "weekly_salary": 500,
+      "bonuses": [
+        {"from": "2026-01-01", "to": "2026-12-31", "amount": 5200},
+        {"from": "2016-06-01", "to": "2026-05-31", "amount": 500}
+      ]
+    }
+  },
+  "statutory": {"averaging_weeks": 12, "severance": {"bands": [{"from_age": 0, "weeks": 1}]}},
+  "tax": {"exempt_limit": 30000}
+}
