@@ -184,6 +184,27 @@ test "a marked week may begin before the calendar does" {
     == 100 - min(days, 7)
 }
 
+type DaysAgo = Int where -400 <= it <= 4000
+type ExtraDays = Int where 0 <= it <= 4000
+
+test "one more bonus never spreads the others over more than 53 more weeks" (
+  cents: u32,
+  other_cents: u32,
+  ended: DaysAgo,
+  extra: ExtraDays,
+) {
+  // The first is for 53 weeks.
+  first = Bonus { from: days_after(last_day(), -370), to: last_day(), amount: Money.units(cents) }
+  to = days_after(last_day(), -ended)
+  other = Bonus { from: days_after(to, -83 - extra), to, amount: Money.units(other_cents) }
+  weekly = amount_of(Pay { weekly_salary: 1, bonuses: [first, other] }) catch _ {
+    expect 84 + extra > 371
+    return
+  }
+
+  expect (weekly - 1).units * (53 + 53) >= cents
+}
+
 type FewWeeks = Int where 1 <= it <= 5
 
 test "the average agrees with walking back through the pay weeks" (
