@@ -44,7 +44,7 @@
 - A case with no salary above zero, pay week or payslip is refused, even if it has bonuses. So is
   one with two salaries above zero, or with both pay weeks and payslips. An empty list is none.
 - Leave, a payslip or a bonus that ends before it starts is refused. So is a bonus that covers under
-  84 calendar days, even under a formula that ignores bonuses.
+  84 or over 371 calendar days, even if it has no earning day or the formula ignores bonuses.
 - Pay weeks are taken as supplied: a missing week isn't a zero, and a working week of zero counts.
   Weeks that overlap or end after the last day are refused, even if they're leave or have no job.
 - A week has no job if no period covers any of its seven days. It's left out of the average,

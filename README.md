@@ -39,7 +39,7 @@ unknown field is refused. Part of a cent is rounded up.
 | `employee.pay.weeks` | each has `ending`, and may have `variable` pay and `is_leave` | none |
 | `employee.pay.payslips` | in place of `weeks`: ranges that don't overlap, and may have `variable` pay | none |
 | `employee.pay.leave` | ranges, which may overlap. They don't affect service | none |
-| `employee.pay.bonuses` | ranges of at least 84 days, each with an `amount`. They may overlap | none |
+| `employee.pay.bonuses` | ranges of 84 to 371 days, each with an `amount`. They may overlap | none |
 | `employee.notice_weeks_worked` | notice that was already worked | 0 |
 | `employee.unused_leave_days`, `.days_per_week` | leave to pay out, and the working week | 0, 5 |
 | `statutory`, `employer` | the two formulas, as below | required, none |
@@ -102,11 +102,16 @@ as left out.
   earning days that they cover, or all if there are fewer. A payslip's share is its pay x its days
   taken / its earning days. Average variable pay is the shares' total x 7 / the days taken.
 - **Bonuses** count however old they are. A week's pay gains their total x 7 / the earning days that
-  they cover, with overlaps counted once. One for under 84 days belongs in variable pay.
+  they cover, with overlaps counted once. One for under 84 days belongs in variable pay. For one
+  that covers over 371, enter a year's share over the dates of the other bonuses.
 
 **All of a payslip or bonus is taken as earned by the last day,** so enter only the part that was.
 A few earning days would multiply it, so payslips need at least 7 between them. Bonuses need 28 if
 either formula counts them, unless they have none at all.
+
+**A bonus that adds days can still lower the average,** so supply every bonus for the whole time
+that they cover. One of 5,200 for 2026 averages 99.73 a week, and with one of 500 for 2025 it's
+54.66.
 
 **Give leave through the day before the return, weekends included.** Two weeks off from Monday the
 9th run through Sunday the 22nd. Odd days off are only approximate, since each takes out a seventh

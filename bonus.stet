@@ -24,6 +24,7 @@ pub data Average {
 }
 
 const fewest_days = 84
+const most_days = 371  // 53 weeks
 const fewest_earning_days = 28
 
 pub fn Bonus.range(self) -> Range {
@@ -35,7 +36,7 @@ pub fn Bonus.range(self) -> Range {
 
 pub spec fn have_good_dates(bonuses: [Bonus]) -> Bool {
   every bonus in bonuses {
-    time.epoch_day(bonus.to) - time.epoch_day(bonus.from) + 1 >= 84
+    84 <= time.epoch_day(bonus.to) - time.epoch_day(bonus.from) + 1 <= 371
   }
 }
 
@@ -45,15 +46,16 @@ pub spec fn cover(bonuses: [Bonus], day: Int) -> Bool {
   }
 }
 
-// A short range would turn one payment into a high rate for every week.
+// A short range would turn one payment into a high rate for every week, and a long one would
+// spread the other bonuses thinly over its years.
 internal fn check_dates(bonuses: [Bonus]) fails Refusal {
   claim succeeds == have_good_dates(bonuses)
 
   for bonus in bonuses {
     if bonus.to < bonus.from { fail Refusal.bonus_ends_before_it_starts(bonus.from) }
-    if time.days_between(bonus.from, bonus.to) + 1 < fewest_days {
-      fail Refusal.bonus_too_short(bonus.from)
-    }
+    days = time.days_between(bonus.from, bonus.to) + 1
+    if days < fewest_days { fail Refusal.bonus_too_short(bonus.from) }
+    if days > most_days { fail Refusal.bonus_too_long(bonus.from) }
   }
 }
 

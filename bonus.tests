@@ -20,6 +20,12 @@ test "a bonus needs a range of 84 days" {
   expect check_dates([paid("2027-01-01", "2026-12-31", 1)]) fails :bonus_ends_before_it_starts(_)
 }
 
+test "a bonus may have a range of 371 days, and no more" {
+  check_dates([paid("2025-12-26", "2026-12-31", 1)])
+  expect check_dates([paid("2025-12-25", "2026-12-31", 1)]) fails :bonus_too_long(_)
+  expect check_dates([paid("0000-01-01", "9999-12-31", 0)]) fails :bonus_too_long(_)
+}
+
 test "days that two bonuses share count once, and days between bonuses don't count" {
   first_quarter = paid("2026-01-01", "2026-03-31", 910)
   result = averaged([first_quarter, paid("2026-10-01", "2026-12-31", 0), first_quarter])

@@ -19,6 +19,7 @@ pub type Refusal =
   | too_few_payslip_days
   | bonus_ends_before_it_starts(Date)
   | bonus_too_short(Date)
+  | bonus_too_long(Date)
   | too_few_bonus_days
   | weeks_and_payslips
   | several_salaries
@@ -47,6 +48,8 @@ Refusal is Shown {
       :bonus_ends_before_it_starts(from) => "the bonus from {from} ends before it starts"
       :bonus_too_short(from) =>
         "the bonus from {from} covers under 84 days, so put it in variable pay"
+      :bonus_too_long(from) => "the bonus from {from} covers over 371 days, "
+        + "so enter a year's share of it over the dates of the other bonuses"
       :too_few_bonus_days => "the bonuses have under 28 earning days between them, "
         + "so supply earlier bonuses too, or leave them out"
       :weeks_and_payslips => "both pay weeks and payslips were supplied, so give just one kind"

@@ -1,5 +1,5 @@
 import ./bonus { Bonus }
-import ./helpers { date, range, sample_employee, sample_statute }
+import ./helpers { date, days_after, range, sample_employee, sample_statute }
 import ./money { Money, Quantity }
 import ./notice
 import ./pay { Week }
@@ -61,6 +61,14 @@ test "bonuses with too few earning days are refused if either formula counts the
   } else {
     expect calculate(case).total == 18_200
   }
+}
+
+test "a long bonus is refused, even if it has no earning day or no formula counts it" {
+  var case = sample_case()
+  from = date(each("2000-01-01", "2020-01-01"))
+  case.employee.pay.bonuses = [Bonus { from, to: days_after(from, 371), amount: 500 }]
+  case.statutory.counts_bonuses = each(false, true)
+  expect calculate(case) fails :bonus_too_long(_)
 }
 
 test "a package that doesn't fit is refused" {

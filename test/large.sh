@@ -26,12 +26,19 @@ grep -q '^Package  *1,000,000.00$' out
 "$PROGRAM" --json case.json > out
 grep -qF '"taxable": 970000.00' out
 
-# The 119,988 marked weeks leave 2,812,144 of the 3,652,060 days, and this bonus paid 1.00 for each.
-# It raises the employer's severance to 9,999 weeks at 207, which the limit brings down.
-bonuses='"bonuses": [{"from": "0000-01-01", "to": "9999-12-31", "amount": 2812144}]'
+# The 119,988 marked weeks leave 2,812,144 of the 3,652,060 days, and between them these bonuses paid
+# 1.00 for each. They raise the employer's severance to 9,999 weeks at 207, which the limit brings
+# down.
 employer='"employer": {"averaging_weeks": 1, "severance": {"bands": [{"from_age": 0, "weeks": 1}]}}'
-sed -e "s/\"pay\": {/&$bonuses, /" -e "s/\"tax\":/$employer, \"package_limit\": 2000000, &/" \
-  case.json > limited.json
+sed "s/\"tax\":/$employer, \"package_limit\": 2000000, &/" case.json | awk '{
+  at = index($0, "\"weeks\": [")
+  if (at == 0) { print; next }
+  printf "%s\"bonuses\": [", substr($0, 1, at - 1)
+  for (year = 9998; year >= 0; year--) {
+    printf "{\"from\": \"%04d-01-01\", \"to\": \"%04d-12-31\", \"amount\": 281},\n", year, year
+  }
+  print "{\"from\": \"9998-01-01\", \"to\": \"9998-12-31\", \"amount\": 2425}], " substr($0, at)
+}' > limited.json
 "$PROGRAM" limited.json > out
 grep -q '^  Average bonus, 2,812,144.00 x 7 / 2,812,144 days  *7.00$' out
 grep -q '^    Less, for the package limit of 2,000,000.00  *-69,793.00$' out

@@ -1,6 +1,6 @@
 #!/bin/sh
 # Runs the longest career that the calendar allows, with a payslip, leave and a bonus for every
-# month of it. Each bonus runs to the end of the calendar, so they all overlap.
+# month of it. Each bonus runs for a year and a day, so it overlaps those around it.
 set -eu
 
 # The first argument is the day of each month through which the employee was on leave.
@@ -22,9 +22,10 @@ payroll() {
     }
     printf "{\"from\": \"9999-01-28\", \"to\": \"9999-12-31\"}], \"bonuses\": ["
     for (year = 9998; year >= 0; year--) for (month = 1; month <= 12; month++) {
-      printf "{\"from\": \"%04d-%02d-01\", \"to\": \"9999-12-31\", \"amount\": 10},\n", year, month
+      printf "{\"from\": \"%04d-%02d-01\", \"to\": \"%04d-%02d-01\", \"amount\": 10},\n",
+        year, month, year + 1, month
     }
-    printf "{\"from\": \"0000-01-01\", \"to\": \"9999-12-31\", \"amount\": 28}]}},"
+    printf "{\"from\": \"9998-12-31\", \"to\": \"9999-12-31\", \"amount\": 28}]}},"
     printf "\"statutory\": {\"averaging_weeks\": 1000000, \"severance\": {\"bands\": []},"
     printf "\"notice\": {\"min_weeks\": 1}}, \"tax\": {\"exempt_limit\": 0}}"
   }' > case.json
@@ -41,9 +42,10 @@ grep -q '^Package  *77.00$' out
 "$PROGRAM" --json case.json > out
 grep -qF '"taxable": 77.00' out
 
-# Now only the last 28 days earn, which are as far as they can be from where each bonus begins.
+# Now only the last 28 days earn, and just 13 of the bonuses reach them.
 payroll 20
 "$PROGRAM" case.json > out
 [ "$(grep -c '^    Payslip .* left out$' out)" = 119988 ]
 grep -q '^  Average variable pay, 280.00 x 7 / 28 days  *70.00$' out
-grep -q '^  Average bonus, 1,199,908.00 x 7 / 28 days ' out
+[ "$(grep -c '^    Bonus .* left out$' out)" = 119976 ]
+grep -q '^  Average bonus, 148.00 x 7 / 28 days  *37.00$' out
