@@ -91,6 +91,10 @@ test "each line of ages has the day on which the first of its years began" with 
   expect_statement("two_rates")
 }
 
+test "a career that ends on the eve of a leap day is paid once at each age" with scenarios {
+  expect_statement("eve_of_leap_day")
+}
+
 test "payslips are averaged over their latest earning days" with scenarios {
   expect_statement("payslips_with_leave")
 }
