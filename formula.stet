@@ -128,6 +128,13 @@ pub fn Formula.apply(self, employee: Employee) -> Entitlement fails Refusal {
     }
   }
 
+  // In unbroken service, no age is paid twice and none is skipped.
+  claim if succeeds and (result.service.break_days == 0 or @breaks.counts_as_service) {
+    every at in 1..result.severance.years.size {
+      result.severance.years[at].age == result.severance.years[at - 1].age + 1
+    }
+  }
+
   // Unless breaks count, no year is paid at an age at which the employee had no job.
   claim if succeeds and not @breaks.counts_as_service {
     every year in result.severance.years { employee.had_job_at(year.age) }

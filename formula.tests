@@ -1,4 +1,4 @@
-import ./helpers { date, sample_employee, sample_statute }
+import ./helpers { date, days_after, sample_employee, sample_statute }
 
 test "the cap on a week's pay limits severance, but not notice or leave" {
   employee = Employee { ..sample_employee(), notice_weeks_worked: 4, unused_leave_days: 2.5 }
@@ -23,6 +23,17 @@ test "a year that ends on the eve of a leap day began on March 1" {
   expect age_in_last_year("1984-03-01", "2028-02-28") == 43
   expect age_in_last_year("1984-03-02", "2028-02-28") == 42
   expect age_in_last_year("1984-03-01", "2028-02-29") == 43
+}
+
+test "around a leap day, each year of unbroken service is paid at the next age" {
+  employee = Employee {
+    ..sample_employee(),
+    born: days_after(date(each("1983-02-27", "1984-02-27")), each(0..4)),
+    last_day: days_after(date(each("2027-02-26", "2028-02-26", "2104-02-26")), each(0..5)),
+  }
+
+  ages = sample_statute().apply(employee).severance.years.map(year => year.age)
+  expect ages == List.filled_by(ages.size, at => ages[0] + at)
 }
 
 // Worked from 31 to 39, was away for five years, and came back at 45.
