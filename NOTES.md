@@ -27,6 +27,7 @@
 13. My items, less their reductions, add up to my package to the cent.
 14. Marking a pay week as leave gives me the same amounts as giving its seven days in `leave`.
 15. My average from payslips, or from bonuses, is never more for a week than all that they paid.
+16. In unbroken service, each of my years is paid at an age one more than the year before.
 
 ## Other rules that a user would notice
 - A period that runs past the last day counts through the last day. One that starts after it or
@@ -38,6 +39,8 @@
 - A year earns the rate for the age on the day that it really began. Years are counted back from the
   last day, passing over any break that doesn't count. Each "Aged" line of the statement gives that
   day for the first of its years.
+- If the last day is February 28 of a leap year, every year is counted back to March 1, before any
+  break is passed over. That doesn't change the number of years.
 - A break that doesn't count moves the start later by its days, even where a leap day then costs a
   year.
 - A year below the lowest age band earns nothing. Two bands that start at one age are refused.

@@ -384,14 +384,15 @@ fn model_weeks_without_job(person: Person) -> List<Date> {
 
 // The day on which each year began, latest first. This walks back through the real days, and winds
 // a calendar back by a day for each one that counts. A year begins whenever that shows an
-// anniversary.
+// anniversary of the day after the last, or March 1 if that's a leap day.
 fn model_year_starts(person: Person, terms: Terms, days_since_start: Int) -> List<Date> {
   gone = days_after(person.last_day(), 1)
+  new_year = if (gone.month, gone.day) == (2, 29) { days_after(gone, 1) } else { gone }
   var starts = List<Date>(), calendar = gone
   for ago in 0..days_since_start {
     if not terms.breaks_count and not person.had_job(ago) { continue }
     calendar = days_after(calendar, -1)
-    if anniversaries(gone, calendar) != anniversaries(gone, days_after(calendar, -1)) {
+    if anniversaries(new_year, calendar) != anniversaries(new_year, days_after(calendar, -1)) {
       starts.push(days_after(gone, -1 - ago))
     }
   }

@@ -244,20 +244,22 @@ fn employment_before(spans: [Span], start: DayNumber) -> LeftOut? {
   }
 }
 
-// The first day of the `count` years that end with `last`.
+// The first day of the `count` years that end with `last`. It's never February 29, so that every
+// year begins on the same date, and no birthday falls twice or not at all between two of them.
 fn years_back(last: Date, count: Size) -> Date {
   spec next = time.date_of_epoch_day(epoch_day(last) + 1)
 
   claim result.year == next.year - count
-  claim if Date.of(result.year, next.month, next.day) is some(same) {
-    result == same
-  } else {
+  claim if next.month == 2 and next.day == 29 {
     result.month == 3 and result.day == 1
+  } else {
+    result.month == next.month and result.day == next.day
   }
 
   day_after = Date.from_day_number(last.day_number() + 1)
   year = day_after.year - count
-  Date.of(year, day_after.month, day_after.day) else Date { year, month: 3, day: 1 }
+  if day_after.month == 2 and day_after.day == 29 { return Date { year, month: 3, day: 1 } }
+  Date { ..day_after, year }
 }
 
 internal fn age_on(born: Date, day: Date) -> Size {

@@ -52,6 +52,17 @@ test "years are counted back from the last day, over a break only if it counts" 
   expect counted.year_starts == [2023, 2024, 2025, 2026].map(year => date("{year}-01-01"))
 }
 
+test "from the eve of a leap day, years are counted back to March 1, and then over any break" {
+  last_day = date("2028-02-28")
+  unbroken = establish([Period { from: date("2024-02-29") }], last_day, BreakRule {})
+  expect unbroken.year_starts == [2024, 2025, 2026, 2027].map(year => date("{year}-03-01"))
+  expect years_served("2024-03-01", "2028-02-28") == 3
+
+  periods = [period("2024-01-01", "2025-06-30"), period("2025-07-11", "2028-02-28")]
+  expect establish(periods, last_day, BreakRule { longest_days: 10 }).year_starts
+    == ["2024-02-20", "2025-02-19", "2026-03-01", "2027-03-01"].map(day => date(day))
+}
+
 test "a leap day in a break that doesn't count can cost a year" {
   periods = [period("2023-02-01", "2024-01-31"), period("2024-03-01", "2025-02-28")]
   service = establish(periods, date("2025-02-28"), BreakRule { longest_days: 30 })

@@ -2,6 +2,7 @@
 // lines that the example doesn't need, written out by hand.
 import ./helpers { date, sample_employee, sample_statute }
 import ./pay { Week }
+import ./service { Period }
 import ./severance { TaxRule }
 
 fn sample_case() -> Case {
@@ -74,12 +75,15 @@ test "two years at one rate have both their ages" {
 }
 
 test "two years that began at one age name it once" {
-  // They began on March 1, 2023 and February 29, 2024.
+  // A day's break makes them begin on February 29, 2024 and February 28, 2025.
   var case = sample_case()
-  case.employee.born = date("1984-03-01")
+  case.employee.born = date("1984-02-29")
   case.employee.last_day = date("2028-02-28")
-  case.statutory.severance.max_years = 5
-  expect lines_of(case).has("Aged 39, from 2023-03-01: 2 years x 1 week 2 weeks")
+  case.employee.periods[0].to = date("2027-06-30")
+  case.employee.periods.push(Period { from: date("2027-07-02") })
+  case.statutory.breaks.longest_days = 1
+  case.statutory.severance.max_years = 4
+  expect lines_of(case).has("Aged 40, from 2024-02-29: 2 years x 1 week 2 weeks")
 }
 
 test "a case that has changed since its offer is explained with figures that add up" {
