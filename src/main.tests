@@ -254,6 +254,17 @@ test "a limit below the statutory package gives that package, with a warning" wi
   })
 }
 
+test "a statement ends by saying that its package is over the limit, reduced or not"
+    with scenarios {
+  with_tool(() => {
+    (name, excess) = each(("over_limit", "1,000.00"), ("over_limit_by_a_cent", "0.01"))
+    expect run_command("", input: case_file("{name}.json")) == CommandResult {
+      stdout: case_file("{name}.txt"),
+      stderr: "severance: the package is {excess} over its limit, to meet the statutory formula\n",
+    }
+  })
+}
+
 test "a negative limit is refused" with scenarios {
   with_tool(() => {
     result = run_command("", input: case_file("limit_reaches_notice.json").replace("25000", "-1"))
