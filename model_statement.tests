@@ -209,7 +209,7 @@ fn offer_lines(sample: Sample) -> List<Text> {
   }
 
   exempt = sample.exempt()
-  lines + [
+  lines += [
     "Package {cash(items.sum())}",
     if exempt_names.is_empty() {
       "Exempt 0.00"
@@ -218,6 +218,13 @@ fn offer_lines(sample: Sample) -> List<Text> {
     },
     "Taxable {cash(items.sum() - exempt)}",
   ]
+
+  if sample.package_limit() is some(limit) and items.sum() > limit {
+    excess = cash(items.sum() - limit)
+    lines.push("Over the limit of {cash(limit)}, to meet the statutory formula {excess}")
+  }
+
+  lines
 }
 
 fn expect_model_statement(sample: Sample) {
