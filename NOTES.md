@@ -1,13 +1,7 @@
 # Notes
 
 ## Open questions
-- **What should happen when `package_limit` is below what the statutory formula gives?** The limit
-  and rule 1 can't both hold, so rule 1 wins: each item is paid at its statutory amount, and the
-  package stays over the limit. The case isn't refused. The statement's layout has no line for
-  this, so the command warns on standard error. Should the statement say so too?
-- **May the limit take one item below its statutory amount, if another makes up for it?** It
-  doesn't, since rule 1 goes item by item. So severance gives way only down to its statutory amount,
-  and then notice pay does, even though some severance is left.
+None.
 
 ## Rules that must always hold
 1. I never get less than the statutory formula gives me, for any item, whatever the package limit.
@@ -28,6 +22,7 @@
 14. Marking a pay week as leave gives me the same amounts as giving its seven days in `leave`.
 15. My average from payslips, or from bonuses, is never more for a week than all that they paid.
 16. In unbroken service, each of my years is paid at an age one more than the year before.
+17. My statement says that my package is over its limit exactly when it is, and by how much.
 
 ## Other rules that a user would notice
 - A period that runs past the last day counts through the last day. One that starts after it or
@@ -77,6 +72,8 @@
 - Notice that was worked beyond what's due isn't deducted from anything.
 - The formulas are compared item by item, so generous severance can't make up for short notice.
 - If the two formulas tie on an item, the statement credits the statutory one.
+- Severance gives way to the package limit only down to its statutory amount, and then notice pay
+  does, even though some severance is left.
 - An item that the package limit reduces is still credited to the employer's formula, even if only
   its statutory amount is left. A limit of 0 is a limit.
 - A figure that doesn't fit in 64 bits is refused, even if a cap or the package limit would have

@@ -87,7 +87,10 @@ then unused leave. The exempt and taxable portions are worked out from what's le
 
 **No item goes below what the statutory formula gives for it.** So if the limit is below the
 statutory package, that package is offered, and it's over the limit. The command then warns on
-standard error, and still exits with 0. A library caller should compare `total` with the limit.
+standard error, and still exits with 0. Whether or not anything was reduced, the statement ends with
+the excess:
+
+    Over the limit of 10,000.00, to meet the statutory formula    8,719.40
 
 ## Payslips, leave and bonuses
 Enter monthly pay as payslips, and never as pay weeks, which would count a month's pay as a week's.
@@ -143,7 +146,8 @@ and `service.left_out` has the employment before continuous service: its last da
 `days_employed`, and the `break_days` that followed. If there was none, the JSON omits `left_out`.
 
 In the offer's `lines`, each `amount` is what's paid. If the package limit took something off it,
-the line also has that `reduction`, as a positive figure.
+the line also has that `reduction`, as a positive figure. If `total` is still over the limit, the
+offer has the excess as `over_limit`, which the JSON otherwise omits.
 
 `weeks_pay.salary` is a week's salary, and `weeks_pay.variable` has the `total` and `per_week` of
 pay weeks or payslips alike. These parts of `weeks_pay` are there only if they apply:

@@ -36,6 +36,7 @@ pub data Offer {
   total: Amount,
   exempt: Amount,
   taxable: Amount,
+  over_limit: Amount? = none,  // by how much `total` is over the package limit, if it is
 }
 
 pub Case is Json
@@ -133,6 +134,15 @@ pub fn calculate(case: Case) -> Offer fails Refusal {
     every line in result.lines { line.amount == result.statutory.amount(line.item) }
   }
 
+  // The offer says that it's over its limit exactly when it is, and by how much.
+  claim if succeeds {
+    if case.package_limit is some(limit) and result.total > limit {
+      result.over_limit is some(excess) and excess.units == result.total.units - limit.units
+    } else {
+      result.over_limit is none
+    }
+  }
+
   // An item is reduced only once those before it are down to their statutory amounts.
   claim if succeeds {
     every at, line in result.lines {
@@ -182,10 +192,15 @@ pub fn calculate(case: Case) -> Offer fails Refusal {
 
   total = money.total(lines.map(line => line.amount))
   exempt = exempt_portion(lines, case.tax)
+  over_limit = if case.package_limit is some(limit) and total > limit {
+    total - limit
+  } else {
+    none
+  }
 
   // So the taxable portion can't be negative.
   prove exempt <= total
-  offer = Offer { statutory, employer, lines, total, exempt, taxable: total - exempt }
+  offer = Offer { statutory, employer, lines, total, exempt, taxable: total - exempt, over_limit }
   proof three_lines_add_up(offer)
   offer
 }

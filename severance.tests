@@ -125,7 +125,11 @@ test "a limit below the statutory package leaves the statutory package" {
   limit = each<Amount>(18_200, 18_199.99, 0)
   expect paid_within(limit) == [(8750, 21_250), (9000, 3000), (450, 50)]
   expect calculate(generous_case(limit)).total == 18_200
-  expect calculate(Case { ..sample_case(), package_limit: limit }) == calculate(sample_case())
+
+  over_limit: Amount? = if limit == 18_200 { none } else { 18_200 - limit }
+  expect calculate(generous_case(limit)).over_limit == over_limit
+  expect calculate(Case { ..sample_case(), package_limit: limit })
+    == Offer { ..calculate(sample_case()), over_limit }
 }
 
 test "the exempt and taxable portions come from what the limit leaves" {

@@ -187,6 +187,9 @@ fn Sheet.add_offer(edit self, case: Case, offer: Offer) {
   reason = if items.is_empty() { "" } else { ": {names} up to {cash(case.tax.exempt_limit)}" }
   @add("  Exempt{reason}", cash(offer.exempt))
   @add("  Taxable", cash(offer.taxable))
+  if offer.over_limit is some(excess) and case.package_limit is some(limit) {
+    @add("Over the limit of {cash(limit)}, to meet the statutory formula", cash(excess))
+  }
 }
 
 fn salary_terms(supplied: Pay) -> Text {

@@ -27,13 +27,11 @@ fn describe(case: Case, as_json: Bool) -> Text {
   }
 }
 
-// The statement doesn't say so, and the officer has to know before the offer is made.
+// The officer has to know before the offer is made, even if the output goes to a file.
 fn over_limit_warning(case: Case) -> Text? {
-  limit = try case.package_limit
-  total = severance.calculate(case).total
-  if total <= limit { return none }
-  excess = (total - limit).text().with_commas()
-  "the package is {excess} over its limit, to meet the statutory formula"
+  if case.package_limit is none { return none }
+  excess = try severance.calculate(case).over_limit
+  "the package is {excess.text().with_commas()} over its limit, to meet the statutory formula"
 }
 
 fn main() -> u8 {

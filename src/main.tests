@@ -265,6 +265,16 @@ test "a statement ends by saying that its package is over the limit, reduced or 
   })
 }
 
+test "--json has the excess over the limit, only where there is one" with scenarios {
+  with_tool(() => {
+    offer = json.parse(run_command("--json", input: case_file("over_limit.json")).stdout)
+    expect offer.at("over_limit").json() == "1000.00"
+
+    within = each(example, example_within("18719.40"), example_within("50000"))
+    expect not run_command("--json", input: within).stdout.contains("over_limit")
+  })
+}
+
 test "a negative limit is refused" with scenarios {
   with_tool(() => {
     result = run_command("", input: case_file("limit_reaches_notice.json").replace("25000", "-1"))

@@ -76,6 +76,8 @@ fn main() {
   limited.package_limit = 40_000
   line = severance.calculate(limited).lines[0]
   Console.print("{line.amount} after {line.reduction else 0}")
+  limited.package_limit = 10_000
+  if severance.calculate(limited).over_limit is some(excess) { Console.print("{excess} over") }
 
   case.employee.periods = []
   _ = severance.calculate(case) catch Refusal(reason) { Console.print("{reason}") }
@@ -90,5 +92,6 @@ stet run > out
   echo left out 2016-01-01
   echo 1000.00 840.00 7.00 1077.00
   echo 31410.70 after 1375.55
+  echo 8719.40 over
   echo no employment period includes the last day
 } | diff - out
