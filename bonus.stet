@@ -129,5 +129,7 @@ internal fn average(bonuses: [Bonus], days: Calendar) -> Average fails Refusal {
   prove total.units
     == entries.filter(entry => entry.is_counted).sum(entry => entry.bonus.amount.units)
   per_week = if earning.is_empty() { 0 } else { money.per_week(total, earning.size) }
+  prove total.units <= bonuses.sum(bonus => bonus.amount.units)
+  prove per_week.units <= total.units.ceil_div(4)
   Average { entries, total, earning_days: earning.size, per_week }
 }

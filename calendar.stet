@@ -21,6 +21,16 @@ pub spec fn Range.has_earning_day(self, periods: [Period], leave: [Range], last_
   any day in epoch_day(@from)..=epoch_day(@to) { is_earning_day(periods, leave, last_day, day) }
 }
 
+pub spec fn Range.count_earning_days(
+  self,
+  periods: [Period],
+  leave: [Range],
+  last_day: Date,
+) -> Int {
+  range_list(epoch_day(@from), epoch_day(@to) + 1)
+    .count(day => is_earning_day(periods, leave, last_day, day))
+}
+
 // The ranges may overlap.
 internal fn timeline_of(ranges: [Range]) -> Timeline {
   require ranges.all(range => range.from <= range.to)
@@ -94,6 +104,26 @@ internal fn Calendar.new(periods: [Period], leave: [Range], last_day: Date) -> C
   Calendar { jobs: Timeline.new(periods, last_day), leave: timeline_of(leave) }
 }
 
+internal proof fn counts_agree(
+  days: Calendar,
+  range: Range,
+  periods: [Period],
+  leave: [Range],
+  last_day: Date,
+) {
+  require every day: Int {
+    days.earns(day) == is_earning_day(periods, leave, last_day, day)
+  }
+
+  claim days.earning_days(range) == range.count_earning_days(periods, leave, last_day)
+
+  count_same(
+    range_list(epoch_day(range.from), epoch_day(range.to) + 1),
+    day => days.earns(day),
+    day => is_earning_day(periods, leave, last_day, day),
+  )
+}
+
 // Counts a range's earning days, and its days of employment that were spent on leave.
 internal fn Calendar.tally(self, range: Range) -> (Size, Size) {
   require range.from <= range.to
@@ -140,6 +170,30 @@ internal spec fn are_rising(days: [Int]) -> Bool {
   every at, day in days {
     every before in 0..at { days[before] < day }
   }
+}
+
+internal proof fn each_day_is_counted_once(
+  days: [Int],
+  from: Int,
+  until: Int,
+  is_wanted: fn(Int) -> Bool,
+) {
+  require are_rising(days)
+  require every day in days { from <= day < until and is_wanted(day) }
+  require every day in from..until {
+    if is_wanted(day) { days.has(day) }
+  }
+
+  claim days.size == range_list(from, until).count(is_wanted)
+
+  all = range_list(from, until)
+  wanted = all.filter(is_wanted)
+  prove every day in days { all[day - from] == day }
+  prove all.all_distinct(day => day)
+  prove wanted.all_distinct(day => day)
+  prove every day in wanted { days.has(day) }
+  pigeonhole(wanted, day => day, days)
+  pigeonhole(days, day => day, wanted)
 }
 
 internal fn Range.has_any(self, days: [Int]) -> Bool {

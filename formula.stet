@@ -170,6 +170,12 @@ pub fn Formula.apply(self, employee: Employee) -> Entitlement fails Refusal {
     every age in ages { employee.had_job_at(age) }
   }
 
+  prove every at in 1..ages.size {
+    if served.break_days == 0 or @breaks.counts_as_service { ages[at] == ages[at - 1] + 1 }
+  } by {
+    service.unbroken_ages_rise(employee.periods, employee.last_day, @breaks, employee.born, at)
+  }
+
   weeks_pay = pay.weeks_pay(
     employee.pay, employee.periods, employee.last_day, @averaging_weeks, @counts_bonuses,
   )

@@ -104,10 +104,7 @@ pub spec fn Pay.can_spread_bonuses(self, periods: [Period], last_day: Date) -> B
 
 // How many earning days the payslips have between them.
 spec fn Pay.payslip_days(self, periods: [Period], last_day: Date) -> Int {
-  @payslips.sum(
-    slip => range_list(time.epoch_day(slip.from), time.epoch_day(slip.to) + 1)
-      .count(day => @earns(periods, last_day, day))
-  )
+  @payslips.sum(slip => slip.range().count_earning_days(periods, @leave, last_day))
 }
 
 // The same for the bonuses, with overlaps counted once.
@@ -282,6 +279,19 @@ pub fn weeks_pay(
     if pay.bonuses.is_empty() { pay.leave } else { pay.all_leave() },
     last_day,
   )
+  prove if pay.weeks.is_empty() {
+    pay.payslips.sum(slip => days.earning_days(slip.range())) == pay.payslip_days(periods, last_day)
+  } by {
+    payslip_days_agree(pay, periods, last_day, days)
+  }
+
+  prove if not pay.bonuses.is_empty() {
+    days.earning_days_in(pay.bonuses.map(paid => paid.range())).size
+      == pay.bonus_days(periods, last_day)
+  } by {
+    bonus_days_agree(pay, periods, last_day, days)
+  }
+
   Calendar { jobs, leave } = days
 
   // The timelines give the same answer for each week as a search of the periods and leave would.
@@ -562,6 +572,42 @@ proof fn calendar_agrees(pay: Pay, periods: [Period], last_day: Date) {
     pay.bonuses,
     paid => pay.has_earned(paid, periods, last_day),
     paid => days.earning_days(paid.range()) > 0,
+  )
+}
+
+// So it counts as many earning days for the payslips, and for the bonuses.
+proof fn payslip_days_agree(pay: Pay, periods: [Period], last_day: Date, days: Calendar) {
+  require every day: Int {
+    days.earns(day) == calendar.is_earning_day(periods, pay.leave, last_day, day)
+  }
+
+  claim pay.payslips.sum(slip => days.earning_days(slip.range()))
+    == pay.payslip_days(periods, last_day)
+
+  prove every slip in pay.payslips {
+    days.earning_days(slip.range()) == slip.range().count_earning_days(periods, pay.leave, last_day)
+  } by {
+    calendar.counts_agree(days, slip.range(), periods, pay.leave, last_day)
+  }
+}
+
+proof fn bonus_days_agree(pay: Pay, periods: [Period], last_day: Date, days: Calendar) {
+  require bonus.have_good_dates(pay.bonuses)
+  require every day: Int { days.earns(day) == pay.earns(periods, last_day, day) }
+
+  spec found = days.earning_days_in(pay.bonuses.map(paid => paid.range()))
+
+  claim found.size == pay.bonus_days(periods, last_day)
+
+  prove every day: Int {
+    calendar.is_in(pay.bonuses.map(paid => paid.range()), day) == bonus.cover(pay.bonuses, day)
+  }
+
+  calendar.each_day_is_counted_once(
+    found,
+    service.calendar_start,
+    time.epoch_day(last_day) + 1,
+    day => bonus.cover(pay.bonuses, day) and pay.earns(periods, last_day, day),
   )
 }
 

@@ -172,6 +172,8 @@ internal fn average(payslips: [Payslip], days: Calendar, weeks: Int) -> Average 
   // Less than a week would be multiplied up to more than was ever paid.
   if days_taken < 7 { fail Refusal.too_few_payslip_days }
   total = money.total(shares.map(share => share.amount))
+  proof no_more_is_due_than_was_paid(payslips, days, days_wanted)
+  prove (7 * total.units).ceil_div(days_taken) <= total.units
   prove if total == 0 {
     any share in shares { share.earning_days > 0 and share.payslip.variable == 0 }
   } by {

@@ -452,3 +452,47 @@ proof fn days_add_up(periods: [Period], spans: [Span], start: Int, after: Int) {
   claim days_with_job(periods, calendar_start, after)
     == days_employed_in(spans, calendar_start, start) + days_employed_in(spans, start, after)
 }
+
+// With no break to pass over, each year begins at an age one more than the year before.
+internal proof fn unbroken_ages_rise(
+  periods: [Period],
+  last_day: Date,
+  rule: BreakRule,
+  born: Date,
+  at: Int,
+) {
+  require establish(periods, last_day, rule) succeeds
+
+  spec served = establish(periods, last_day, rule)
+
+  require served.break_days == 0 or rule.counts_as_service, 1 <= at < served.years
+
+  claim anniversaries_by(born, served.year_starts[at])
+    == anniversaries_by(born, served.year_starts[at - 1]) + 1
+
+  if not rule.counts_as_service {
+    no_break_follows(
+      periods,
+      epoch_day(served.start),
+      epoch_day(served.year_starts[at]),
+      epoch_day(last_day) + 1,
+    )
+    no_break_follows(
+      periods,
+      epoch_day(served.start),
+      epoch_day(served.year_starts[at - 1]),
+      epoch_day(last_day) + 1,
+    )
+  }
+
+  prove served.year_starts[at] == years_back(last_day, served.years - at)
+  prove served.year_starts[at - 1] == years_back(last_day, served.years - (at - 1))
+}
+
+proof fn no_break_follows(periods: [Period], start: Int, day: Int, after: Int) {
+  require start <= day <= after, days_with_job(periods, start, after) == after - start
+
+  claim days_with_job(periods, day, after) == after - day
+
+  range_list_join(start, day, after)
+}

@@ -206,3 +206,13 @@ proof fn steady_share_is_exact(
 spec fn Payslip.paid_after(self, other: Payslip, days: Calendar) -> Int {
   if @from > other.to and @earning_days(days) > 0 { @variable.units } else { 0 }
 }
+
+proof fn no_more_is_due_than_was_paid(all: [Payslip], days: Calendar, wanted: Int) {
+  claim total_due(all, days, wanted) <= all.sum(payslip => payslip.variable.units)
+
+  sum_le(
+    all,
+    payslip => payslip.cents_for(payslip.days_due(all, days, wanted), days),
+    payslip => payslip.variable.units,
+  )
+}
