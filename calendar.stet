@@ -27,6 +27,8 @@ pub spec fn Range.count_earning_days(
   leave: [Range],
   last_day: Date,
 ) -> Int {
+  claim if result > 0 { @has_earning_day(periods, leave, last_day) }
+
   range_list(epoch_day(@from), epoch_day(@to) + 1)
     .count(day => is_earning_day(periods, leave, last_day, day))
 }

@@ -104,6 +104,10 @@ pub spec fn Pay.can_spread_bonuses(self, periods: [Period], last_day: Date) -> B
 
 // How many earning days the payslips have between them.
 spec fn Pay.payslip_days(self, periods: [Period], last_day: Date) -> Int {
+  claim if result > 0 {
+    any slip in @payslips { slip.range().has_earning_day(periods, @leave, last_day) }
+  }
+
   @payslips.sum(slip => slip.range().count_earning_days(periods, @leave, last_day))
 }
 

@@ -485,14 +485,13 @@ internal proof fn unbroken_ages_rise(
     )
   }
 
+  // So neither year's start was moved, and the two are on the same date.
   prove served.year_starts[at] == years_back(last_day, served.years - at)
-  prove served.year_starts[at - 1] == years_back(last_day, served.years - (at - 1))
+    and served.year_starts[at - 1] == years_back(last_day, served.years - (at - 1))
 }
 
 proof fn no_break_follows(periods: [Period], start: Int, day: Int, after: Int) {
   require start <= day <= after, days_with_job(periods, start, after) == after - start
 
   claim days_with_job(periods, day, after) == after - day
-
-  range_list_join(start, day, after)
 }
