@@ -1,7 +1,13 @@
 # Notes
 
 ## Open questions
-None.
+- **What should be entered for someone who was hired too lately to have enough earning days?** With
+  under 7 for payslips, or under 28 for bonuses, there are no earlier ones to supply. The case is
+  refused like any other, until they're left out or the pay is given as a pay week.
+- **Should rule 16 also hold across a break that doesn't count?** It doesn't. The break moves
+  earlier years back by its days, so a leap day can still put two of them at one age and skip
+  another. For someone born 1984-02-29, with a last day of 2028-02-28 and a day's break in July
+  2027, the last five years begin at 38, 40, 40, 41 and 42.
 
 ## Rules that must always hold
 1. I never get less than the statutory formula gives me, for any item, whatever the package limit.

@@ -170,6 +170,8 @@ refused: for example, a case whose only pay week has no job.
 - The package limit never takes away more than the package was over it, and the items less their
   reductions add up to the package. An item is reduced only once those before it are down to their
   statutory amounts, and the package stays over the limit only if all three are.
+- The offer has `over_limit` exactly when the package is over its limit, and it's the excess. That
+  the statement then ends with it is only tested.
 - The taxable and exempt portions add up to the package exactly. The exempt portion is what's paid
   for the exempt items, up to `tax.exempt_limit`.
 
@@ -196,8 +198,9 @@ refused: for example, a case whose only pay week has no job.
 - Weeks with no job make no difference to any amount that's offered. Each is listed once, oldest
   first, unless it counts as leave, and no other week is listed as having no job.
 - Payslips and bonuses are averaged as "Payslips, leave and bonuses" describes. Neither average uses
-  a day twice, and no payslip's share is more than it paid. With under seven earning days to divide
-  by, a week's average can still be more than all that was paid.
+  a day twice, and no payslip's share is more than it paid.
+- A week's average from payslips is never more than all that they paid, and one from bonuses is
+  never more than a quarter of all that they paid, rounded up.
 - If the payslips paid the same for each earning day, average variable pay is exactly seven times
   that, however they were cut and whatever leave was taken. That's for any rate at which seven days
   come to a whole number of cents.
@@ -207,6 +210,8 @@ refused: for example, a case whose only pay week has no job.
 - Each year that counts earns the weeks of the band for the employee's age on the day it began, and
   the caps take away no more than they must. Years are counted back from the last day. Unless breaks
   count as service, no year is paid at an age at which the employee had no job.
+- If continuous service has no break, or breaks count as service, each year is paid at an age one
+  more than the year before.
 - The notice that's due is the rate for every year of service, within the formula's limits. Each
   week of it is worked or paid, and never both.
 - Notice and unused leave are paid at the uncapped week's pay, and leave goes by the employee's own
@@ -219,12 +224,13 @@ figure doesn't fit in 64 bits is only tested.
 
 These are only tested:
 - **The statement.** On generated cases, every line is compared with a separate, slow model, which
-  also checks the offer's amounts. Its people serve up to 51 years, and may work part days. The
-  layout of the columns is checked on the example and the cases in src/cases/ alone.
+  also checks the offer's amounts and the date on each "Aged" line. Its people serve up to 51 years,
+  and may work part days. The layout of the columns is checked on the example and the cases in
+  src/cases/ alone.
 - **JSON.** Each field's name, default and range, and that `--json` prints the whole offer.
 - **The package.** Another project can add the library and call it.
 - **The command.** Which mistake a refusal names, each exit code, the warning for a package over its
-  limit, and 9,999-year careers: one unbroken, also with a bonus and a limit, one with a break in
+  limit, and 9,999-year careers: one unbroken, also with bonuses and a limit, one with a break in
   every month, and two with a payslip, leave and a bonus for every month.
 
 These are checked at run time: the range of each field as a case is read, and that each figure fits

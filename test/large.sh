@@ -26,9 +26,9 @@ grep -q '^Package  *1,000,000.00$' out
 "$PROGRAM" --json case.json > out
 grep -qF '"taxable": 970000.00' out
 
-# The 119,988 marked weeks leave 2,812,144 of the 3,652,060 days, and between them these bonuses paid
-# 1.00 for each. They raise the employer's severance to 9,999 weeks at 207, which the limit brings
-# down.
+# The 119,988 marked weeks leave 2,812,144 of the 3,652,060 days, and between them these bonuses
+# paid 1.00 for each. They raise the employer's severance to 9,999 weeks at 207, which the limit
+# brings down.
 employer='"employer": {"averaging_weeks": 1, "severance": {"bands": [{"from_age": 0, "weeks": 1}]}}'
 sed "s/\"tax\":/$employer, \"package_limit\": 2000000, &/" case.json | awk '{
   at = index($0, "\"weeks\": [")
