@@ -69,6 +69,10 @@ statement says how much earlier employment was left out, and which break was ove
 later by its days. So one-year contracts from 2023-02-01 and 2024-03-01 count as service from
 2023-03-02, which is a day short of two years.
 
+**Across a break that doesn't count, a leap day can repeat one age and skip another,** since the
+break moves the earlier years back by its days. For someone born 1984-02-29, with a last day of
+2028-02-28 and a day's break in July 2027, the last five years begin at 38, 40, 40, 41 and 42.
+
 [NOTES.md](NOTES.md) has the finer rules.
 
 ## The package limit
@@ -109,12 +113,20 @@ as left out.
   that covers over 371, enter a year's share over the dates of the other bonuses.
 
 **All of a payslip or bonus is taken as earned by the last day,** so enter only the part that was.
-A few earning days would multiply it, so payslips need at least 7 between them. Bonuses need 28 if
-either formula counts them, unless they have none at all.
+A few earning days would multiply it, so payslips need at least 7 between them. Bonuses need 28,
+with overlaps counted once, if either formula counts them, unless they have none at all.
+
+**Someone who was hired too lately to have those earning days is refused.** In place of the
+payslips, enter what they paid as one pay week that ends on the last day, or give a salary alone.
+Leave the bonuses out.
 
 **A bonus that adds days can still lower the average,** so supply every bonus for the whole time
 that they cover. One of 5,200 for 2026 averages 99.73 a week, and with one of 500 for 2025 it's
 54.66.
+
+**Recording leave can lower a week's pay,** by leaving out a well-paid week, or a payslip or bonus
+that has no earning day left. To count a commission that arrived during leave, don't mark its week
+as leave or give `leave` that touches it.
 
 **Give leave through the day before the return, weekends included.** Two weeks off from Monday the
 9th run through Sunday the 22nd. Odd days off are only approximate, since each takes out a seventh
@@ -191,8 +203,7 @@ refused: for example, a case whose only pay week has no job.
 - From pay weeks, variable pay is the mean of the latest working weeks, each used once, rounded up.
   It's never below the worst of them.
 - Adding leave weeks to the pay weeks never changes variable pay. Nor does it lower a week's pay, so
-  long as each bonus that counted keeps an earning day. **Recording leave can still lower a week's
-  pay,** by leaving out a well-paid week, or a payslip or bonus that has no earning day left.
+  long as each bonus that counted keeps an earning day.
 - Marking a pay week as leave gives the same amounts as giving its seven days in `leave`. That the
   two cases are refused alike is only tested.
 - Weeks with no job make no difference to any amount that's offered. Each is listed once, oldest
@@ -218,7 +229,7 @@ refused: for example, a case whose only pay week has no job.
   working week. Rounding either of them adds less than a cent.
 
 It's also proved that `calculate` never panics, and which cases it refuses: those with one of the
-mistakes that NOTES.md lists in their periods, pay or age bands, or a last day of 9999-12-31.
+mistakes in their periods, pay or age bands that this page or NOTES.md lists.
 The only other refusal is that a figure is too large. That a case gets this refusal only when a
 figure doesn't fit in 64 bits is only tested.
 
