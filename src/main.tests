@@ -4,7 +4,8 @@ import server/scenarios { CommandResult, run_command, start_command }
 const example: Str = embed "../examples/redundancy.json"
 const example_statement: Str = embed "../examples/redundancy.txt"
 
-// Each NAME.json is a case, and NAME.txt is its statement unless it's refused.
+// Each NAME.json is a case. Unless it's refused, NAME.txt is its statement, or NAME.offer.json is
+// what --json prints for it.
 const case_files = embed "cases/"
 
 fn case_file(name: Str) -> Text {
@@ -64,6 +65,11 @@ test "a case whose weeks are all leave or have no job is refused" with scenarios
   expect_refusal("no_week_worked", message)
 }
 
+test "a case whose weeks are all marked as leave or touched by it is refused" with scenarios {
+  message = "every pay week is leave, so supply earlier weeks that were worked"
+  expect_refusal("leave_in_every_week", message)
+}
+
 test "a case with no pay is refused" with scenarios {
   message = "no pay was supplied, so give a salary above zero or some pay weeks or payslips"
   expect_refusal(each("no_pay", "zero_salary"), message)
@@ -93,6 +99,14 @@ test "each line of ages has the day on which the first of its years began" with 
 
 test "a career that ends on the eve of a leap day is paid once at each age" with scenarios {
   expect_statement("eve_of_leap_day")
+}
+
+test "a leap day can repeat an age across a break that doesn't count" with scenarios {
+  expect_statement("leap_day_across_break")
+}
+
+test "years below every band, a cap, surplus notice and no exempt item are shown" with scenarios {
+  expect_statement("capped_young_part_timer")
 }
 
 test "payslips are averaged over their latest earning days" with scenarios {
@@ -150,6 +164,12 @@ test "bonuses with 1 to 27 earning days are refused" with scenarios {
   expect_refusal("few_bonus_days", message)
 }
 
+test "someone hired too lately for their bonus to have 28 earning days is refused" with scenarios {
+  message = "the bonuses have under 28 earning days between them, "
+    + "so supply earlier bonuses too, or leave them out"
+  expect_refusal("late_hire_with_bonus", message)
+}
+
 test "7 earning days are enough for payslips, and 28 for bonuses" with scenarios {
   expect_statement("just_enough_days")
 }
@@ -175,6 +195,23 @@ test "--json has the figures for the salary, payslips and bonuses" with scenario
       == ["5200.00", "351", "103.71"]
     expect bonuses.at("entries").item(0).at("is_counted").bool()
     expect offer.at("statutory").at("weeks_pay").at("bonuses").opt_text() is none
+  })
+}
+
+test "--json prints a whole offer from payslips, leave and a bonus" with scenarios {
+  with_tool(() => {
+    expect run_command("--json", input: case_file("payslips_and_bonus.json"))
+      == CommandResult { stdout: case_file("payslips_and_bonus.offer.json") }
+  })
+}
+
+test "--json prints a whole offer from pay weeks, and warns that it's over its limit"
+    with scenarios {
+  with_tool(() => {
+    expect run_command("--json", input: case_file("marked_week_over_limit.json")) == CommandResult {
+      stdout: case_file("marked_week_over_limit.offer.json"),
+      stderr: "severance: the package is 150.02 over its limit, to meet the statutory formula\n",
+    }
   })
 }
 
@@ -231,6 +268,10 @@ test "severance that the limit took isn't counted as exempt" with scenarios {
 
 test "the limit may take a single cent, or all severance and some notice pay" with scenarios {
   expect_statement(each("limit_of_a_cent_less", "limit_reaches_notice"))
+}
+
+test "the limit may reduce all three items" with scenarios {
+  expect_statement("limit_reaches_leave")
 }
 
 test "a package at or under its limit is printed as it is with none" with scenarios {
@@ -341,6 +382,10 @@ test "a mistake in a case is named, and no offer is printed" with scenarios {
     expect refusal_of("6.5", `6.5, "days_per_week": 0`).contains("employee.days_per_week")
     expect refusal_of(`"min_weeks": 1`, `"min_weeks": 13`).contains("min_weeks is above max_weeks")
   })
+}
+
+test "leave that ends before it starts is named ahead of payslips that overlap" with scenarios {
+  expect_refusal("reversed_leave_and_overlap", "the leave from 2026-05-02 ends before it starts")
 }
 
 test "a missing file and a wrong option exit with 2" with scenarios {
