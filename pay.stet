@@ -2,6 +2,8 @@
 
 pub module
 
+part pay_laws, proofs/pay
+
 import time { Date }
 import ./bonus { Bonus }
 import ./calendar { Calendar, Range }
@@ -134,52 +136,6 @@ spec fn is_marked(weeks: [Week], day: Int) -> Bool {
   any week in weeks {
     week.is_leave and time.epoch_day(week.ending) - 6 <= day <= time.epoch_day(week.ending)
   }
-}
-
-pub spec fn Pay.earned_bonuses(self, periods: [Period], last_day: Date) -> [Bonus] {
-  @bonuses.filter(paid => @has_earned(paid, periods, last_day))
-}
-
-spec fn Pay.has_earned(self, paid: Bonus, periods: [Period], last_day: Date) -> Bool {
-  any day in time.epoch_day(paid.from)..=time.epoch_day(paid.to) { @earns(periods, last_day, day) }
-}
-
-// The same bonuses count in both, and `other` gives them no earning day that this doesn't.
-pub spec fn Pay.has_bonus_days_of(self, other: Pay, periods: [Period], last_day: Date) -> Bool {
-  @earned_bonuses(periods, last_day) == other.earned_bonuses(periods, last_day) and every day: Int {
-    if other.earns(periods, last_day, day) and bonus.cover(other.bonuses, day) {
-      @earns(periods, last_day, day)
-    }
-  }
-}
-
-// The two differ only in weeks that weren't worked, in payslips and bonuses with no earning day,
-// and in leave that changes no payslip's or bonus's earning days.
-pub spec fn Pay.has_same_work(self, other: Pay, periods: [Period], last_day: Date) -> Bool {
-  @weekly_salary == other.weekly_salary
-    and @monthly_salary == other.monthly_salary
-    and @annual_salary == other.annual_salary
-    and (@leave == other.leave or @payslips.is_empty() and other.payslips.is_empty())
-    and @weeks.filter(week => week.was_worked(periods, @leave))
-      == other.weeks.filter(week => week.was_worked(periods, other.leave))
-    and @payslips.filter(slip => slip.range().has_earning_day(periods, @leave, last_day))
-      == other.payslips.filter(slip => slip.range().has_earning_day(periods, @leave, last_day))
-    and @has_bonus_days_of(other, periods, last_day)
-    and other.has_bonus_days_of(self, periods, last_day)
-}
-
-// This is `marked`, except that one of its leave weeks isn't marked, and has its seven days in
-// `leave` instead.
-pub spec fn Pay.gives_as_leave(self, marked: Pay, at: Int, range: Range) -> Bool {
-  0 <= at < marked.weeks.size
-    and marked.weeks[at].is_leave
-    and range.to == marked.weeks[at].ending
-    and time.epoch_day(range.from) == time.epoch_day(range.to) - 6
-    and self == Pay { ..marked, weeks: @weeks, leave: @leave }
-    and @weeks == marked.weeks.with_item_at(at, Week { ..marked.weeks[at], is_leave: false })
-    and every other: Range {
-      @leave.has(other) == (other == range or marked.leave.has(other))
-    }
 }
 
 // Averages the latest `count` weeks that were worked, or as many weeks' worth of the payslips'
@@ -396,280 +352,6 @@ fn Week.falls_in(self, days: Timeline) -> Bool {
 
 fn Week.counts_as_leave(self, leave: Timeline) -> Bool { @is_leave or @falls_in(leave) }
 
-// Adding, removing or changing leave weeks makes no difference to a week's pay, except through the
-// earning days of a bonus.
-pub proof fn leave_is_ignored(
-  a: Pay,
-  b: Pay,
-  periods: [Period],
-  last_day: Date,
-  count: WeekCount,
-  counts_bonuses: Bool,
-) {
-  require b == Pay { ..a, weeks: b.weeks }
-  require a.weeks.filter(week => not week.was_leave(a.leave))
-    == b.weeks.filter(week => not week.was_leave(a.leave))
-  require weeks_pay(a, periods, last_day, count, counts_bonuses) succeeds
-  require weeks_pay(b, periods, last_day, count, counts_bonuses) succeeds
-
-  spec first = weeks_pay(a, periods, last_day, count, counts_bonuses)
-  spec second = weeks_pay(b, periods, last_day, count, counts_bonuses)
-
-  claim first.salary == second.salary and first.variable.per_week == second.variable.per_week
-  claim if not counts_bonuses { first.amount == second.amount }
-
-  // Leave that costs a bonus some of its earning days, or none of them, never lowers a week's pay.
-  claim if a.has_bonus_days_of(b, periods, last_day) { first.amount <= second.amount }
-
-  worked_weeks_are_kept(a.weeks, periods, a.leave)
-  worked_weeks_are_kept(b.weeks, periods, a.leave)
-  if a.has_bonus_days_of(b, periods, last_day) {
-    fewer_bonus_days_pay_no_less(a, b, periods, last_day, count, counts_bonuses)
-  }
-}
-
-// Marking a week as leave is the same as giving its seven days in `leave`.
-internal proof fn marking_is_the_same_work(
-  marked: Pay,
-  ranged: Pay,
-  at: Int,
-  range: Range,
-  periods: [Period],
-  last_day: Date,
-) {
-  require ranged.gives_as_leave(marked, at, range)
-  require marked.is_usable(periods, last_day)
-
-  claim marked.has_same_work(ranged, periods, last_day)
-
-  prove every day: Int {
-    calendar.is_in(ranged.leave, day)
-      == (calendar.is_in(marked.leave, day)
-        or time.epoch_day(range.from) <= day <= time.epoch_day(range.to))
-  }
-
-  // So the two have the same earning days.
-  prove every day: Int {
-    marked.earns(periods, last_day, day) == ranged.earns(periods, last_day, day)
-  }
-
-  same_days_are_same_bonus_days(marked, ranged, periods, last_day)
-
-  // No other week has any of those days.
-  prove every week in marked.weeks { week.was_leave(marked.leave) == week.was_leave(ranged.leave) }
-  filter_same(
-    marked.weeks,
-    week => week.was_worked(periods, marked.leave),
-    week => week.was_worked(periods, ranged.leave),
-  )
-  prove not marked.weeks[at].was_worked(periods, ranged.leave)
-    and not ranged.weeks[at].was_worked(periods, ranged.leave)
-}
-
-// If payslips paid the same for each earning day, their average is exactly seven times that,
-// however they were cut and whatever leave was taken.
-pub proof fn steady_pay_is_kept(
-  pay: Pay,
-  periods: [Period],
-  last_day: Date,
-  count: WeekCount,
-  counts_bonuses: Bool,
-  weekly: Amount,
-) {
-  require weeks_pay(pay, periods, last_day, count, counts_bonuses) succeeds
-  require not pay.payslips.is_empty()
-  require payslip.are_steady(pay.payslips, Calendar.new(periods, pay.leave, last_day), weekly)
-
-  claim weeks_pay(pay, periods, last_day, count, counts_bonuses).variable.per_week == weekly
-
-  payslip.steady_pay_is_its_average(
-    pay.payslips,
-    Calendar.new(periods, pay.leave, last_day),
-    count,
-    weekly,
-  )
-}
-
-// Of the pay weeks, payslips and bonuses, only those that were worked affect a week's pay.
-internal proof fn same_work_pays_the_same(
-  a: Pay,
-  b: Pay,
-  periods: [Period],
-  last_day: Date,
-  count: WeekCount,
-  counts_bonuses: Bool,
-) {
-  require a.has_same_work(b, periods, last_day)
-  require weeks_pay(a, periods, last_day, count, counts_bonuses) succeeds
-  require weeks_pay(b, periods, last_day, count, counts_bonuses) succeeds
-
-  claim weeks_pay(a, periods, last_day, count, counts_bonuses).amount
-    == weeks_pay(b, periods, last_day, count, counts_bonuses).amount
-
-  prove a.payslips.is_empty() == b.payslips.is_empty()
-
-  if not a.payslips.is_empty() {
-    calendar_agrees(a, periods, last_day)
-    calendar_agrees(b, periods, last_day)
-    payslip.only_earned_ones_count(
-      a.payslips,
-      b.payslips,
-      Calendar.new(periods, a.leave, last_day),
-      count,
-    )
-  }
-
-  fewer_bonus_days_pay_no_less(a, b, periods, last_day, count, counts_bonuses)
-  fewer_bonus_days_pay_no_less(b, a, periods, last_day, count, counts_bonuses)
-}
-
-// A bonus is spread over fewer days only to its gain.
-proof fn fewer_bonus_days_pay_no_less(
-  a: Pay,
-  b: Pay,
-  periods: [Period],
-  last_day: Date,
-  count: WeekCount,
-  counts_bonuses: Bool,
-) {
-  require a.has_bonus_days_of(b, periods, last_day)
-  require weeks_pay(a, periods, last_day, count, counts_bonuses) succeeds
-  require weeks_pay(b, periods, last_day, count, counts_bonuses) succeeds
-
-  claim (weeks_pay(a, periods, last_day, count, counts_bonuses).bonuses?.per_week.units else 0)
-    <= (weeks_pay(b, periods, last_day, count, counts_bonuses).bonuses?.per_week.units else 0)
-
-  if counts_bonuses and not a.bonuses.is_empty() {
-    calendar_agrees(a, periods, last_day)
-    days = Calendar.new(periods, a.all_leave(), last_day)
-    if b.bonuses.is_empty() {
-      bonus.unearned_ones_pay_nothing(a.bonuses, days)
-    } else {
-      calendar_agrees(b, periods, last_day)
-      bonus.fewer_days_pay_no_less(
-        a.bonuses,
-        b.bonuses,
-        days,
-        Calendar.new(periods, b.all_leave(), last_day),
-      )
-    }
-  }
-}
-
-// A Calendar finds the same days, payslips and bonuses as a search of the periods, leave and weeks
-// would.
-proof fn calendar_agrees(pay: Pay, periods: [Period], last_day: Date) {
-  require Calendar.new(periods, pay.all_leave(), last_day) succeeds
-
-  spec days = Calendar.new(periods, pay.all_leave(), last_day)
-
-  claim every day: Int { days.earns(day) == pay.earns(periods, last_day, day) }
-  claim if pay.weeks.is_empty() {
-    pay.payslips.filter(slip => slip.range().has_earning_day(periods, pay.leave, last_day))
-      == pay.payslips.filter(slip => days.earning_days(slip.range()) > 0)
-  }
-
-  claim pay.earned_bonuses(periods, last_day)
-    == pay.bonuses.filter(paid => days.earning_days(paid.range()) > 0)
-
-  filter_same(
-    pay.bonuses,
-    paid => pay.has_earned(paid, periods, last_day),
-    paid => days.earning_days(paid.range()) > 0,
-  )
-}
-
-// So it counts as many earning days for the payslips, and for the bonuses.
-proof fn payslip_days_agree(pay: Pay, periods: [Period], last_day: Date, days: Calendar) {
-  require every day: Int {
-    days.earns(day) == calendar.is_earning_day(periods, pay.leave, last_day, day)
-  }
-
-  claim pay.payslips.sum(slip => days.earning_days(slip.range()))
-    == pay.payslip_days(periods, last_day)
-
-  prove every slip in pay.payslips {
-    days.earning_days(slip.range()) == slip.range().count_earning_days(periods, pay.leave, last_day)
-  } by {
-    calendar.counts_agree(days, slip.range(), periods, pay.leave, last_day)
-  }
-}
-
-proof fn bonus_days_agree(pay: Pay, periods: [Period], last_day: Date, days: Calendar) {
-  require bonus.have_good_dates(pay.bonuses)
-  require every day: Int { days.earns(day) == pay.earns(periods, last_day, day) }
-
-  spec found = days.earning_days_in(pay.bonuses.map(paid => paid.range()))
-
-  claim found.size == pay.bonus_days(periods, last_day)
-
-  prove every day: Int {
-    calendar.is_in(pay.bonuses.map(paid => paid.range()), day) == bonus.cover(pay.bonuses, day)
-  }
-
-  calendar.each_day_is_counted_once(
-    found,
-    service.calendar_start,
-    time.epoch_day(last_day) + 1,
-    day => bonus.cover(pay.bonuses, day) and pay.earns(periods, last_day, day),
-  )
-}
-
-// A week with no job has no earning day to lose.
-internal proof fn weeks_with_no_job_are_no_work(a: Pay, b: Pay, periods: [Period], last_day: Date) {
-  require b == Pay { ..a, weeks: b.weeks }
-  require a.weeks.filter(week => week.had_job(periods))
-    == b.weeks.filter(week => week.had_job(periods))
-
-  claim a.has_same_work(b, periods, last_day)
-
-  worked_weeks_are_kept(a.weeks, periods, a.leave)
-  worked_weeks_are_kept(b.weeks, periods, a.leave)
-  prove every day: Int {
-    if service.has_job(periods, day) {
-      is_marked(a.weeks, day) == is_marked(a.weeks.filter(week => week.had_job(periods)), day)
-    }
-  }
-
-  // The same goes for `b`, so the two have the same earning days.
-  prove every day: Int {
-    a.earns(periods, last_day, day) == b.earns(periods, last_day, day)
-  }
-
-  same_days_are_same_bonus_days(a, b, periods, last_day)
-}
-
-proof fn same_days_are_same_bonus_days(a: Pay, b: Pay, periods: [Period], last_day: Date) {
-  require a.bonuses == b.bonuses
-  require every day: Int {
-    a.earns(periods, last_day, day) == b.earns(periods, last_day, day)
-  }
-
-  claim a.has_bonus_days_of(b, periods, last_day) and b.has_bonus_days_of(a, periods, last_day)
-
-  prove every paid in a.bonuses {
-    a.has_earned(paid, periods, last_day) == b.has_earned(paid, periods, last_day)
-  }
-
-  filter_same(
-    a.bonuses,
-    paid => a.has_earned(paid, periods, last_day),
-    paid => b.has_earned(paid, periods, last_day),
-  )
-}
-
-// Taking out the leave, or the weeks with no job, takes out no week that was worked.
-proof fn worked_weeks_are_kept(weeks: [Week], periods: [Period], leave: [Range]) {
-  spec worked = weeks.filter(week => week.was_worked(periods, leave))
-
-  claim weeks
-      .filter(week => not week.was_leave(leave))
-      .filter(week => week.was_worked(periods, leave))
-    == worked
-  claim weeks.filter(week => week.had_job(periods)).filter(week => week.was_worked(periods, leave))
-    == worked
-}
-
 fn average(worked: [Week], count: WeekCount) -> Average {
   claim succeeds or fails Refusal.too_large
 
@@ -711,12 +393,6 @@ fn average(worked: [Week], count: WeekCount) -> Average {
   per_week = total.div(weeks.size, :ceiling)
   proof some_week_is_at_most(weeks, per_week.units)
   Average { weeks, total, per_week }
-}
-
-proof fn some_week_is_at_most(weeks: [Week], mean: Int) {
-  require weeks.size > 0, weeks.sum(week => week.variable.units) <= mean * weeks.size
-
-  claim any week in weeks { week.variable.units <= mean }
 }
 
 // A part week or a repeated one would distort the average.
