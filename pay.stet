@@ -8,12 +8,14 @@ import time { Date }
 import ./bonus { Bonus }
 import ./calendar { Calendar, Range }
 import ./money { Amount }
+import ./pay_week
 import ./payslip { Payslip }
 import ./refusal { Refusal }
-import ./service { Period, Timeline }
+import ./service { Period }
 
-// The seven days through `ending`, and what they earned on top of any salary.
-pub data Week { ending: Date, variable: Amount = 0, is_leave: Bool = false }
+pub type Week = pay_week.Week
+pub type WeekCount = pay_week.WeekCount
+pub type Average = pay_week.Average
 
 // At most one salary may be above zero. The lists may come in any order.
 pub data Pay {
@@ -26,14 +28,6 @@ pub data Pay {
   bonuses: List<Bonus> = [],     // and so may these
 }
 
-pub type WeekCount = Int where it >= 1
-
-pub data Average {
-  weeks: List<Week>,  // the weeks that were averaged, oldest first, or none with payslips
-  total: Amount,
-  per_week: Amount,
-}
-
 pub data WeeksPay {
   salary: Amount,
   variable: Average,
@@ -42,38 +36,6 @@ pub data WeeksPay {
   leave_weeks: Size? = none,  // the weeks that count as leave, if any ranges of leave were given
   payslips: payslip.Average? = none,  // how they gave `variable`, if any were supplied
   bonuses: bonus.Average? = none,  // if any were supplied, and the formula counts them
-}
-
-pub spec fn Week.had_job(self, periods: [Period]) -> Bool {
-  any day in time.epoch_day(@ending) - 6..=time.epoch_day(@ending) { service.has_job(periods, day) }
-}
-
-pub spec fn Week.was_leave(self, leave: [Range]) -> Bool {
-  @is_leave or any day in time.epoch_day(@ending) - 6..=time.epoch_day(@ending) {
-    calendar.is_in(leave, day)
-  }
-}
-
-pub spec fn Week.was_worked(self, periods: [Period], leave: [Range]) -> Bool {
-  not @was_leave(leave) and @had_job(periods)
-}
-
-// No week runs past the last day, and no two weeks share a day.
-spec fn has_good_dates(weeks: [Week], last_day: Date) -> Bool {
-  (every week in weeks { week.ending <= last_day }) and every i, a in weeks {
-    every j, b in weeks { i == j or are_apart(a, b) }
-  }
-}
-
-spec fn are_apart(a: Week, b: Week) -> Bool {
-  not -7 < time.epoch_day(a.ending) - time.epoch_day(b.ending) < 7
-}
-
-// Each week ends after all those before it in the list, so none is there twice.
-spec fn is_oldest_first(weeks: [Week]) -> Bool {
-  every at, week in weeks {
-    every before in 0..at { weeks[before].ending < week.ending }
-  }
 }
 
 spec fn Pay.salary_count(self) -> Int {
@@ -91,7 +53,7 @@ spec fn Pay.has_one_of_each(self) -> Bool {
 
 pub spec fn Pay.is_usable(self, periods: [Period], last_day: Date) -> Bool {
   @has_one_of_each()
-    and has_good_dates(@weeks, last_day)
+    and pay_week.has_good_dates(@weeks, last_day)
     and payslip.have_good_dates(@payslips)
     and bonus.have_good_dates(@bonuses)
     and (every range in @leave { range.from <= range.to })
@@ -129,13 +91,7 @@ pub spec fn Pay.has_unpaid_work(self, periods: [Period], last_day: Date) -> Bool
 
 // The day has a job, and is neither in `leave` nor in a week that's marked as leave.
 pub spec fn Pay.earns(self, periods: [Period], last_day: Date, day: Int) -> Bool {
-  calendar.is_earning_day(periods, @leave, last_day, day) and not is_marked(@weeks, day)
-}
-
-spec fn is_marked(weeks: [Week], day: Int) -> Bool {
-  any week in weeks {
-    week.is_leave and time.epoch_day(week.ending) - 6 <= day <= time.epoch_day(week.ending)
-  }
+  calendar.is_earning_day(periods, @leave, last_day, day) and not pay_week.is_marked(@weeks, day)
 }
 
 // Averages the latest `count` weeks that were worked, or as many weeks' worth of the payslips'
@@ -157,7 +113,7 @@ pub fn weeks_pay(
   claim if succeeds and pay.payslips.is_empty() {
     result.payslips is none
       and result.variable
-        == average(pay.weeks.filter(week => week.was_worked(periods, pay.leave)), count)
+        == pay_week.average(pay.weeks.filter(week => week.was_worked(periods, pay.leave)), count)
   }
 
   claim if succeeds and not pay.payslips.is_empty() {
@@ -203,7 +159,7 @@ pub fn weeks_pay(
   }
 
   // No week is averaged twice.
-  claim if succeeds { is_oldest_first(result.variable.weeks) }
+  claim if succeeds { pay_week.is_oldest_first(result.variable.weeks) }
 
   // The weeks with no job are listed once each, unless they're leave, and no others are.
   claim if succeeds {
@@ -213,7 +169,7 @@ pub fn weeks_pay(
     }
   }
 
-  claim if succeeds { is_oldest_first(result.weeks_without_job) }
+  claim if succeeds { pay_week.is_oldest_first(result.weeks_without_job) }
 
   claim if succeeds and result.leave_weeks is some(weeks) {
     weeks == pay.weeks.count(week => week.was_leave(pay.leave))
@@ -230,7 +186,7 @@ pub fn weeks_pay(
   }
 
   pay.check_kinds()
-  check_dates(pay.weeks, last_day)
+  pay_week.check_dates(pay.weeks, last_day)
   bonus.check_dates(pay.bonuses)
 
   // Only a bonus needs the days of the marked weeks, and they take time to sort.
@@ -252,38 +208,12 @@ pub fn weeks_pay(
     bonus_days_agree(pay, periods, last_day, days)
   }
 
-  Calendar { jobs, leave } = days
-
-  // The timelines give the same answer for each week as a search of the periods and leave would.
-  prove every week in pay.weeks { week.falls_in(jobs) == week.had_job(periods) }
-  prove every week in pay.weeks { week.counts_as_leave(leave) == week.was_leave(pay.leave) }
-  worked = pay.weeks.filter(week => not week.counts_as_leave(leave) and week.falls_in(jobs))
-  prove worked == pay.weeks.filter(week => week.was_worked(periods, pay.leave)) by {
-    filter_same(
-      pay.weeks,
-      week => not week.counts_as_leave(leave) and week.falls_in(jobs),
-      week => week.was_worked(periods, pay.leave),
-    )
-  }
-
-  without_job =
-    pay.weeks.filter(week => not week.counts_as_leave(leave) and not week.falls_in(jobs))
-
-  // An average of nothing would be zero, and then leave or a break would have cost all of the
-  // variable pay.
-  if worked.is_empty() and not pay.weeks.is_empty() {
-    fail if without_job.is_empty() { Refusal.only_leave_weeks } else { Refusal.no_working_weeks }
-  }
-
-  // Weeks that passed `check_dates` end on different days, so neither list repeats one.
-  prove pay.weeks.all_distinct(week => week.ending)
-  prove worked.all_distinct(week => week.ending)
-  prove without_job.all_distinct(week => week.ending)
+  weeks = pay_week.group(pay.weeks, days)
   payslips = if pay.payslips.is_empty() { none } else { payslip.average(pay.payslips, days, count) }
   variable = if payslips is some(taken) {
     Average { weeks: [], total: taken.total, per_week: taken.per_week }
   } else {
-    average(worked, count)
+    pay_week.average(weeks.worked, count)
   }
 
   bonuses = if counts_bonuses and not pay.bonuses.is_empty() {
@@ -297,11 +227,11 @@ pub fn weeks_pay(
     salary,
     variable,
     amount: money.total([salary, variable.per_week, bonuses?.per_week else 0]),
-    weeks_without_job: without_job.sorted_by(week => week.ending),
+    weeks_without_job: weeks.without_job,
     leave_weeks: if pay.leave.is_empty() {
       none
     } else {
-      pay.weeks.count(week => week.counts_as_leave(leave))
+      pay_week.count_leave(pay.weeks, days.leave)
     },
     payslips,
     bonuses,
@@ -330,80 +260,9 @@ fn Pay.all_leave(self) -> List<Range> {
     == (every range in @leave { range.from <= range.to })
   claim every day: Int {
     calendar.is_in(result, day)
-      == (calendar.is_in(@leave, day) or day >= service.calendar_start and is_marked(@weeks, day))
+      == (calendar.is_in(@leave, day)
+        or day >= service.calendar_start and pay_week.is_marked(@weeks, day))
   }
 
   @leave + @weeks.filter(week => week.is_leave).map(week => week.range())
-}
-
-// A week may begin before the calendar does, and nobody had a job then.
-fn Week.range(self) -> Range {
-  claim result.to == @ending and result.from <= result.to
-  claim time.epoch_day(result.from) == max(time.epoch_day(@ending) - 6, service.calendar_start)
-
-  Range { from: @ending.plus_days(-6) else Date { year: 0, month: 1, day: 1 }, to: @ending }
-}
-
-// One day is enough.
-fn Week.falls_in(self, days: Timeline) -> Bool {
-  last: Int = @ending.day_number()
-  days.covers_any(last - 6, last)
-}
-
-fn Week.counts_as_leave(self, leave: Timeline) -> Bool { @is_leave or @falls_in(leave) }
-
-fn average(worked: [Week], count: WeekCount) -> Average {
-  claim succeeds or fails Refusal.too_large
-
-  // No week is used twice, and the oldest comes first.
-  claim if succeeds and worked.all_distinct(week => week.ending) { is_oldest_first(result.weeks) }
-
-  // The latest weeks are the ones that are used.
-  claim if succeeds { result.weeks.size == min(count, worked.size) }
-  claim if succeeds {
-    every used in result.weeks { worked.has(used) }
-  }
-
-  claim if succeeds {
-    every week in worked {
-      result.weeks.has(week) or every used in result.weeks { week.ending <= used.ending }
-    }
-  }
-
-  claim if succeeds {
-    result.total.units == result.weeks.sum(week => week.variable.units)
-  }
-
-  claim if worked.is_empty() { succeeds and result.per_week == 0 }
-
-  // The mean is rounded up to a whole cent.
-  claim if succeeds and not worked.is_empty() {
-    result.per_week.units
-      == result.weeks.sum(week => week.variable.units).ceil_div(result.weeks.size)
-  }
-
-  claim if succeeds and not worked.is_empty() {
-    any week in worked { week.variable <= result.per_week }
-  }
-
-  if worked.is_empty() { return Average { weeks: [], total: 0, per_week: 0 } }
-  by_date = worked.sorted_by(week => week.ending)
-  weeks = by_date.last_items(count)
-  total = money.total(weeks.map(week => week.variable))
-  per_week = total.div(weeks.size, :ceiling)
-  proof some_week_is_at_most(weeks, per_week.units)
-  Average { weeks, total, per_week }
-}
-
-// A part week or a repeated one would distort the average.
-fn check_dates(weeks: [Week], last_day: Date) {
-  claim succeeds == has_good_dates(weeks, last_day)
-
-  endings = weeks.map(week => week.ending).sorted()
-  for at, ending in endings {
-    if ending > last_day { fail Refusal.week_ends_after_last_day(ending) }
-    if at > 0 and time.days_between(endings[at - 1], ending) < 7 {
-      fail Refusal.weeks_overlap(endings[at - 1], ending)
-    }
-  }
 }

@@ -73,8 +73,8 @@ pub proof fn leave_is_ignored(
   // Leave that costs a bonus some of its earning days, or none of them, never lowers a week's pay.
   claim if a.has_bonus_days_of(b, periods, last_day) { first.amount <= second.amount }
 
-  worked_weeks_are_kept(a.weeks, periods, a.leave)
-  worked_weeks_are_kept(b.weeks, periods, a.leave)
+  pay_week.worked_weeks_are_kept(a.weeks, periods, a.leave)
+  pay_week.worked_weeks_are_kept(b.weeks, periods, a.leave)
   if a.has_bonus_days_of(b, periods, last_day) {
     fewer_bonus_days_pay_no_less(a, b, periods, last_day, count, counts_bonuses)
   }

@@ -48,11 +48,12 @@ internal proof fn weeks_with_no_job_are_no_work(a: Pay, b: Pay, periods: [Period
 
   claim a.has_same_work(b, periods, last_day)
 
-  worked_weeks_are_kept(a.weeks, periods, a.leave)
-  worked_weeks_are_kept(b.weeks, periods, a.leave)
+  pay_week.worked_weeks_are_kept(a.weeks, periods, a.leave)
+  pay_week.worked_weeks_are_kept(b.weeks, periods, a.leave)
   prove every day: Int {
     if service.has_job(periods, day) {
-      is_marked(a.weeks, day) == is_marked(a.weeks.filter(week => week.had_job(periods)), day)
+      pay_week.is_marked(a.weeks, day)
+        == pay_week.is_marked(a.weeks.filter(week => week.had_job(periods)), day)
     }
   }
 
@@ -206,22 +207,4 @@ proof fn bonus_days_agree(pay: Pay, periods: [Period], last_day: Date, days: Cal
     time.epoch_day(last_day) + 1,
     day => bonus.cover(pay.bonuses, day) and pay.earns(periods, last_day, day),
   )
-}
-
-// Taking out the leave, or the weeks with no job, takes out no week that was worked.
-proof fn worked_weeks_are_kept(weeks: [Week], periods: [Period], leave: [Range]) {
-  spec worked = weeks.filter(week => week.was_worked(periods, leave))
-
-  claim weeks
-      .filter(week => not week.was_leave(leave))
-      .filter(week => week.was_worked(periods, leave))
-    == worked
-  claim weeks.filter(week => week.had_job(periods)).filter(week => week.was_worked(periods, leave))
-    == worked
-}
-
-proof fn some_week_is_at_most(weeks: [Week], mean: Int) {
-  require weeks.size > 0, weeks.sum(week => week.variable.units) <= mean * weeks.size
-
-  claim any week in weeks { week.variable.units <= mean }
 }
