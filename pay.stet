@@ -1,4 +1,7 @@
-// Works out a week's pay: the salary, plus the averages of variable pay and bonuses.
+// Works out a week's pay, which is the sum of three parts:
+// - a week's salary
+// - average variable pay, from either pay weeks (pay_week.stet) or payslips (payslip.stet)
+// - the average bonus (bonus.stet), if the formula counts it
 
 pub module
 
@@ -36,62 +39,6 @@ pub data WeeksPay {
   leave_weeks: Size? = none,  // the weeks that count as leave, if any ranges of leave were given
   payslips: payslip.Average? = none,  // how they gave `variable`, if any were supplied
   bonuses: bonus.Average? = none,  // if any were supplied, and the formula counts them
-}
-
-spec fn Pay.salary_count(self) -> Int {
-  (if @weekly_salary > 0 { 1 } else { 0 })
-    + (if @monthly_salary > 0 { 1 } else { 0 })
-    + (if @annual_salary > 0 { 1 } else { 0 })
-}
-
-// There's some pay, and nothing is given in two ways.
-spec fn Pay.has_one_of_each(self) -> Bool {
-  @salary_count() <= 1
-    and (@weeks.is_empty() or @payslips.is_empty())
-    and (@salary_count() == 1 or not @weeks.is_empty() or not @payslips.is_empty())
-}
-
-pub spec fn Pay.is_usable(self, periods: [Period], last_day: Date) -> Bool {
-  @has_one_of_each()
-    and pay_week.has_good_dates(@weeks, last_day)
-    and payslip.have_good_dates(@payslips)
-    and bonus.have_good_dates(@bonuses)
-    and (every range in @leave { range.from <= range.to })
-    and (@weeks.is_empty() or any week in @weeks { week.was_worked(periods, @leave) })
-    and (@payslips.is_empty() or @payslip_days(periods, last_day) >= 7)
-}
-
-// Only a formula that counts bonuses asks for this.
-pub spec fn Pay.can_spread_bonuses(self, periods: [Period], last_day: Date) -> Bool {
-  not 1 <= @bonus_days(periods, last_day) <= 27
-}
-
-// How many earning days the payslips have between them.
-spec fn Pay.payslip_days(self, periods: [Period], last_day: Date) -> Int {
-  claim if result > 0 {
-    any slip in @payslips { slip.range().has_earning_day(periods, @leave, last_day) }
-  }
-
-  @payslips.sum(slip => slip.range().count_earning_days(periods, @leave, last_day))
-}
-
-// The same for the bonuses, with overlaps counted once.
-spec fn Pay.bonus_days(self, periods: [Period], last_day: Date) -> Int {
-  range_list(service.calendar_start, time.epoch_day(last_day) + 1)
-    .count(day => bonus.cover(@bonuses, day) and @earns(periods, last_day, day))
-}
-
-// A week or a payslip that was worked paid nothing.
-pub spec fn Pay.has_unpaid_work(self, periods: [Period], last_day: Date) -> Bool {
-  (any week in @weeks { week.was_worked(periods, @leave) and week.variable == 0 })
-    or any slip in @payslips {
-      slip.range().has_earning_day(periods, @leave, last_day) and slip.variable == 0
-    }
-}
-
-// The day has a job, and is neither in `leave` nor in a week that's marked as leave.
-pub spec fn Pay.earns(self, periods: [Period], last_day: Date, day: Int) -> Bool {
-  calendar.is_earning_day(periods, @leave, last_day, day) and not pay_week.is_marked(@weeks, day)
 }
 
 // Averages the latest `count` weeks that were worked, or as many weeks' worth of the payslips'
@@ -185,30 +132,11 @@ pub fn weeks_pay(
     succeeds or fails Refusal.too_large
   }
 
-  pay.check_kinds()
-  pay_week.check_dates(pay.weeks, last_day)
-  bonus.check_dates(pay.bonuses)
-
-  // Only a bonus needs the days of the marked weeks, and they take time to sort.
-  days = Calendar.new(
-    periods,
-    if pay.bonuses.is_empty() { pay.leave } else { pay.all_leave() },
-    last_day,
-  )
-  prove if pay.weeks.is_empty() {
-    pay.payslips.sum(slip => days.earning_days(slip.range())) == pay.payslip_days(periods, last_day)
-  } by {
-    payslip_days_agree(pay, periods, last_day, days)
-  }
-
-  prove if not pay.bonuses.is_empty() {
-    days.earning_days_in(pay.bonuses.map(paid => paid.range())).size
-      == pay.bonus_days(periods, last_day)
-  } by {
-    bonus_days_agree(pay, periods, last_day, days)
-  }
-
+  pay.check(last_day)
+  days = pay.calendar(periods, last_day)
   weeks = pay_week.group(pay.weeks, days)
+
+  salary = pay.salary_for_week()
   payslips = if pay.payslips.is_empty() { none } else { payslip.average(pay.payslips, days, count) }
   variable = if payslips is some(taken) {
     Average { weeks: [], total: taken.total, per_week: taken.per_week }
@@ -216,13 +144,8 @@ pub fn weeks_pay(
     pay_week.average(weeks.worked, count)
   }
 
-  bonuses = if counts_bonuses and not pay.bonuses.is_empty() {
-    bonus.average(pay.bonuses, days)
-  } else {
-    none
-  }
-
-  salary = pay.salary_for_week()
+  has_bonuses = counts_bonuses and not pay.bonuses.is_empty()
+  bonuses = if has_bonuses { bonus.average(pay.bonuses, days) } else { none }
   WeeksPay {
     salary,
     variable,
@@ -238,13 +161,60 @@ pub fn weeks_pay(
   }
 }
 
-fn Pay.check_kinds(self) {
-  claim succeeds == @has_one_of_each()
+// Of several mistakes, the first that's found is the one that's named. Leave is checked next, as
+// the calendar is made, and payslips as they're averaged.
+fn Pay.check(self, last_day: Date) {
+  claim succeeds
+    == (@has_one_of_each()
+      and pay_week.has_good_dates(@weeks, last_day)
+      and bonus.have_good_dates(@bonuses))
 
   salaries = [@weekly_salary, @monthly_salary, @annual_salary].count(salary => salary > 0)
   if salaries > 1 { fail Refusal.several_salaries }
   if not @weeks.is_empty() and not @payslips.is_empty() { fail Refusal.weeks_and_payslips }
   if salaries == 0 and @weeks.is_empty() and @payslips.is_empty() { fail Refusal.no_pay }
+  pay_week.check_dates(@weeks, last_day)
+  bonus.check_dates(@bonuses)
+}
+
+// The one calendar that pay weeks, payslips and bonuses all go by.
+fn Pay.calendar(self, periods: [Period], last_day: Date) -> Calendar {
+  proved require pay_week.has_good_dates(@weeks, last_day), bonus.have_good_dates(@bonuses)
+
+  // It gives the same answers as a search of the periods, leave and weeks would.
+  claim if succeeds {
+    every week in @weeks {
+      week.falls_in(result.jobs) == week.had_job(periods)
+        and week.counts_as_leave(result.leave) == week.was_leave(@leave)
+    }
+  }
+
+  claim if succeeds {
+    @weeks.filter(week => week.counts_as_worked(result))
+      == @weeks.filter(week => week.was_worked(periods, @leave))
+  } by {
+    filter_same(
+      @weeks,
+      week => week.counts_as_worked(result),
+      week => week.was_worked(periods, @leave),
+    )
+  }
+
+  claim if succeeds and @weeks.is_empty() {
+    @payslips.sum(slip => result.earning_days(slip.range())) == @payslip_days(periods, last_day)
+  } by {
+    payslip_days_agree(self, periods, last_day, result)
+  }
+
+  claim if succeeds and not @bonuses.is_empty() {
+    result.earning_days_in(@bonuses.map(paid => paid.range())).size
+      == @bonus_days(periods, last_day)
+  } by {
+    bonus_days_agree(self, periods, last_day, result)
+  }
+
+  // Only a bonus needs the days of the marked weeks, and they take time to sort.
+  Calendar.new(periods, if @bonuses.is_empty() { @leave } else { @all_leave() }, last_day)
 }
 
 fn Pay.salary_for_week(self) -> Amount {
@@ -265,4 +235,60 @@ fn Pay.all_leave(self) -> List<Range> {
   }
 
   @leave + @weeks.filter(week => week.is_leave).map(week => week.range())
+}
+
+pub spec fn Pay.is_usable(self, periods: [Period], last_day: Date) -> Bool {
+  @has_one_of_each()
+    and pay_week.has_good_dates(@weeks, last_day)
+    and payslip.have_good_dates(@payslips)
+    and bonus.have_good_dates(@bonuses)
+    and (every range in @leave { range.from <= range.to })
+    and (@weeks.is_empty() or any week in @weeks { week.was_worked(periods, @leave) })
+    and (@payslips.is_empty() or @payslip_days(periods, last_day) >= 7)
+}
+
+// There's some pay, and nothing is given in two ways.
+spec fn Pay.has_one_of_each(self) -> Bool {
+  @salary_count() <= 1
+    and (@weeks.is_empty() or @payslips.is_empty())
+    and (@salary_count() == 1 or not @weeks.is_empty() or not @payslips.is_empty())
+}
+
+spec fn Pay.salary_count(self) -> Int {
+  (if @weekly_salary > 0 { 1 } else { 0 })
+    + (if @monthly_salary > 0 { 1 } else { 0 })
+    + (if @annual_salary > 0 { 1 } else { 0 })
+}
+
+// Only a formula that counts bonuses asks for this.
+pub spec fn Pay.can_spread_bonuses(self, periods: [Period], last_day: Date) -> Bool {
+  not 1 <= @bonus_days(periods, last_day) <= 27
+}
+
+// How many earning days the payslips have between them.
+spec fn Pay.payslip_days(self, periods: [Period], last_day: Date) -> Int {
+  claim if result > 0 {
+    any slip in @payslips { slip.range().has_earning_day(periods, @leave, last_day) }
+  }
+
+  @payslips.sum(slip => slip.range().count_earning_days(periods, @leave, last_day))
+}
+
+// The same for the bonuses, with overlaps counted once.
+spec fn Pay.bonus_days(self, periods: [Period], last_day: Date) -> Int {
+  range_list(service.calendar_start, time.epoch_day(last_day) + 1)
+    .count(day => bonus.cover(@bonuses, day) and @earns(periods, last_day, day))
+}
+
+// A week or a payslip that was worked paid nothing.
+pub spec fn Pay.has_unpaid_work(self, periods: [Period], last_day: Date) -> Bool {
+  (any week in @weeks { week.was_worked(periods, @leave) and week.variable == 0 })
+    or any slip in @payslips {
+      slip.range().has_earning_day(periods, @leave, last_day) and slip.variable == 0
+    }
+}
+
+// The day has a job, and is neither in `leave` nor in a week that's marked as leave.
+pub spec fn Pay.earns(self, periods: [Period], last_day: Date, day: Int) -> Bool {
+  calendar.is_earning_day(periods, @leave, last_day, day) and not pay_week.is_marked(@weeks, day)
 }
