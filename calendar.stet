@@ -4,7 +4,8 @@ pub module
 
 import time { Date, epoch_day }
 import ./refusal { Refusal }
-import ./service { Period, Span, Timeline }
+import ./service { Period }
+import ./timeline { Span, Timeline }
 
 // Both days are included.
 pub data Range { from: Date, to: Date }
@@ -103,7 +104,7 @@ internal fn Calendar.new(periods: [Period], leave: [Range], last_day: Date) -> C
     fail Refusal.leave_ends_before_it_starts(reversed.from)
   }
 
-  Calendar { jobs: Timeline.new(periods, last_day), leave: timeline_of(leave) }
+  Calendar { jobs: service.job_timeline(periods, last_day), leave: timeline_of(leave) }
 }
 
 internal proof fn counts_agree(
@@ -135,8 +136,8 @@ internal fn Calendar.tally(self, range: Range) -> (Size, Size) {
 
   var earning = 0, on_leave = 0
   for day in range.from.day_number()..range.to.day_number() + 1 {
-    if not @jobs.covers_any(day, day) { continue }
-    if @leave.covers_any(day, day) { on_leave += 1 } else { earning += 1 }
+    if not @jobs.has(day) { continue }
+    if @leave.has(day) { on_leave += 1 } else { earning += 1 }
   }
 
   (earning, on_leave)
@@ -158,11 +159,7 @@ internal fn Calendar.earning_days_in(self, ranges: [Range]) -> List<Int> {
   wanted = timeline_of(ranges)
   var days = List<Int>()
   for day in first..last + 1 {
-    if wanted.covers_any(day, day)
-        and @jobs.covers_any(day, day)
-        and not @leave.covers_any(day, day) {
-      days.push(day)
-    }
+    if wanted.has(day) and @jobs.has(day) and not @leave.has(day) { days.push(day) }
   }
 
   days

@@ -15,6 +15,7 @@ import ./pay_week
 import ./payslip { Payslip }
 import ./refusal { Refusal }
 import ./service { Period }
+import ./timeline
 
 pub type Week = pay_week.Week
 pub type WeekCount = pay_week.WeekCount
@@ -231,7 +232,7 @@ fn Pay.all_leave(self) -> List<Range> {
   claim every day: Int {
     calendar.is_in(result, day)
       == (calendar.is_in(@leave, day)
-        or day >= service.calendar_start and pay_week.is_marked(@weeks, day))
+        or day >= timeline.calendar_start and pay_week.is_marked(@weeks, day))
   }
 
   @leave + @weeks.filter(week => week.is_leave).map(week => week.range())
@@ -276,7 +277,7 @@ spec fn Pay.payslip_days(self, periods: [Period], last_day: Date) -> Int {
 
 // The same for the bonuses, with overlaps counted once.
 spec fn Pay.bonus_days(self, periods: [Period], last_day: Date) -> Int {
-  range_list(service.calendar_start, time.epoch_day(last_day) + 1)
+  range_list(timeline.calendar_start, time.epoch_day(last_day) + 1)
     .count(day => bonus.cover(@bonuses, day) and @earns(periods, last_day, day))
 }
 

@@ -7,7 +7,8 @@ import time { Date }
 import ./calendar { Calendar, Range }
 import ./money { Amount }
 import ./refusal { Refusal }
-import ./service { Period, Timeline }
+import ./service { Period }
+import ./timeline { Timeline }
 
 // The seven days through `ending`, and what they earned on top of any salary.
 pub data Week { ending: Date, variable: Amount = 0, is_leave: Bool = false }
@@ -161,7 +162,7 @@ internal fn average(worked: [Week], count: WeekCount) -> Average fails Refusal {
 // A week may begin before the calendar does, and nobody had a job then.
 internal fn Week.range(self) -> Range {
   claim result.to == @ending and result.from <= result.to
-  claim time.epoch_day(result.from) == max(time.epoch_day(@ending) - 6, service.calendar_start)
+  claim time.epoch_day(result.from) == max(time.epoch_day(@ending) - 6, timeline.calendar_start)
 
   Range { from: @ending.plus_days(-6) else Date { year: 0, month: 1, day: 1 }, to: @ending }
 }

@@ -4,6 +4,7 @@ pub module
 
 import time { Date, DayNumber, epoch_day }
 import ./refusal { Refusal }
+import ./timeline { Span, Timeline, calendar_start, is_within }
 
 // Both days are included. A period with no end runs through the last day.
 pub data Period { from: Date, to: Date? = none }
@@ -27,11 +28,6 @@ pub data Service {
   year_starts: List<Date>,  // the day on which each of those really began, earliest first
   left_out: LeftOut? = none,
 }
-
-internal const calendar_start: DayNumber = -719_528  // 0000-01-01
-
-// A range in day numbers. A period's is cut off at the last day.
-internal data Span { first: DayNumber, last: DayNumber } where first <= last
 
 data Run {
   start: DayNumber,
@@ -154,7 +150,7 @@ pub fn establish(periods: [Period], last_day: Date, rule: BreakRule) -> Service 
 
   run = latest_run(spans, end, rule.longest_days)
   prove every day in run.start - rule.longest_days - 1..=end {
-    has_job(periods, day) == is_employed(spans, day)
+    has_job(periods, day) == is_within(spans, day)
   }
 
   break_days = end + 1 - run.start - run.days.size
@@ -212,7 +208,7 @@ fn employment_before(spans: [Span], start: DayNumber) -> LeftOut? {
   }
 
   claim if result is some(left_out) {
-    is_employed(spans, epoch_day(left_out.through))
+    is_within(spans, epoch_day(left_out.through))
       and left_out.break_days == start - epoch_day(left_out.through) - 1
       and left_out.break_days >= 0
   }
@@ -225,13 +221,13 @@ fn employment_before(spans: [Span], start: DayNumber) -> LeftOut? {
 
   // Before `start` there's no work on either side of the run, and within it only `earlier` has any.
   prove run.days.size == days_employed_in(spans, calendar_start, start) by {
-    prove every day in calendar_start..run.start { not is_employed(spans, day) }
-    prove every day in through + 1..start { not is_employed(spans, day) }
+    prove every day in calendar_start..run.start { not is_within(spans, day) }
+    prove every day in through + 1..start { not is_within(spans, day) }
 
     count_same(
       range_list(run.start, through + 1),
-      day => is_employed(spans, day),
-      day => is_employed(earlier, day),
+      day => is_within(spans, day),
+      day => is_within(earlier, day),
     )
     range_list_join(calendar_start, run.start, start)
     range_list_join(run.start, through + 1, start)
@@ -300,6 +296,7 @@ spec fn is_before_calendar_ends(day: Date) -> Bool {
   not (day.year == 9999 and day.month == 12 and day.day == 31)
 }
 
+// A period is cut off at the last day.
 fn span_of(period: Period, end: DayNumber) -> Span {
   first = period.from.day_number()
   last = if period.to is some(to) { to.day_number() } else { end }
@@ -308,42 +305,25 @@ fn span_of(period: Period, end: DayNumber) -> Span {
   Span { first, last: min(last, end) }
 }
 
-spec fn is_employed(spans: [Span], day: Int) -> Bool {
-  any span in spans { span.first <= day <= span.last }
-}
-
 spec fn is_bridged(spans: [Span], day: Int, longest_break: Int) -> Bool {
   any span in spans { span.first - longest_break <= day <= span.last }
 }
 
 spec fn days_employed_in(spans: [Span], from: Int, until: Int) -> Int {
-  range_list(from, until).count(day => is_employed(spans, day))
+  range_list(from, until).count(day => is_within(spans, day))
 }
 
 // `days` goes back from `end` through the days of work, and skips none.
 spec fn are_latest_days(days: [DayNumber], spans: [Span], start: Int, end: Int) -> Bool {
   every at, day in days {
     start <= day <= end
-      and is_employed(spans, day)
+      and is_within(spans, day)
       and days_employed_in(spans, day, end + 1) == at + 1
   }
 }
 
-// Days, such as those of employment, arranged so that each pay week needn't search every period.
-internal type Timeline { spans: List<Span> }
-  claim are_in_order(@spans)
-
-spec fn are_in_order(spans: [Span]) -> Bool {
-  every at, span in spans {
-    every before in 0..at {
-      spans[before].first <= span.first and spans[before].last <= span.last
-    }
-  }
-}
-
-internal spec fn Timeline.covers(self, day: Int) -> Bool { is_employed(@spans, day) }
-
-internal fn Timeline.new(periods: [Period], last_day: Date) -> Timeline fails Refusal {
+// The days with a job, through the last day.
+internal fn job_timeline(periods: [Period], last_day: Date) -> Timeline fails Refusal {
   claim if are_usable(periods, last_day) { succeeds }
   claim if succeeds {
     every day: Int {
@@ -355,38 +335,6 @@ internal fn Timeline.new(periods: [Period], last_day: Date) -> Timeline fails Re
   Timeline.of(periods.map(period => span_of(period, end)))
 }
 
-internal fn Timeline.of(given: [Span]) -> Timeline {
-  claim every day: Int { result.covers(day) == is_employed(given, day) }
-
-  earliest_first = given.sorted_by(span => span.first)
-  var spans = List<Span>()
-  for at, span in earliest_first {
-    // The spans that are kept cover the same days as all those that have been passed.
-    invariant every kept in spans { earliest_first[..at].has(kept) }
-    invariant every done in earliest_first[..at] {
-      any kept in spans { kept.first <= done.first and done.last <= kept.last }
-    }
-
-    // A span that lies within an earlier one adds no day, and would put the ends out of order.
-    if spans.last() is some(earlier) and span.last <= earlier.last { continue }
-    spans.push(span)
-  }
-
-  Timeline { spans }
-}
-
-internal fn Timeline.covers_any(self, first: Int, last: Int) -> Bool {
-  require first <= last
-
-  claim result == any day in first..=last { @covers(day) }
-
-  next = @spans.get(@spans.partition_point(span => span.last < first))
-
-  // If that span starts in time, the later of the two first days is in both.
-  prove if next is some(span) { @covers(max(first, span.first)) }
-  next is some(span) and span.first <= last
-}
-
 // Walks back from `end` until a break is too long.
 fn latest_run(spans: [Span], end: DayNumber, longest_break: Size) -> Run {
   require spans.all(span => span.last <= end), spans.any(span => span.last == end)
@@ -396,7 +344,7 @@ fn latest_run(spans: [Span], end: DayNumber, longest_break: Size) -> Run {
   claim are_latest_days(result.days, spans, result.start, end)
 
   // Service starts on a day of work, and has no break that's too long.
-  claim is_employed(spans, result.start)
+  claim is_within(spans, result.start)
   claim every day in result.start..=end { is_bridged(spans, day, longest_break) }
 
   // A period is left out only if a break that's too long comes after it.
@@ -407,7 +355,7 @@ fn latest_run(spans: [Span], end: DayNumber, longest_break: Size) -> Run {
   latest_first = spans.sorted_by(span => -span.last)
   var start: Int = end + 1, days = List<DayNumber>()
   for at, span in latest_first {
-    invariant start == end + 1 or is_employed(spans, start)
+    invariant start == end + 1 or is_within(spans, start)
 
     // No span that has been passed reaches back beyond `start`.
     invariant every done in latest_first[..at] { done.first >= start }
@@ -434,8 +382,8 @@ fn latest_run(spans: [Span], end: DayNumber, longest_break: Size) -> Run {
 // Going back over a break, and the work before it, adds just the days of that work.
 proof fn work_then_break(spans: [Span], first: Int, until: Int, start: Int, after: Int) {
   require first <= until <= start <= after
-  require every day in first..until { is_employed(spans, day) }
-  require every day in until..start { not is_employed(spans, day) }
+  require every day in first..until { is_within(spans, day) }
+  require every day in until..start { not is_within(spans, day) }
 
   claim days_employed_in(spans, first, after)
     == until - first + days_employed_in(spans, start, after)
@@ -447,7 +395,7 @@ proof fn work_then_break(spans: [Span], first: Int, until: Int, start: Int, afte
 // The days of employment before `start`, and those from it on, are all that there are.
 proof fn days_add_up(periods: [Period], spans: [Span], start: Int, after: Int) {
   require calendar_start <= start <= after
-  require every day in calendar_start..after { has_job(periods, day) == is_employed(spans, day) }
+  require every day in calendar_start..after { has_job(periods, day) == is_within(spans, day) }
 
   claim days_with_job(periods, calendar_start, after)
     == days_employed_in(spans, calendar_start, start) + days_employed_in(spans, start, after)

@@ -203,7 +203,7 @@ proof fn bonus_days_agree(pay: Pay, periods: [Period], last_day: Date, days: Cal
 
   calendar.each_day_is_counted_once(
     found,
-    service.calendar_start,
+    timeline.calendar_start,
     time.epoch_day(last_day) + 1,
     day => bonus.cover(pay.bonuses, day) and pay.earns(periods, last_day, day),
   )
