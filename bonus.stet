@@ -62,7 +62,7 @@ internal fn check_dates(bonuses: [Bonus]) fails Refusal {
 internal fn average(bonuses: [Bonus], days: Calendar) -> Average fails Refusal {
   require bonuses.all(bonus => bonus.from <= bonus.to)
 
-  spec covered = days.earning_days_in(bonuses.map(bonus => bonus.range())).size
+  spec covered = days.list_earning_days(bonuses.map(bonus => bonus.range())).size
 
   claim if 1 <= covered <= 27 {
     fails Refusal.too_few_bonus_days
@@ -77,13 +77,13 @@ internal fn average(bonuses: [Bonus], days: Calendar) -> Average fails Refusal {
 
   claim if succeeds {
     every entry in result.entries {
-      entry.is_counted == (days.earning_days(entry.bonus.range()) > 0)
+      entry.is_counted == (days.count_earning_days(entry.bonus.range()) > 0)
     }
   }
 
   claim if succeeds {
     result.total.units == bonuses
-      .filter(bonus => days.earning_days(bonus.range()) > 0)
+      .filter(bonus => days.count_earning_days(bonus.range()) > 0)
       .sum(bonus => bonus.amount.units)
   }
 
@@ -104,20 +104,20 @@ internal fn average(bonuses: [Bonus], days: Calendar) -> Average fails Refusal {
     result.per_week.units <= bonuses.sum(bonus => bonus.amount.units).ceil_div(4)
   }
 
-  earning = days.earning_days_in(bonuses.map(bonus => bonus.range()))
+  earning = days.list_earning_days(bonuses.map(bonus => bonus.range()))
 
   // A long range doesn't stop a few earning days from turning one payment into a high rate.
   if 0 < earning.size < fewest_earning_days { fail Refusal.too_few_bonus_days }
 
   // A bonus's earning days are all among those, so it's enough to look there.
   prove every bonus in bonuses {
-    bonus.range().has_any(earning) == (days.earning_days(bonus.range()) > 0)
+    bonus.range().has_any(earning) == (days.count_earning_days(bonus.range()) > 0)
   }
 
   in_order = bonuses.sorted_by(bonus => bonus.from)
   entries = in_order.map(bonus => Entry { bonus, is_counted: bonus.range().has_any(earning) })
   prove every entry in entries {
-    entry.is_counted == (days.earning_days(entry.bonus.range()) > 0)
+    entry.is_counted == (days.count_earning_days(entry.bonus.range()) > 0)
   }
 
   prove entries.map(entry => entry.bonus) == in_order by {

@@ -1,4 +1,4 @@
-// Ranges of days, and which days were earning days: those with a job and no leave.
+// Ranges of days, and which days had a job and no leave.
 
 pub module
 
@@ -14,12 +14,21 @@ pub spec fn is_in(ranges: [Range], day: Int) -> Bool {
   any range in ranges { epoch_day(range.from) <= day <= epoch_day(range.to) }
 }
 
-pub spec fn is_earning_day(periods: [Period], leave: [Range], last_day: Date, day: Int) -> Bool {
+// The day has a job and isn't in `leave`. This knows nothing of pay weeks that are marked as leave,
+// so README.md's earning day is `Pay.earns`.
+pub spec fn is_at_work(periods: [Period], leave: [Range], last_day: Date, day: Int) -> Bool {
   day <= epoch_day(last_day) and service.has_job(periods, day) and not is_in(leave, day)
 }
 
+// Only here because a library caller's claims may name it. Use `is_at_work`.
+pub spec fn is_earning_day(periods: [Period], leave: [Range], last_day: Date, day: Int) -> Bool {
+  is_at_work(periods, leave, last_day, day)
+}
+
+// This and the next are for a payslip's range. A case with payslips has no pay weeks to mark, so
+// each of its days at work is an earning day.
 pub spec fn Range.has_earning_day(self, periods: [Period], leave: [Range], last_day: Date) -> Bool {
-  any day in epoch_day(@from)..=epoch_day(@to) { is_earning_day(periods, leave, last_day, day) }
+  any day in epoch_day(@from)..=epoch_day(@to) { is_at_work(periods, leave, last_day, day) }
 }
 
 pub spec fn Range.count_earning_days(
@@ -31,7 +40,7 @@ pub spec fn Range.count_earning_days(
   claim if result > 0 { @has_earning_day(periods, leave, last_day) }
 
   range_list(epoch_day(@from), epoch_day(@to) + 1)
-    .count(day => is_earning_day(periods, leave, last_day, day))
+    .count(day => is_at_work(periods, leave, last_day, day))
 }
 
 // The ranges may overlap.
@@ -46,14 +55,15 @@ internal fn timeline_of(ranges: [Range]) -> Timeline {
   }))
 }
 
-// `jobs` ends with the last day.
+// `jobs` ends with the last day. For `earns` to give the earning days, `leave` has to include any
+// weeks that are marked as leave, as `Pay.calendar` sees to wherever earning days are counted.
 internal data Calendar { jobs: Timeline, leave: Timeline }
 
 internal spec fn Calendar.earns(self, day: Int) -> Bool {
   @jobs.covers(day) and not @leave.covers(day)
 }
 
-internal spec fn Calendar.earning_days(self, range: Range) -> Int {
+internal spec fn Calendar.count_earning_days(self, range: Range) -> Int {
   claim result >= 0
   claim (result > 0) == any day in epoch_day(range.from)..=epoch_day(range.to) { @earns(day) }
 
@@ -65,7 +75,7 @@ internal spec fn Calendar.earning_days(self, range: Range) -> Int {
   days.count(day => @earns(day))
 }
 
-internal spec fn Calendar.leave_days(self, range: Range) -> Int {
+internal spec fn Calendar.count_leave_days(self, range: Range) -> Int {
   range_list(epoch_day(range.from), epoch_day(range.to) + 1)
     .count(day => @jobs.covers(day) and @leave.covers(day))
 }
@@ -90,13 +100,13 @@ internal fn Calendar.new(periods: [Period], leave: [Range], last_day: Date) -> C
 
   claim if succeeds {
     every day: Int {
-      result.earns(day) == is_earning_day(periods, leave, last_day, day)
+      result.earns(day) == is_at_work(periods, leave, last_day, day)
     }
   }
 
   claim if succeeds {
     every range: Range {
-      (result.earning_days(range) > 0) == range.has_earning_day(periods, leave, last_day)
+      (result.count_earning_days(range) > 0) == range.has_earning_day(periods, leave, last_day)
     }
   }
 
@@ -114,16 +124,14 @@ internal proof fn counts_agree(
   leave: [Range],
   last_day: Date,
 ) {
-  require every day: Int {
-    days.earns(day) == is_earning_day(periods, leave, last_day, day)
-  }
+  require every day: Int { days.earns(day) == is_at_work(periods, leave, last_day, day) }
 
-  claim days.earning_days(range) == range.count_earning_days(periods, leave, last_day)
+  claim days.count_earning_days(range) == range.count_earning_days(periods, leave, last_day)
 
   count_same(
     range_list(epoch_day(range.from), epoch_day(range.to) + 1),
     day => days.earns(day),
-    day => is_earning_day(periods, leave, last_day, day),
+    day => is_at_work(periods, leave, last_day, day),
   )
 }
 
@@ -131,7 +139,7 @@ internal proof fn counts_agree(
 internal fn Calendar.tally(self, range: Range) -> (Size, Size) {
   require range.from <= range.to
 
-  claim result.0 == @earning_days(range) and result.1 == @leave_days(range)
+  claim result.0 == @count_earning_days(range) and result.1 == @count_leave_days(range)
   claim result.0 + result.1 <= epoch_day(range.to) + 1 - epoch_day(range.from)
 
   var earning = 0, on_leave = 0
@@ -144,13 +152,13 @@ internal fn Calendar.tally(self, range: Range) -> (Size, Size) {
 }
 
 // Lists the earning days that any of the ranges covers, once each and oldest first.
-internal fn Calendar.earning_days_in(self, ranges: [Range]) -> List<Int> {
+internal fn Calendar.list_earning_days(self, ranges: [Range]) -> List<Int> {
   require ranges.all(range => range.from <= range.to)
 
   claim every day: Int { result.has(day) == (is_in(ranges, day) and @earns(day)) }
   claim are_rising(result)
   claim every range in ranges {
-    (@earning_days(range) > 0)
+    (@count_earning_days(range) > 0)
       == any day in result { epoch_day(range.from) <= day <= epoch_day(range.to) }
   }
 

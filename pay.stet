@@ -202,13 +202,14 @@ fn Pay.calendar(self, periods: [Period], last_day: Date) -> Calendar {
   }
 
   claim if succeeds and @weeks.is_empty() {
-    @payslips.sum(slip => result.earning_days(slip.range())) == @payslip_days(periods, last_day)
+    @payslips.sum(slip => result.count_earning_days(slip.range()))
+      == @payslip_days(periods, last_day)
   } by {
     payslip_days_agree(self, periods, last_day, result)
   }
 
   claim if succeeds and not @bonuses.is_empty() {
-    result.earning_days_in(@bonuses.map(paid => paid.range())).size
+    result.list_earning_days(@bonuses.map(paid => paid.range())).size
       == @bonus_days(periods, last_day)
   } by {
     bonus_days_agree(self, periods, last_day, result)
@@ -291,5 +292,5 @@ pub spec fn Pay.has_unpaid_work(self, periods: [Period], last_day: Date) -> Bool
 
 // The day has a job, and is neither in `leave` nor in a week that's marked as leave.
 pub spec fn Pay.earns(self, periods: [Period], last_day: Date, day: Int) -> Bool {
-  calendar.is_earning_day(periods, @leave, last_day, day) and not pay_week.is_marked(@weeks, day)
+  calendar.is_at_work(periods, @leave, last_day, day) and not pay_week.is_marked(@weeks, day)
 }

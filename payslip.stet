@@ -54,7 +54,7 @@ spec fn are_oldest_first(payslips: [Payslip]) -> Bool {
   }
 }
 
-spec fn Payslip.earning_days(self, days: Calendar) -> Int { days.earning_days(@range()) }
+spec fn Payslip.earning_days(self, days: Calendar) -> Int { days.count_earning_days(@range()) }
 
 spec fn Payslip.days_later(self, all: [Payslip], days: Calendar) -> Int {
   all.sum(other => if other.from > @to { other.earning_days(days) } else { 0 })
@@ -75,7 +75,7 @@ spec fn total_due(all: [Payslip], days: Calendar, wanted: Int) -> Int {
 
 spec fn Share.is_right(self, days: Calendar) -> Bool {
   @earning_days == @payslip.earning_days(days)
-    and @leave_days == days.leave_days(@payslip.range())
+    and @leave_days == days.count_leave_days(@payslip.range())
     and @amount.units == @payslip.cents_for(@days_taken, days)
 }
 

@@ -4,10 +4,10 @@ part of bonus
 
 // A bonus with no earning day adds neither money nor days, and the others only gain by losing days.
 internal proof fn fewer_days_pay_no_less(a: [Bonus], b: [Bonus], more: Calendar, fewer: Calendar) {
-  spec earned = a.filter(bonus => more.earning_days(bonus.range()) > 0)
+  spec earned = a.filter(bonus => more.count_earning_days(bonus.range()) > 0)
 
   require have_good_dates(a), have_good_dates(b)
-  require earned == b.filter(bonus => fewer.earning_days(bonus.range()) > 0)
+  require earned == b.filter(bonus => fewer.count_earning_days(bonus.range()) > 0)
   require every day: Int {
     if fewer.earns(day) and cover(b, day) { more.earns(day) }
   }
@@ -18,8 +18,8 @@ internal proof fn fewer_days_pay_no_less(a: [Bonus], b: [Bonus], more: Calendar,
 
   earned_ones_cover_the_days(a, more)
   earned_ones_cover_the_days(b, fewer)
-  first = more.earning_days_in(a.map(bonus => bonus.range()))
-  second = fewer.earning_days_in(b.map(bonus => bonus.range()))
+  first = more.list_earning_days(a.map(bonus => bonus.range()))
+  second = fewer.list_earning_days(b.map(bonus => bonus.range()))
 
   // The same total is spread over some of the same days.
   prove every day in second { first.has(day) }
@@ -30,13 +30,13 @@ internal proof fn fewer_days_pay_no_less(a: [Bonus], b: [Bonus], more: Calendar,
 
 internal proof fn unearned_ones_pay_nothing(bonuses: [Bonus], days: Calendar) {
   require have_good_dates(bonuses), average(bonuses, days) succeeds
-  require bonuses.filter(bonus => days.earning_days(bonus.range()) > 0).is_empty()
+  require bonuses.filter(bonus => days.count_earning_days(bonus.range()) > 0).is_empty()
 
   claim average(bonuses, days).per_week == 0
 }
 
 proof fn earned_ones_cover_the_days(bonuses: [Bonus], days: Calendar) {
-  spec earned = bonuses.filter(bonus => days.earning_days(bonus.range()) > 0)
+  spec earned = bonuses.filter(bonus => days.count_earning_days(bonus.range()) > 0)
 
   claim every day: Int {
     if days.earns(day) {
@@ -50,12 +50,12 @@ proof fn earned_ones_cover_the_days(bonuses: [Bonus], days: Calendar) {
 proof fn counted_ones_add_up(entries: [Entry], bonuses: [Bonus], days: Calendar) {
   require entries.map(entry => entry.bonus) == bonuses.sorted_by(bonus => bonus.from)
   require every entry in entries {
-    entry.is_counted == (days.earning_days(entry.bonus.range()) > 0)
+    entry.is_counted == (days.count_earning_days(entry.bonus.range()) > 0)
   }
 
   claim entries.filter(entry => entry.is_counted).sum(entry => entry.bonus.amount.units)
     == bonuses
-      .filter(bonus => days.earning_days(bonus.range()) > 0)
+      .filter(bonus => days.count_earning_days(bonus.range()) > 0)
       .sum(bonus => bonus.amount.units)
 
   counted = entries.filter(entry => entry.is_counted)
@@ -74,11 +74,15 @@ proof fn counted_ones_add_up(entries: [Entry], bonuses: [Bonus], days: Calendar)
   sum_same(
     bonuses,
     bonus => bonus.cents_counted(days),
-    bonus => if days.earning_days(bonus.range()) > 0 { bonus.amount.units } else { 0 },
+    bonus => if days.count_earning_days(bonus.range()) > 0 { bonus.amount.units } else { 0 },
   )
-  filter_sum(bonuses, bonus => days.earning_days(bonus.range()) > 0, bonus => bonus.amount.units)
+  filter_sum(
+    bonuses,
+    bonus => days.count_earning_days(bonus.range()) > 0,
+    bonus => bonus.amount.units,
+  )
 }
 
 spec fn Bonus.cents_counted(self, days: Calendar) -> Int {
-  if days.earning_days(@range()) > 0 { @amount.units } else { 0 }
+  if days.count_earning_days(@range()) > 0 { @amount.units } else { 0 }
 }

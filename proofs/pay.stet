@@ -160,30 +160,31 @@ proof fn calendar_agrees(pay: Pay, periods: [Period], last_day: Date) {
   claim every day: Int { days.earns(day) == pay.earns(periods, last_day, day) }
   claim if pay.weeks.is_empty() {
     pay.payslips.filter(slip => slip.range().has_earning_day(periods, pay.leave, last_day))
-      == pay.payslips.filter(slip => days.earning_days(slip.range()) > 0)
+      == pay.payslips.filter(slip => days.count_earning_days(slip.range()) > 0)
   }
 
   claim pay.earned_bonuses(periods, last_day)
-    == pay.bonuses.filter(paid => days.earning_days(paid.range()) > 0)
+    == pay.bonuses.filter(paid => days.count_earning_days(paid.range()) > 0)
 
   filter_same(
     pay.bonuses,
     paid => pay.has_earned(paid, periods, last_day),
-    paid => days.earning_days(paid.range()) > 0,
+    paid => days.count_earning_days(paid.range()) > 0,
   )
 }
 
 // So it counts as many earning days for the payslips, and for the bonuses.
 proof fn payslip_days_agree(pay: Pay, periods: [Period], last_day: Date, days: Calendar) {
   require every day: Int {
-    days.earns(day) == calendar.is_earning_day(periods, pay.leave, last_day, day)
+    days.earns(day) == calendar.is_at_work(periods, pay.leave, last_day, day)
   }
 
-  claim pay.payslips.sum(slip => days.earning_days(slip.range()))
+  claim pay.payslips.sum(slip => days.count_earning_days(slip.range()))
     == pay.payslip_days(periods, last_day)
 
   prove every slip in pay.payslips {
-    days.earning_days(slip.range()) == slip.range().count_earning_days(periods, pay.leave, last_day)
+    days.count_earning_days(slip.range())
+      == slip.range().count_earning_days(periods, pay.leave, last_day)
   } by {
     calendar.counts_agree(days, slip.range(), periods, pay.leave, last_day)
   }
@@ -193,7 +194,7 @@ proof fn bonus_days_agree(pay: Pay, periods: [Period], last_day: Date, days: Cal
   require bonus.have_good_dates(pay.bonuses)
   require every day: Int { days.earns(day) == pay.earns(periods, last_day, day) }
 
-  spec found = days.earning_days_in(pay.bonuses.map(paid => paid.range()))
+  spec found = days.list_earning_days(pay.bonuses.map(paid => paid.range()))
 
   claim found.size == pay.bonus_days(periods, last_day)
 

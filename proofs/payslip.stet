@@ -95,8 +95,8 @@ proof fn some_work_paid_nothing(shares: [Share], days: Calendar) {
 // A payslip with no earning day adds neither money nor days.
 internal proof fn only_earned_ones_count(a: [Payslip], b: [Payslip], days: Calendar, weeks: Int) {
   require weeks >= 1
-  require a.filter(payslip => days.earning_days(payslip.range()) > 0)
-    == b.filter(payslip => days.earning_days(payslip.range()) > 0)
+  require a.filter(payslip => days.count_earning_days(payslip.range()) > 0)
+    == b.filter(payslip => days.count_earning_days(payslip.range()) > 0)
   require average(a, days, weeks) succeeds, average(b, days, weeks) succeeds
 
   claim average(a, days, weeks).per_week == average(b, days, weeks).per_week
@@ -106,7 +106,7 @@ internal proof fn only_earned_ones_count(a: [Payslip], b: [Payslip], days: Calen
 }
 
 proof fn earned_ones_give_the_totals(all: [Payslip], days: Calendar, wanted: Int) {
-  spec earned = all.filter(payslip => days.earning_days(payslip.range()) > 0)
+  spec earned = all.filter(payslip => days.count_earning_days(payslip.range()) > 0)
 
   claim all.sum(payslip => payslip.earning_days(days))
     == earned.sum(payslip => payslip.earning_days(days))
@@ -117,14 +117,14 @@ proof fn earned_ones_give_the_totals(all: [Payslip], days: Calendar, wanted: Int
   } by {
     filter_sum(
       all,
-      other => days.earning_days(other.range()) > 0,
+      other => days.count_earning_days(other.range()) > 0,
       other => if other.from > payslip.to { other.earning_days(days) } else { 0 },
     )
   }
 
   filter_sum(
     all,
-    payslip => days.earning_days(payslip.range()) > 0,
+    payslip => days.count_earning_days(payslip.range()) > 0,
     payslip => payslip.cents_for(payslip.days_due(all, days, wanted), days),
   )
   sum_same(
