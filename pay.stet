@@ -15,7 +15,7 @@ import ./pay_week
 import ./payslip { Payslip }
 import ./refusal { Refusal }
 import ./service { Period }
-import ./timeline
+import ./timeline { Timeline }
 
 pub type Week = pay_week.Week
 pub type WeekCount = pay_week.WeekCount
@@ -32,14 +32,17 @@ pub data Pay {
   bonuses: List<Bonus> = [],     // and so may these
 }
 
+// The one salary that a Pay gives, and what it's for.
+internal type Salary = weekly(Amount) | monthly(Amount) | annual(Amount)
+
 pub data WeeksPay {
   salary: Amount,
   variable: Average,
   amount: Amount,
   weeks_without_job: List<Week> = [],  // oldest first, and none that counts as leave
-  leave_weeks: Size? = none,  // the weeks that count as leave, if any ranges of leave were given
-  payslips: payslip.Average? = none,  // how they gave `variable`, if any were supplied
-  bonuses: bonus.Average? = none,  // if any were supplied, and the formula counts them
+  leave_weeks: Size? = none,           // only if `leave` was given: see `count_leave_weeks`
+  payslips: payslip.Average? = none,   // how they gave `variable`, if any were supplied
+  bonuses: bonus.Average? = none,      // if any were supplied, and the formula counts them
 }
 
 // Averages the latest `count` weeks that were worked, or as many weeks' worth of the payslips'
@@ -123,6 +126,10 @@ pub fn weeks_pay(
     weeks == pay.weeks.count(week => week.was_leave(pay.leave))
   }
 
+  claim if succeeds {
+    result.count_leave_weeks(pay) == pay.weeks.count(week => week.was_leave(pay.leave))
+  }
+
   spec is_usable = pay.is_usable(periods, last_day)
     and (not counts_bonuses or pay.can_spread_bonuses(periods, last_day))
 
@@ -137,7 +144,7 @@ pub fn weeks_pay(
   days = pay.calendar(periods, last_day)
   weeks = pay_week.group(pay.weeks, days)
 
-  salary = pay.salary_for_week()
+  salary = pay.salary().per_week()
   payslips = if pay.payslips.is_empty() { none } else { payslip.average(pay.payslips, days, count) }
   variable = if payslips is some(taken) {
     Average { weeks: [], total: taken.total, per_week: taken.per_week }
@@ -160,6 +167,12 @@ pub fn weeks_pay(
     payslips,
     bonuses,
   }
+}
+
+// How many of `pay`'s weeks count as leave. Callers and --json are promised `leave_weeks` only if
+// `leave` was given, though weeks can be marked without it.
+internal fn WeeksPay.count_leave_weeks(self, pay: Pay) -> Size {
+  @leave_weeks else pay_week.count_leave(pay.weeks, Timeline.of([]))
 }
 
 // Of several mistakes, the first that's found is the one that's named. Leave is checked next, as
@@ -219,10 +232,18 @@ fn Pay.calendar(self, periods: [Period], last_day: Date) -> Calendar {
   Calendar.new(periods, if @bonuses.is_empty() { @leave } else { @all_leave() }, last_day)
 }
 
-fn Pay.salary_for_week(self) -> Amount {
-  if @annual_salary > 0 { return @annual_salary.div(52, :ceiling) }
-  if @monthly_salary > 0 { return @monthly_salary.mul_div(12, 52, :ceiling) else never }
-  @weekly_salary
+internal fn Pay.salary(self) -> Salary {
+  if @annual_salary > 0 { return :annual(@annual_salary) }
+  if @monthly_salary > 0 { return :monthly(@monthly_salary) }
+  :weekly(@weekly_salary)
+}
+
+fn Salary.per_week(self) -> Amount {
+  match self {
+    :weekly(amount) => amount
+    :monthly(amount) => amount.mul_div(12, 52, :ceiling) else never
+    :annual(amount) => amount.div(52, :ceiling)
+  }
 }
 
 // A week that's marked as leave is seven more days of it.

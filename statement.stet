@@ -7,7 +7,7 @@ import ./bonus
 import ./formula { Employee, Entitlement, Formula, Item }
 import ./money { Amount, Quantity }
 import ./notice
-import ./pay { Pay, WeeksPay }
+import ./pay { Pay, Salary, WeeksPay }
 import ./payslip
 import ./refusal { Refusal }
 import ./scale { Award, Scale }
@@ -74,7 +74,7 @@ fn Sheet.add_service(edit self, served: Service, rule: BreakRule) {
 
 fn Sheet.add_weeks_pay(edit self, weekly: WeeksPay, terms: Formula, supplied: Pay) {
   @add("A week's pay")
-  @add("  Salary{salary_terms(supplied)}", cash(weekly.salary))
+  @add("  Salary{salary_terms(supplied.salary())}", cash(weekly.salary))
   used = weekly.variable.weeks
   if not used.is_empty() {
     for week in used {
@@ -85,7 +85,7 @@ fn Sheet.add_weeks_pay(edit self, weekly: WeeksPay, terms: Formula, supplied: Pa
       @add("    No job in the week ending {week.ending}", "left out")
     }
 
-    leave_weeks = weekly.leave_weeks else supplied.weeks.count(week => week.is_leave)
+    leave_weeks = weekly.count_leave_weeks(supplied)
     if leave_weeks > 0 {
       @add("    Leave left out", leave_weeks.with_noun("week", "weeks"))
     }
@@ -192,10 +192,12 @@ fn Sheet.add_offer(edit self, case: Case, offer: Offer) {
   }
 }
 
-fn salary_terms(supplied: Pay) -> Text {
-  if supplied.annual_salary > 0 { return ", {cash(supplied.annual_salary)} a year / 52" }
-  if supplied.monthly_salary > 0 { return ", {cash(supplied.monthly_salary)} a month x 12 / 52" }
-  ""
+fn salary_terms(salary: Salary) -> Text {
+  match salary {
+    :weekly(_) => ""
+    :monthly(amount) => ", {cash(amount)} a month x 12 / 52"
+    :annual(amount) => ", {cash(amount)} a year / 52"
+  }
 }
 
 fn notice_terms(rule: notice.Rule, served: Size) -> Text {
