@@ -16,6 +16,13 @@ import ./severance { Case, Offer }
 
 // This calculates the offer itself, so the terms and the figures always come from the same case.
 pub fn explain(case: Case) -> Text fails Refusal {
+  (_, text) = calculate_and_explain(case)
+  text
+}
+
+// The same, with the offer that it explains. Nothing here takes an Offer, which could be another
+// case's.
+internal fn calculate_and_explain(case: Case) -> (Offer, Text) fails Refusal {
   offer = severance.calculate(case)
   var sheet = Sheet {}
   sheet.add("Severance offer: born {case.employee.born}, last day {case.employee.last_day}")
@@ -25,7 +32,7 @@ pub fn explain(case: Case) -> Text fails Refusal {
   }
 
   sheet.add_offer(case, offer)
-  unicode.format_table(sheet.rows, [:left, :right])
+  (offer, unicode.format_table(sheet.rows, [:left, :right]))
 }
 
 // Each row has a label, and may have a figure.

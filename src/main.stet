@@ -4,7 +4,7 @@ import cli
 import io
 import json
 import system
-import ../severance { Case }
+import ../severance { Case, Offer }
 import ../statement
 
 // Calculates a severance offer from a case in JSON. With no FILE, reads standard input.
@@ -19,18 +19,17 @@ fn report(exit_code: u8, message: Str) -> u8 {
   io.report(exit_code, "severance: {system.unquoted_line(message)}")
 }
 
-fn describe(case: Case, as_json: Bool) -> Text {
-  if as_json {
-    json.pretty(json.encode(severance.calculate(case))) + "\n"
-  } else {
-    statement.explain(case)
-  }
+// The case's offer, and what to print for it.
+fn describe(case: Case, as_json: Bool) -> (Offer, Text) {
+  if not as_json { return statement.calculate_and_explain(case) }
+  offer = severance.calculate(case)
+  text = json.pretty(json.encode(offer)) + "\n"
+  (offer, text)
 }
 
 // The officer has to know before the offer is made, even if the output goes to a file.
-fn over_limit_warning(case: Case) -> Text? {
-  if case.package_limit is none { return none }
-  excess = try severance.calculate(case).over_limit
+fn over_limit_warning(offer: Offer) -> Text? {
+  excess = try offer.over_limit
   "the package is {excess.text().with_commas()} over its limit, to meet the statutory formula"
 }
 
@@ -38,9 +37,8 @@ fn main() -> u8 {
   options = cli.read<Options>("severance") catch e { return cli.report(e) }
   source = io.reader_or_stdin(options.file?.path()).read_all() catch e { return report(2, "{e}") }
   case = severance.read_case(source) catch e { return report(1, "{e}") }
-  output = describe(case, options.as_json) catch e { return report(1, "{e}") }
-  warning = over_limit_warning(case) catch e { return report(1, "{e}") }
+  (offer, output) = describe(case, options.as_json) catch e { return report(1, "{e}") }
   io.with_stdout(add => add(output)) catch e { return report(3, "the output is incomplete: {e}") }
 
-  if warning is some(message) { report(0, message) } else { 0 }
+  if over_limit_warning(offer) is some(message) { report(0, message) } else { 0 }
 }
