@@ -6,6 +6,7 @@ part proofs/bonus
 
 import time { Date }
 import ./calendar { Calendar, Range }
+import ./day_limits { fewest_bonus_earning_days, longest_bonus_days, shortest_bonus_days }
 import ./money { Amount }
 import ./refusal { Refusal }
 
@@ -22,10 +23,6 @@ pub data Average {
   earning_days: Size,  // overlaps counted once
   per_week: Amount,
 }
-
-const fewest_days = 84
-const most_days = 371  // 53 weeks
-const fewest_earning_days = 28
 
 pub fn Bonus.range(self) -> Range {
   // The other claims call this too, so they wouldn't notice a slip here.
@@ -46,16 +43,14 @@ pub spec fn cover(bonuses: [Bonus], day: Int) -> Bool {
   }
 }
 
-// A short range would turn one payment into a high rate for every week, and a long one would
-// spread the other bonuses thinly over its years.
 internal fn check_dates(bonuses: [Bonus]) fails Refusal {
   claim succeeds == have_good_dates(bonuses)
 
   for bonus in bonuses {
     if bonus.to < bonus.from { fail Refusal.bonus_ends_before_it_starts(bonus.from) }
     days = time.days_between(bonus.from, bonus.to) + 1
-    if days < fewest_days { fail Refusal.bonus_too_short(bonus.from) }
-    if days > most_days { fail Refusal.bonus_too_long(bonus.from) }
+    if days < shortest_bonus_days { fail Refusal.bonus_too_short(bonus.from) }
+    if days > longest_bonus_days { fail Refusal.bonus_too_long(bonus.from) }
   }
 }
 
@@ -105,9 +100,7 @@ internal fn average(bonuses: [Bonus], days: Calendar) -> Average fails Refusal {
   }
 
   earning = days.list_earning_days(bonuses.map(bonus => bonus.range()))
-
-  // A long range doesn't stop a few earning days from turning one payment into a high rate.
-  if 0 < earning.size < fewest_earning_days { fail Refusal.too_few_bonus_days }
+  if 0 < earning.size < fewest_bonus_earning_days { fail Refusal.too_few_bonus_days }
 
   // A bonus's earning days are all among those, so it's enough to look there.
   prove every bonus in bonuses {

@@ -6,8 +6,10 @@ part proofs/payslip
 
 import time { Date }
 import ./calendar { Calendar, Range }
+import ./day_limits { fewest_payslip_earning_days }
 import ./money { Amount }
 import ./refusal { Refusal }
+import ./timeline { calendar_days, calendar_end }
 
 // What the days from `from` through `to` earned on top of any salary.
 pub data Payslip { from: Date, to: Date, variable: Amount = 0 }
@@ -162,15 +164,13 @@ internal fn average(payslips: [Payslip], days: Calendar, weeks: Int) -> Average 
   proof listed_shares_are_in_order(all_shares)
   proof the_right_ones_are_listed(all_shares, payslips, days, days_wanted)
   prove shares.sum(share => share.days_taken) <= days_wanted
-  prove shares.sum(share => share.leave_days) <= 3_652_425
+  prove shares.sum(share => share.leave_days) <= calendar_days
   days_taken = shares.sum(share => share.days_taken)
 
   // An average of nothing would be zero, and then leave or a break would have cost all of the
   // variable pay.
   if days_taken == 0 { fail Refusal.no_earning_days }
-
-  // Less than a week would be multiplied up to more than was ever paid.
-  if days_taken < 7 { fail Refusal.too_few_payslip_days }
+  if days_taken < fewest_payslip_earning_days { fail Refusal.too_few_payslip_days }
   total = money.total(shares.map(share => share.amount))
   proof no_more_is_due_than_was_paid(payslips, days, days_wanted)
   prove (7 * total.units).ceil_div(days_taken) <= total.units
@@ -205,7 +205,7 @@ fn share_out(oldest_first: [Payslip], days: Calendar, wanted: Int) -> List<Share
     == min(wanted, oldest_first.sum(payslip => payslip.earning_days(days)))
 
   // This sum can't overflow, since the calendar has only so many days.
-  claim result.sum(share => share.leave_days) <= 3_652_425
+  claim result.sum(share => share.leave_days) <= calendar_days
 
   var shares = List<Share>(), days_left = wanted
   for at, payslip in reverse oldest_first {
@@ -223,8 +223,13 @@ fn share_out(oldest_first: [Payslip], days: Calendar, wanted: Int) -> List<Share
         and share.amount <= share.payslip.variable
     }
 
+    // No two payslips share a day, so their leave fits between the earliest and the calendar's end.
     invariant shares.sum(share => share.leave_days)
-      <= if at < oldest_first.size { 2_932_897 - time.epoch_day(oldest_first[at].from) } else { 0 }
+      <= if at < oldest_first.size {
+        calendar_end + 1 - time.epoch_day(oldest_first[at].from)
+      } else {
+        0
+      }
 
     proof later_ones_follow(oldest_first, at, days)
     share = share_of(payslip, days, days_left)

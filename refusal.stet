@@ -3,6 +3,9 @@
 pub module
 
 import time { Date }
+import ./day_limits {
+  fewest_bonus_earning_days, fewest_payslip_earning_days, longest_bonus_days, shortest_bonus_days,
+}
 
 pub type Refusal =
   | period_ends_before_it_starts(Date)
@@ -44,14 +47,16 @@ Refusal is Shown {
       :payslips_overlap(earlier, later) => "the payslips from {earlier} and {later} overlap"
       :no_earning_days => "no payslip has an earning day, so supply payslips that were worked"
       :too_few_payslip_days =>
-        "the payslips have under 7 earning days between them, so supply earlier payslips too"
+        "the payslips have under {fewest_payslip_earning_days} earning days between them, "
+          + "so supply earlier payslips too"
       :bonus_ends_before_it_starts(from) => "the bonus from {from} ends before it starts"
       :bonus_too_short(from) =>
-        "the bonus from {from} covers under 84 days, so put it in variable pay"
-      :bonus_too_long(from) => "the bonus from {from} covers over 371 days, "
+        "the bonus from {from} covers under {shortest_bonus_days} days, so put it in variable pay"
+      :bonus_too_long(from) => "the bonus from {from} covers over {longest_bonus_days} days, "
         + "so enter a year's share of it over the dates of the other bonuses"
-      :too_few_bonus_days => "the bonuses have under 28 earning days between them, "
-        + "so supply earlier bonuses too, or leave them out"
+      :too_few_bonus_days =>
+        "the bonuses have under {fewest_bonus_earning_days} earning days between them, "
+          + "so supply earlier bonuses too, or leave them out"
       :weeks_and_payslips => "both pay weeks and payslips were supplied, so give just one kind"
       :several_salaries => "more than one salary is above zero, so give just one of them"
       :no_pay => "no pay was supplied, so give a salary above zero or some pay weeks or payslips"

@@ -2,7 +2,10 @@
 
 import time { DayNumber }
 
+// The first and last days that a Date can be.
 internal const calendar_start: DayNumber = -719_528  // 0000-01-01
+internal const calendar_end: DayNumber = 2_932_896   // 9999-12-31
+internal const calendar_days: Int = calendar_end + 1 - calendar_start
 
 // Both days are included.
 internal data Span { first: DayNumber, last: DayNumber } where first <= last
