@@ -24,12 +24,7 @@ pub data Average {
   per_week: Amount,
 }
 
-pub fn Bonus.range(self) -> Range {
-  // The other claims call this too, so they wouldn't notice a slip here.
-  claim result.from == @from and result.to == @to
-
-  Range { from: @from, to: @to }
-}
+pub fn Bonus.range(self) -> Range { Range { from: @from, to: @to } }
 
 pub spec fn have_good_dates(bonuses: [Bonus]) -> Bool {
   every bonus in bonuses {

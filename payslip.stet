@@ -32,12 +32,7 @@ pub data Average {
   per_week: Amount,
 }
 
-pub fn Payslip.range(self) -> Range {
-  // The other claims call this too, so they wouldn't notice a slip here.
-  claim result.from == @from and result.to == @to
-
-  Range { from: @from, to: @to }
-}
+pub fn Payslip.range(self) -> Range { Range { from: @from, to: @to } }
 
 pub fn Share.is_left_out(self) -> Bool { @earning_days == 0 }
 

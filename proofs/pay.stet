@@ -2,6 +2,10 @@
 
 part of pay
 
+// The claims on payslips and bonuses call `range` too, so they wouldn't notice a slip in it.
+claim every slip: Payslip { slip.range() == Range { from: slip.from, to: slip.to } }
+claim every paid: Bonus { paid.range() == Range { from: paid.from, to: paid.to } }
+
 // Marking a week as leave is the same as giving its seven days in `leave`.
 internal proof fn marking_is_the_same_work(
   marked: Pay,
