@@ -173,7 +173,10 @@ internal fn Week.falls_in(self, days: Timeline) -> Bool {
   days.covers_any(last - 6, last)
 }
 
-internal fn Week.counts_as_leave(self, leave: Timeline) -> Bool { @is_leave or @falls_in(leave) }
+// Most cases give no `leave`, and then there's no need to look the week up.
+internal fn Week.counts_as_leave(self, leave: Timeline) -> Bool {
+  @is_leave or not leave.is_empty() and @falls_in(leave)
+}
 
 internal fn Week.counts_as_worked(self, days: Calendar) -> Bool {
   not @counts_as_leave(days.leave) and @falls_in(days.jobs)

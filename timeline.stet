@@ -48,6 +48,8 @@ internal fn Timeline.of(given: [Span]) -> Timeline {
   Timeline { spans }
 }
 
+internal fn Timeline.is_empty(self) -> Bool { @spans.is_empty() }
+
 internal fn Timeline.has(self, day: Int) -> Bool {
   claim result == @covers(day)
 
