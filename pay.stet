@@ -126,9 +126,7 @@ pub fn weeks_pay(
     weeks == pay.weeks.count(week => week.was_leave(pay.leave))
   }
 
-  claim if succeeds {
-    result.count_leave_weeks(pay) == pay.weeks.count(week => week.was_leave(pay.leave))
-  }
+  claim if succeeds { (result.leave_weeks is none) == pay.leave.is_empty() }
 
   spec is_usable = pay.is_usable(periods, last_day)
     and (not counts_bonuses or pay.can_spread_bonuses(periods, last_day))
@@ -172,6 +170,10 @@ pub fn weeks_pay(
 // How many of `pay`'s weeks count as leave. Callers and --json are promised `leave_weeks` only if
 // `leave` was given, though weeks can be marked without it.
 internal fn WeeksPay.count_leave_weeks(self, pay: Pay) -> Size {
+  claim if @leave_weeks is none and pay.leave.is_empty() {
+    result == pay.weeks.count(week => week.was_leave(pay.leave))
+  }
+
   @leave_weeks else pay_week.count_leave(pay.weeks, Timeline.of([]))
 }
 
@@ -212,6 +214,13 @@ fn Pay.calendar(self, periods: [Period], last_day: Date) -> Calendar {
       week => week.counts_as_worked(result),
       week => week.was_worked(periods, @leave),
     )
+  }
+
+  claim if succeeds and @weeks.is_empty() {
+    every slip in @payslips {
+      (result.count_earning_days(slip.range()) > 0)
+        == slip.range().has_earning_day(periods, @leave, last_day)
+    }
   }
 
   claim if succeeds and @weeks.is_empty() {
