@@ -3,8 +3,10 @@ import ./calendar { Range }
 import ./formula { Employee, Formula }
 import ./notice
 import ./pay { Pay }
+import ./refusal { Refusal }
 import ./scale { Band, Scale }
 import ./service { Period }
+import ./severance { Case }
 
 pub fn date(text: Str) -> Date { Date.parse(text) else panic("a test's date is valid") }
 
@@ -33,4 +35,9 @@ pub fn sample_statute() -> Formula {
     },
     notice: notice.Rule { weeks_per_year: 1, max_weeks: 12 },
   }
+}
+
+pub fn refusal_of(case: Case) -> Refusal? {
+  _ = severance.calculate(case) catch reason { return reason }
+  none
 }

@@ -1,7 +1,8 @@
 // Checks that every line of a statement has the figures that the model used. The model writes them
 // from plain integers, with none of the statement's own helpers.
-import ./helpers { days_after }
-import ./model { Awarded, Cents, Person, Sample, Terms, Working, work_out }
+import ./generators { Cents, Person, Sample, Terms }
+import ./helpers { days_after, refusal_of }
+import ./model { Awarded, Working, work_out }
 import ./statement
 
 fn cash(cents: Int) -> Text { "{(cents / 100).with_commas()}.{(cents % 100).zero_pad(2)}" }
@@ -56,8 +57,9 @@ fn pay_lines(person: Person, terms: Terms, work: Working) -> List<Text> {
 
   for ending in work.weeks_without_job { lines.push("No job in the week ending {ending} left out") }
 
-  leave = person.marked_weeks().count(((_, is_leave)) => is_leave)
-  if leave > 0 { lines.push("Leave left out {whole(leave, "week")}") }
+  if work.leave_weeks > 0 {
+    lines.push("Leave left out {whole(work.leave_weeks, "week")}")
+  }
 
   used = work.pay_weeks.size
   wanted = 1 + terms.extra_averaging_weeks
@@ -194,21 +196,21 @@ fn formula_lines(title: Str, person: Person, terms: Terms) -> List<Text> {
 }
 
 fn offer_lines(sample: Sample) -> List<Text> {
-  items = sample.items()
-  full = sample.full_items()
+  items = model.paid_items(sample)
+  full = model.full_items(sample)
   by_law = work_out(sample.person, sample.law).items
   var lines: List<Text> = ["", "OFFER"], exempt_names = List<Text>()
   for at, title in ["Severance", "Notice pay", "Unused leave"] {
     source = if full[at] == by_law[at] { "statutory" } else { "employer's" }
     lines.push("{title}, by the {source} formula {cash(full[at])}")
-    if items[at] < full[at] and sample.package_limit() is some(limit) {
+    if items[at] < full[at] and model.package_limit(sample) is some(limit) {
       lines.push("Less, for the package limit of {cash(limit)} -{cash(full[at] - items[at])}")
     }
 
     if sample.exempt_items.any(item => Int(item) == at) { exempt_names.push(title.lower_ascii()) }
   }
 
-  exempt = sample.exempt()
+  exempt = model.exempt_portion(sample)
   lines += [
     "Package {cash(items.sum())}",
     if exempt_names.is_empty() {
@@ -219,7 +221,7 @@ fn offer_lines(sample: Sample) -> List<Text> {
     "Taxable {cash(items.sum() - exempt)}",
   ]
 
-  if sample.package_limit() is some(limit) and items.sum() > limit {
+  if model.package_limit(sample) is some(limit) and items.sum() > limit {
     excess = cash(items.sum() - limit)
     lines.push("Over the limit of {cash(limit)}, to meet the statutory formula {excess}")
   }
@@ -228,8 +230,8 @@ fn offer_lines(sample: Sample) -> List<Text> {
 }
 
 fn expect_model_statement(sample: Sample) {
-  expect model.refusal_of(sample.case()) == sample.refusal()
-  if sample.refusal() is not none { return }
+  expect refusal_of(sample.case()) == model.refusal(sample)
+  if model.refusal(sample) is not none { return }
 
   person = sample.person
   var expected: List<Text> = ["Severance offer: born {person.born()}, last day {person.last_day()}"]
