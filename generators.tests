@@ -17,16 +17,28 @@ import ./severance { Case, TaxRule }
 pub type Few = Int where 0 <= it <= 6
 type Some = Int where 0 <= it <= 40
 type Days = Int where 0 <= it <= 2000
-pub type Cents = Int where 0 <= it <= 200_000
+type Cents = Int where 0 <= it <= 200_000
 type LumpSum = Int where 0 <= it <= 100_000_000
 type Percent = Int where 0 <= it <= 120
 type PartDay = Int where 0 <= it < 10_000
 type BandGap = Int where 0 <= it <= 18
-type Jobs = List<(Days, Days)> where it.size <= 4
-type Recent = Int where -20 <= it <= 120  // days ago
-type Leave = List<(Recent, Some)> where it.size <= 4
-type Payslips = List<(Few, Some, Cents)> where it.size <= 8
-type Bonuses = List<(Few, Some, Cents)> where it.size <= 4
+type Recent = Int where -20 <= it <= 120
+
+// Times are counted in days back from the last day, which is 0 days ago. A range's `extra_days` are
+// those after its first.
+pub data EarlierJob { ended_ago: Days, extra_days: Days }
+pub data DrawnWeek { cents: Cents, is_marked: Bool }
+pub data DrawnPayslip { gap_after: Few, extra_days: Some, cents: Cents }
+pub data DrawnLeave { ended_ago: Recent, extra_days: Some }
+pub data DrawnBonus { start_step: Few, days_over_84: Some, cents: Cents }
+
+type Jobs = List<EarlierJob> where it.size <= 4
+type Payslips = List<DrawnPayslip> where it.size <= 8
+type Leave = List<DrawnLeave> where it.size <= 4
+type Bonuses = List<DrawnBonus> where it.size <= 4
+
+// A payslip or a bonus, once it has been given its days.
+pub data Payment { began_ago: Int, ended_ago: Int, cents: Int }
 
 // The step in which weeks and days are counted, in ten-thousandths.
 pub table Step | units: Int {
@@ -47,16 +59,15 @@ pub data Person {
   born_after: Days,
   current_years: Few,
   current_days: Days,
-  earlier_jobs: Jobs,  // how long ago each ended, and how long it lasted
-  added_years: Some,   // moves all of that back, and lengthens the current job to match
+  earlier_jobs: Jobs,
+  added_years: Some,  // moves all of that back, and lengthens the current job to match
   salary: Cents,
   basis: Basis,
-  pay_weeks: List<(Cents, Bool)>,  // variable pay and whether it was leave, latest first
+  pay_weeks: List<DrawnWeek>,  // latest first
   days_since_pay_week: Few,
-  payslips: Payslips,      // the gap after each, its length less one and its pay, latest first
+  payslips: Payslips,      // latest first
   prefers_payslips: Bool,  // which to supply, if there are pay weeks too
-  leave: Leave,            // how long ago each range ended, and how many days before that it began
-  // roughly how many times 60 days ago each began, its days over 84 and its amount
+  leave: Leave,
   bonuses: Bonuses,
   step: Step,
   notice_worked: Few,
@@ -95,7 +106,7 @@ pub fn Person.current_job(self) -> Int {
 }
 
 pub fn Person.week_ending(self, weeks_ago: Int) -> Date {
-  days_after(@last_day(), -@days_since_pay_week - 7 * weeks_ago)
+  @days_ago(@days_since_pay_week + 7 * weeks_ago)
 }
 
 pub fn Person.working_week(self) -> Int { (7 - @days_off) * 10_000 - @part_day_off }
@@ -108,48 +119,56 @@ fn Person.salary_for(self, basis: Basis) -> Money {
   Money.units(if basis == @basis { @salary } else { 0 })
 }
 
-pub fn Person.range(self, ended: Int, length: Int) -> Range {
-  Range { from: days_after(@last_day(), -ended - length), to: days_after(@last_day(), -ended) }
+pub fn Person.days_ago(self, days: Int) -> Date { days_after(@last_day(), -days) }
+
+pub fn Person.range(self, payment: Payment) -> Range {
+  Range { from: @days_ago(payment.began_ago), to: @days_ago(payment.ended_ago) }
 }
 
 pub fn Person.has_payslips(self) -> Bool {
   not @payslips.is_empty() and (@prefers_payslips or @pay_weeks.is_empty())
 }
 
-pub fn Person.supplied_weeks(self) -> List<(Cents, Bool)> {
+pub fn Person.supplied_weeks(self) -> List<DrawnWeek> {
   if @has_payslips() { [] } else { @pay_weeks }
 }
 
-// How long ago each payslip ended, its length less one and its pay. The latest comes first, and
-// may lie past the last day.
-pub fn Person.supplied_payslips(self) -> List<(Int, Int, Int)> {
+// The latest comes first, and may lie past the last day.
+pub fn Person.supplied_payslips(self) -> List<Payment> {
   if not @has_payslips() { return [] }
-  var placed = List<(Int, Int, Int)>(), ago = -10
-  for (gap, length, cents) in @payslips {
-    placed.push((ago + gap, length, cents))
-    ago += gap + length + 1
+  var placed = List<Payment>(), ago = -10
+  for slip in @payslips {
+    ended_ago = ago + slip.gap_after
+    began_ago = ended_ago + slip.extra_days
+    placed.push(Payment { began_ago, ended_ago, cents: slip.cents })
+    ago = began_ago + 1
   }
 
   placed
 }
 
-// In the same form. They often overlap or begin together, and may begin after the last day.
-pub fn Person.supplied_bonuses(self) -> List<(Int, Int, Int)> {
-  @bonuses.map(((began, extra, cents)) => (60 * began - 1 - (83 + extra), 83 + extra, Int(cents)))
+// Their starts are in steps of 60 days, so they often overlap or begin together. They may begin
+// after the last day.
+pub fn Person.supplied_bonuses(self) -> List<Payment> {
+  @bonuses.map(drawn => {
+    began_ago = 60 * drawn.start_step - 1
+    Payment { began_ago, ended_ago: began_ago - 83 - drawn.days_over_84, cents: drawn.cents }
+  })
 }
 
 fn Person.pay(self) -> Pay {
   var weeks = List<Week>()
-  for ago, (cents, is_leave) in @supplied_weeks() {
-    weeks.push(Week { ending: @week_ending(ago), variable: Money.units(cents), is_leave })
+  for ago, week in @supplied_weeks() {
+    variable = Money.units(week.cents)
+    weeks.push(Week { ending: @week_ending(ago), variable, is_leave: week.is_marked })
   }
 
   var payslips = List<Payslip>()
-  for (ended, length, cents) in @supplied_payslips() {
-    Range { from, to } = @range(ended, length)
+  for slip in @supplied_payslips() {
+    Range { from, to } = @range(slip)
 
     // This puts them out of order.
-    payslips.insert(payslips.size / 2, Payslip { from, to, variable: Money.units(cents) })
+    payslips.insert(payslips.size / 2, Payslip { from, to, variable: Money.units(slip.cents) })
   }
 
   Pay {
@@ -158,25 +177,27 @@ fn Person.pay(self) -> Pay {
     annual_salary: @salary_for(:year),
     weeks,
     payslips,
-    leave: @leave.map(((ended, length)) => @range(ended, length)),
-    bonuses: @supplied_bonuses().map(((ended, length, cents)) => {
-      Range { from, to } = @range(ended, length)
-      Bonus { from, to, amount: Money.units(cents) }
+    leave: @leave.map(away => Range {
+      from: @days_ago(away.ended_ago + away.extra_days),
+      to: @days_ago(away.ended_ago),
+    }),
+    bonuses: @supplied_bonuses().map(paid => {
+      Range { from, to } = @range(paid)
+      Bonus { from, to, amount: Money.units(paid.cents) }
     }),
   }
 }
 
 pub fn Person.employee(self) -> Employee {
-  last_day = @last_day()
-  var periods: List<Period> = [Period { from: days_after(last_day, -@current_job()) }]
-  for (ended, length) in @earlier_jobs {
-    to = days_after(last_day, -@added_days() - ended)
-    periods.push(Period { from: days_after(to, -length), to })
+  var periods: List<Period> = [Period { from: @days_ago(@current_job()) }]
+  for job in @earlier_jobs {
+    to = @days_ago(@added_days() + job.ended_ago)
+    periods.push(Period { from: days_after(to, -job.extra_days), to })
   }
 
   Employee {
     born: @born(),
-    last_day,
+    last_day: @last_day(),
     periods,
     pay: @pay(),
     notice_weeks_worked: @step.times(@notice_worked),
@@ -210,7 +231,7 @@ pub data Sample {
   person: Person,
   law: Terms,
   own: Terms?,
-  limit: LumpSum,
+  exempt_limit: LumpSum,
   exempt_items: List<Item>,
   // Places the package limit, from a little under the statutory package to a little over the full
   // one.
@@ -222,7 +243,7 @@ pub fn Sample.case(self) -> Case {
     employee: @person.employee(),
     statutory: @law.formula(),
     employer: @own?.formula(),
-    tax: TaxRule { exempt_limit: Money.units(@limit), exempt_items: @exempt_items },
+    tax: TaxRule { exempt_limit: Money.units(@exempt_limit), exempt_items: @exempt_items },
     package_limit: model.package_limit(self).map(cents => Money.units(cents)),
   }
 }

@@ -12,10 +12,15 @@ fn anniversaries(since: Date, by: Date) -> Int {
   by.year - since.year - if (by.month, by.day) < (since.month, since.day) { 1 } else { 0 }
 }
 
-// A payslip that the statement lists.
-pub data Listed { range: Range, paid: Int, earning: Int, taken: Int, on_leave: Int }
+// A pay week is leave if it's marked as leave or touched by any.
+pub data ModelWeek { ending: Date, cents: Int, is_leave: Bool, had_job: Bool }
 
-pub fn Listed.share(self) -> Int {
+pub data ListedBonus { range: Range, cents: Int, is_counted: Bool }
+
+// A payslip that the statement lists.
+pub data ListedPayslip { range: Range, paid: Int, earning: Int, taken: Int, on_leave: Int }
+
+pub fn ListedPayslip.share(self) -> Int {
   if @earning == 0 { 0 } else { (@paid * @taken).ceil_div(@earning) }
 }
 
@@ -31,13 +36,13 @@ pub data Working {
   counted_from: Date,
   years: Int,
   salary: Int,
-  pay_weeks: List<(Date, Int)>,   // the ones that are averaged, oldest first
+  pay_weeks: List<ModelWeek>,     // the ones that are averaged, oldest first
   weeks_without_job: List<Date>,  // oldest first
   leave_weeks: Int,
-  payslips: List<Listed>,  // oldest first
+  payslips: List<ListedPayslip>,  // oldest first
   variable_total: Int,
   variable_mean: Int,
-  bonuses: List<(Range, Int?)>,  // in order, each with its amount unless it's left out
+  bonuses: List<ListedBonus>,  // by their first day
   bonus_total: Int,
   bonus_days: Int,
   bonus_mean: Int,
@@ -54,27 +59,13 @@ pub data Working {
 
 fn Person.had_job(self, days_ago: Int) -> Bool {
   days_ago <= @current_job()
-    or @earlier_jobs.any(((ended, length)) => ended <= days_ago - @added_days() <= ended + length)
-}
-
-fn Person.had_job_in_week(self, weeks_ago: Int) -> Bool {
-  [0, 1, 2, 3, 4, 5, 6].any(day => @had_job(@days_since_pay_week + 7 * weeks_ago + day))
+    or @earlier_jobs.any(
+      job => job.ended_ago <= days_ago - @added_days() <= job.ended_ago + job.extra_days
+    )
 }
 
 fn Person.was_on_leave(self, days_ago: Int) -> Bool {
-  @leave.any(((ended, length)) => ended <= days_ago <= ended + length)
-}
-
-// Each pay week's variable pay, and whether it's marked as leave or touched by any.
-fn Person.marked_weeks(self) -> List<(Int, Bool)> {
-  var weeks = List<(Int, Bool)>()
-  for ago, (cents, is_leave) in @supplied_weeks() {
-    is_touched =
-      [0, 1, 2, 3, 4, 5, 6].any(day => @was_on_leave(@days_since_pay_week + 7 * ago + day))
-    weeks.push((cents, is_leave or is_touched))
-  }
-
-  weeks
+  @leave.any(away => away.ended_ago <= days_ago <= away.ended_ago + away.extra_days)
 }
 
 // The days of work and of breaks in continuous service.
@@ -105,20 +96,27 @@ fn model_days_left_out(person: Person, days_since_start: Int) -> List<Int> {
   days
 }
 
-fn model_weeks(person: Person, terms: Terms) -> List<(Date, Int)> {
-  var used = List<(Date, Int)>()
-  for ago, (cents, is_leave) in person.marked_weeks() {
-    if not is_leave and person.had_job_in_week(ago) and used.size <= terms.extra_averaging_weeks {
-      used.insert(0, (person.week_ending(ago), cents))
-    }
+// Every pay week that was supplied, oldest first.
+fn model_weeks(person: Person) -> List<ModelWeek> {
+  var weeks = List<ModelWeek>()
+  for weeks_ago, week in person.supplied_weeks() {
+    days_ago = List.filled_by(7, day => person.days_since_pay_week + 7 * weeks_ago + day)
+    weeks.insert(0, ModelWeek {
+      ending: person.week_ending(weeks_ago),
+      cents: week.cents,
+      is_leave: week.is_marked or days_ago.any(ago => person.was_on_leave(ago)),
+      had_job: days_ago.any(ago => person.had_job(ago)),
+    })
   }
 
-  used
+  weeks
 }
+
+fn ModelWeek.was_worked(self) -> Bool { @had_job and not @is_leave }
 
 fn Person.was_marked_as_leave(self, days_ago: Int) -> Bool {
   weeks_ago = (days_ago - @days_since_pay_week).floor_div(7)
-  not @has_payslips() and @pay_weeks.get(weeks_ago) is some((_, is_leave)) and is_leave
+  not @has_payslips() and @pay_weeks.get(weeks_ago) is some(week) and week.is_marked
 }
 
 fn Person.earned(self, days_ago: Int) -> Bool {
@@ -129,18 +127,18 @@ fn Person.earned(self, days_ago: Int) -> Bool {
 }
 
 // This walks back through the payslips a day at a time.
-fn model_payslips(person: Person, terms: Terms) -> List<Listed> {
-  var listed = List<Listed>(), days_left = 7 * (1 + terms.extra_averaging_weeks)
-  for (ended, length, paid) in person.supplied_payslips() {
-    var slip = Listed {
-      range: person.range(ended, length),
-      paid,
+fn model_payslips(person: Person, terms: Terms) -> List<ListedPayslip> {
+  var listed = List<ListedPayslip>(), days_left = 7 * (1 + terms.extra_averaging_weeks)
+  for payment in person.supplied_payslips() {
+    var slip = ListedPayslip {
+      range: person.range(payment),
+      paid: payment.cents,
       earning: 0,
       taken: 0,
       on_leave: 0,
     }
 
-    for ago in ended..=ended + length {
+    for ago in payment.ended_ago..=payment.began_ago {
       if ago >= 0 and person.had_job(ago) and person.was_on_leave(ago) { slip.on_leave += 1 }
       if not person.earned(ago) { continue }
       slip.earning += 1
@@ -157,33 +155,26 @@ fn model_payslips(person: Person, terms: Terms) -> List<Listed> {
 }
 
 // The bonuses in order, and how many earning days they cover.
-fn model_bonuses(person: Person, terms: Terms) -> (List<(Range, Int?)>, Int) {
+fn model_bonuses(person: Person, terms: Terms) -> (List<ListedBonus>, Int) {
   if not terms.counts_bonuses { return ([], 0) }
-  var listed = List<(Range, Int?)>(), covered = Set<Int>()
-  for (ended, length, cents) in person.supplied_bonuses() {
-    var counted: Int? = none
-    for ago in ended..=ended + length {
-      if not person.earned(ago) { continue }
-      covered.add(ago)
-      counted = cents
+  var listed = List<ListedBonus>(), covered = Set<Int>()
+  for payment in person.supplied_bonuses() {
+    var entry = ListedBonus {
+      range: person.range(payment),
+      cents: payment.cents,
+      is_counted: false,
     }
 
-    range = person.range(ended, length)
-    listed.insert(listed.count(((other, _)) => other.from <= range.from), (range, counted))
+    for ago in payment.ended_ago..=payment.began_ago {
+      if not person.earned(ago) { continue }
+      covered.add(ago)
+      entry.is_counted = true
+    }
+
+    listed.insert(listed.count(other => other.range.from <= entry.range.from), entry)
   }
 
   (listed, covered.size)
-}
-
-fn model_weeks_without_job(person: Person) -> List<Date> {
-  var endings = List<Date>()
-  for ago, (_, is_leave) in person.marked_weeks() {
-    if not is_leave and not person.had_job_in_week(ago) {
-      endings.insert(0, person.week_ending(ago))
-    }
-  }
-
-  endings
 }
 
 // The day on which each year began, latest first. This walks back through the real days, and winds
@@ -226,14 +217,16 @@ pub fn work_out(person: Person, terms: Terms) -> Working {
   counted_from = if terms.breaks_count { start } else { days_after(gone, -days_employed) }
   years = anniversaries(counted_from, gone)
 
-  pay_weeks = model_weeks(person, terms)
+  all_weeks = model_weeks(person)
+  worked = all_weeks.filter(week => week.was_worked())
+  pay_weeks = worked.last_items(1 + terms.extra_averaging_weeks)
   payslips = model_payslips(person, terms)
-  variable_total = pay_weeks.sum(((_, cents)) => cents) + payslips.sum(slip => slip.share())
+  variable_total = pay_weeks.sum(week => week.cents) + payslips.sum(slip => slip.share())
   days_averaged = 7 * pay_weeks.size + payslips.sum(slip => slip.taken)
   variable_mean = if days_averaged == 0 { 0 } else { (7 * variable_total).ceil_div(days_averaged) }
   salary = (person.salary * person.basis.per_year).ceil_div(52)
   (bonuses, bonus_days) = model_bonuses(person, terms)
-  bonus_total = bonuses.sum(((_, cents)) => cents else 0)
+  bonus_total = bonuses.filter(entry => entry.is_counted).sum(entry => entry.cents)
   bonus_mean = if bonus_days == 0 { 0 } else { (7 * bonus_total).ceil_div(bonus_days) }
   weekly = salary + variable_mean + bonus_mean
 
@@ -257,8 +250,10 @@ pub fn work_out(person: Person, terms: Terms) -> Working {
     years,
     salary,
     pay_weeks,
-    weeks_without_job: model_weeks_without_job(person),
-    leave_weeks: person.marked_weeks().count(((_, is_leave)) => is_leave),
+    weeks_without_job: all_weeks
+      .filter(week => not week.had_job and not week.is_leave)
+      .map(week => week.ending),
+    leave_weeks: all_weeks.count(week => week.is_leave),
     payslips,
     variable_total,
     variable_mean,
@@ -284,10 +279,12 @@ pub fn work_out(person: Person, terms: Terms) -> Working {
 
 pub fn refusal(sample: Sample) -> Refusal? {
   if refusal_of_variable_pay(sample) is some(reason) { return reason }
-  has_few_days = [sample.law, sample.own else sample.law].any(
-    terms => 1 <= model_bonuses(sample.person, terms).1 <= 27
-  )
-  if has_few_days { :too_few_bonus_days } else { none }
+  for terms in [sample.law, sample.own else sample.law] {
+    (_, earning_days) = model_bonuses(sample.person, terms)
+    if 1 <= earning_days <= 27 { return :too_few_bonus_days }
+  }
+
+  none
 }
 
 fn refusal_of_variable_pay(sample: Sample) -> Refusal? {
@@ -299,13 +296,13 @@ fn refusal_of_variable_pay(sample: Sample) -> Refusal? {
     }
   }
 
-  pay_weeks = sample.person.marked_weeks()
+  pay_weeks = model_weeks(sample.person)
   if pay_weeks.is_empty() {
     return if sample.person.salary == 0 { :no_pay } else { none }
   }
 
-  if not model_weeks(sample.person, sample.law).is_empty() { return none }
-  if pay_weeks.all(((_, is_leave)) => is_leave) { :only_leave_weeks } else { :no_working_weeks }
+  if pay_weeks.any(week => week.was_worked()) { return none }
+  if pay_weeks.all(week => week.is_leave) { :only_leave_weeks } else { :no_working_weeks }
 }
 
 // What the better formula gives for each item.
@@ -339,6 +336,6 @@ pub fn exempt_portion(sample: Sample) -> Int {
   items = paid_items(sample)
   min(
     Item.all.filter(item => sample.exempt_items.has(item)).sum(item => items[Int(item)]),
-    sample.limit,
+    sample.exempt_limit,
   )
 }

@@ -1,6 +1,6 @@
 // Compares the offers for generated cases with the slow model in model.tests.
 import ./calendar { Range }
-import ./generators { Few, Person, Sample, Terms }
+import ./generators { EarlierJob, Few, Person, Sample, Terms }
 import ./helpers { days_after, refusal_of }
 import ./model { work_out }
 import ./severance
@@ -48,8 +48,8 @@ test "a career with breaks earns the years that the model gives" (
     current_years: 0,
     current_days: current,
     earlier_jobs: [
-      (current + latest_break, middle),
-      (current + latest_break + middle + earlier_break, 2000),
+      EarlierJob { ended_ago: current + latest_break, extra_days: middle },
+      EarlierJob { ended_ago: current + latest_break + middle + earlier_break, extra_days: 2000 },
     ],
     salary: max(anyone.salary, 1),  // A case with no pay is refused.
     pay_weeks: [],

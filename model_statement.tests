@@ -1,7 +1,7 @@
 // Checks that every line of a statement has the figures that the model used. The model writes them
 // from plain integers, with none of the statement's own helpers.
-import ./generators { Cents, Person, Sample, Terms }
-import ./helpers { days_after, refusal_of }
+import ./generators { DrawnWeek, EarlierJob, Person, Sample, Terms }
+import ./helpers { refusal_of }
 import ./model { Awarded, Working, work_out }
 import ./statement
 
@@ -24,7 +24,7 @@ fn whole(count: Int, unit: Str) -> Text { counted(count.with_commas(), unit) }
 fn service_lines(person: Person, terms: Terms, work: Working) -> List<Text> {
   var lines: List<Text> = ["Continuous service"]
   if work.days_left_out.first() is some(ago) {
-    through = days_after(person.last_day(), -ago)
+    through = person.days_ago(ago)
     lines.push("Left out: employment through {through} {whole(work.days_left_out.size, "day")}")
     gap = whole(ago - work.days_employed - work.break_days, "day")
     lines.push("Break that followed, over the limit of {whole(terms.longest_break, "day")} {gap}")
@@ -51,8 +51,8 @@ fn salary_label(person: Person) -> Text {
 
 fn pay_lines(person: Person, terms: Terms, work: Working) -> List<Text> {
   var lines: List<Text> = ["A week's pay", "{salary_label(person)} {cash(work.salary)}"]
-  for (ending, cents) in work.pay_weeks {
-    lines.push("Variable pay, week ending {ending} {cash(cents)}")
+  for week in work.pay_weeks {
+    lines.push("Variable pay, week ending {week.ending} {cash(week.cents)}")
   }
 
   for ending in work.weeks_without_job { lines.push("No job in the week ending {ending} left out") }
@@ -104,13 +104,12 @@ fn bonus_lines(person: Person, terms: Terms, work: Working) -> List<Text> {
   if person.bonuses.is_empty() { return [] }
   if not terms.counts_bonuses { return ["Bonuses, under this formula left out"] }
   var lines = List<Text>()
-  for (range, counted) in work.bonuses {
-    lines.push(
-      "Bonus {range.from} to {range.to} {counted.map(cents => cash(cents)) else "left out"}"
-    )
+  for entry in work.bonuses {
+    figure = if entry.is_counted { cash(entry.cents) } else { "left out" }
+    lines.push("Bonus {entry.range.from} to {entry.range.to} {figure}")
   }
 
-  if work.bonuses.all(((_, counted)) => counted is none) { return lines }
+  if not work.bonuses.any(entry => entry.is_counted) { return lines }
   mean = "{cash(work.bonus_total)} x 7 / {whole(work.bonus_days, "day")}"
   lines + ["Average bonus, {mean} {cash(work.bonus_mean)}"]
 }
@@ -216,7 +215,7 @@ fn offer_lines(sample: Sample) -> List<Text> {
     if exempt_names.is_empty() {
       "Exempt 0.00"
     } else {
-      "Exempt: {exempt_names.join(" and ")} up to {cash(sample.limit)} {cash(exempt)}"
+      "Exempt: {exempt_names.join(" and ")} up to {cash(sample.exempt_limit)} {cash(exempt)}"
     },
     "Taxable {cash(items.sum() - exempt)}",
   ]
@@ -253,7 +252,7 @@ type FewDays = Int where 0 <= it <= 20
 test "a statement for short jobs with breaks has the figures that were used" (
   sample: Sample,
   days: [FewDays; 6],
-  pay_weeks: [(Cents, Bool); 12],
+  pay_weeks: [DrawnWeek; 12],
   longest_break: FewDays,
 ) {
   [current, latest_break, middle, earlier_break, earliest, extra] = days
@@ -264,9 +263,9 @@ test "a statement for short jobs with breaks has the figures that were used" (
     current_years: 0,
     current_days: current,
     earlier_jobs: [
-      (middle_ended + middle + earlier_break, earliest),
-      (middle_ended, middle),
-      (middle_ended + extra, extra),
+      EarlierJob { ended_ago: middle_ended + middle + earlier_break, extra_days: earliest },
+      EarlierJob { ended_ago: middle_ended, extra_days: middle },
+      EarlierJob { ended_ago: middle_ended + extra, extra_days: extra },
     ],
     pay_weeks: copy pay_weeks[..],
   }
