@@ -1,3 +1,4 @@
+// Dates and sample cases that the tests share.
 import time { Date }
 import ./calendar { Range }
 import ./formula { Employee, Formula }
@@ -6,7 +7,7 @@ import ./pay { Pay }
 import ./refusal { Refusal }
 import ./scale { Band, Scale }
 import ./service { Period }
-import ./severance { Case }
+import ./severance { Case, TaxRule }
 
 pub fn date(text: Str) -> Date { Date.parse(text) else panic("a test's date is valid") }
 
@@ -37,6 +38,16 @@ pub fn sample_statute() -> Formula {
   }
 }
 
+// By statute this gives 8,750 of severance, 9,000 for notice and 450 for leave.
+pub fn sample_case() -> Case {
+  Case {
+    employee: Employee { ..sample_employee(), unused_leave_days: 2.5 },
+    statutory: sample_statute(),
+    tax: TaxRule { exempt_limit: 10_000 },
+  }
+}
+
+// Why the library refuses a case, if it does.
 pub fn refusal_of(case: Case) -> Refusal? {
   _ = severance.calculate(case) catch reason { return reason }
   none

@@ -1,20 +1,11 @@
 import ./bonus { Bonus }
-import ./helpers { date, days_after, range, sample_employee, sample_statute }
+import ./helpers { date, days_after, range, sample_case, sample_statute }
 import ./money { Money, Quantity }
 import ./notice
 import ./pay { Week }
 import ./payslip { Payslip }
 import ./scale { Band, Scale }
 import ./service { BreakRule, Period }
-
-// By statute this gives 8,750 of severance, 9,000 for notice and 450 for leave.
-fn sample_case() -> Case {
-  Case {
-    employee: Employee { ..sample_employee(), unused_leave_days: 2.5 },
-    statutory: sample_statute(),
-    tax: TaxRule { exempt_limit: 10_000 },
-  }
-}
 
 // A formula with one rate for every age, and no notice.
 fn flat(weeks: Quantity) -> Formula {
@@ -292,7 +283,7 @@ test "a range needs both its ends and a bonus its amount, but a payslip's pay ma
   expect read_case(every_field.replace(needed, "")) fails
 }
 
-test "an offer that was saved without weeks_without_job and left_out can still be read" {
+test "an offer is read from JSON that omits weeks_without_job and left_out" {
   offer = calculate(sample_case())
   saved = json.encode(offer).replace(`,"weeks_without_job":[]`, "")
   expect not saved.contains("weeks_without_job") and not saved.contains("left_out")

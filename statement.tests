@@ -1,17 +1,9 @@
 // main.tests has a whole statement, and model_statement.tests checks generated ones. These are the
 // lines that the example doesn't need, written out by hand.
-import ./helpers { date, sample_employee, sample_statute }
+import ./helpers { date, sample_case }
 import ./pay { Week }
 import ./service { Period }
 import ./severance { TaxRule }
-
-fn sample_case() -> Case {
-  Case {
-    employee: sample_employee(),
-    statutory: sample_statute(),
-    tax: TaxRule { exempt_limit: 0 },
-  }
-}
 
 // The statement's lines, without their padding.
 fn lines_of(case: Case) -> List<Text> {
@@ -90,7 +82,7 @@ test "a case that has changed since its offer is explained with figures that add
   var case = sample_case()
   case.tax.exempt_limit = 30_000
   offer = severance.calculate(case)
-  expect (offer.exempt, offer.statutory.leave_pay) == (8750, 0)
+  expect (offer.exempt, offer.statutory.leave_pay) == (8750, 450)
 
   case.tax.exempt_limit = 100
   case.employee.unused_leave_days = 2

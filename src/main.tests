@@ -215,13 +215,17 @@ test "--json prints a whole offer from pay weeks, and warns that it's over its l
   })
 }
 
-test "--json counts the weeks of leave, and has nothing new for a case without the new fields"
-    with scenarios {
+test "--json counts the weeks of leave, if ranges of leave were given" with scenarios {
   with_tool(() => {
     input = case_file("weeks_with_leave_and_bonus.json")
     offer = json.parse(run_command("--json", input: input).stdout)
     expect offer.at("statutory").at("weeks_pay").at("leave_weeks").int() == 3
+  })
+}
 
+test "--json omits leave_weeks, payslips, bonuses and reduction where they don't apply"
+    with scenarios {
+  with_tool(() => {
     plain = run_command("case.json --json").stdout
     expect not ["leave_weeks", "payslips", "bonuses", "reduction"].any(name => plain.contains(name))
   })
@@ -335,7 +339,7 @@ test "--json has what's paid for each item, and any reduction" with scenarios {
 }
 
 // Runs the example with one mistake in it, and returns the message.
-fn refusal_of(correct: Str, mistake: Str) -> Text {
+fn message_for(correct: Str, mistake: Str) -> Text {
   result = run_command("", input: example.replace(correct, mistake))
   expect (result.exit_code, result.stdout) == (1, "")
   expect run_command("--json", input: example.replace(correct, mistake)) == result
@@ -344,43 +348,44 @@ fn refusal_of(correct: Str, mistake: Str) -> Text {
 
 test "a mistake in a case is named, and no offer is printed" with scenarios {
   with_tool(() => {
-    expect refusal_of("2019-06-28", "2013-06-28")
+    expect message_for("2019-06-28", "2013-06-28")
       == "the period from 2014-03-03 ends before it starts"
-    expect refusal_of("2026-11-29", "2026-11-28")
+    expect message_for("2026-11-29", "2026-11-28")
       == "the pay weeks ending 2026-11-22 and 2026-11-28 overlap"
-    expect refusal_of("2019-07-01", "2029-07-01")
+    expect message_for("2019-07-01", "2029-07-01")
       == "the period from 2029-07-01 starts after the last day"
-    expect refusal_of("2008-09-01", "1908-09-01")
+    expect message_for("2008-09-01", "1908-09-01")
       == "the period from 1908-09-01 starts before the date of birth"
-    expect refusal_of(`"2019-07-01"`, `"2019-07-01", "to": "2026-12-30"`)
+    expect message_for(`"2019-07-01"`, `"2019-07-01", "to": "2026-12-30"`)
       == "no employment period includes the last day"
-    expect refusal_of("2026-12-31", "9999-12-31") == "the last day must be before 9999-12-31"
-    expect refusal_of("2026-12-27", "2027-01-03")
+    expect message_for("2026-12-31", "9999-12-31") == "the last day must be before 9999-12-31"
+    expect message_for("2026-12-27", "2027-01-03")
       == "the pay week ending 2027-01-03 runs past the last day"
-    expect refusal_of(`"variable"`, `"is_leave": true, "variable"`)
+    expect message_for(`"variable"`, `"is_leave": true, "variable"`)
       == "every pay week is leave, so supply earlier weeks that were worked"
-    expect refusal_of("780", `780, "annual_salary": 40560`)
+    expect message_for("780", `780, "annual_salary": 40560`)
       == "more than one salary is above zero, so give just one of them"
-    expect refusal_of("780", `780, "leave": [{"from": "2026-05-02", "to": "2026-05-01"}]`)
+    expect message_for("780", `780, "leave": [{"from": "2026-05-02", "to": "2026-05-01"}]`)
       == "the leave from 2026-05-02 ends before it starts"
-    expect refusal_of("780", `780, "payslips": [{"from": "2026-05-01", "to": "2026-05-31"}]`)
+    expect message_for("780", `780, "payslips": [{"from": "2026-05-01", "to": "2026-05-31"}]`)
       == "both pay weeks and payslips were supplied, so give just one kind"
-    expect refusal_of(
+    expect message_for(
       "780",
       `780, "bonuses": [{"from": "2026-05-02", "to": "2025-05-01", "amount": 1}]`,
     ) == "the bonus from 2026-05-02 ends before it starts"
-    expect refusal_of(`"from_age": 22`, `"from_age": 41`) == "two age bands start at 41"
+    expect message_for(`"from_age": 22`, `"from_age": 41`) == "two age bands start at 41"
 
     too_large = "a figure is too large to calculate exactly"
-    expect refusal_of("6.5", "900000000000000") == too_large
-    expect refusal_of(`"weeks_per_year": 1`, `"weeks_per_year": 900000000000000`) == too_large
+    expect message_for("6.5", "900000000000000") == too_large
+    expect message_for(`"weeks_per_year": 1`, `"weeks_per_year": 900000000000000`) == too_large
 
-    expect refusal_of("max_years", "max_yaers").contains("max_yaers")
-    expect refusal_of("780", each("-780", "780.001", "1e30")).contains("employee.pay.weekly_salary")
-    expect refusal_of("1980-06-15", "1980-02-30").contains("employee.born")
-    expect refusal_of(`"averaging_weeks": 4`, `"averaging_weeks": 0`).contains("averaging_weeks")
-    expect refusal_of("6.5", `6.5, "days_per_week": 0`).contains("employee.days_per_week")
-    expect refusal_of(`"min_weeks": 1`, `"min_weeks": 13`).contains("min_weeks is above max_weeks")
+    expect message_for("max_years", "max_yaers").contains("max_yaers")
+    expect message_for("780", each("-780", "780.001", "1e30"))
+      .contains("employee.pay.weekly_salary")
+    expect message_for("1980-06-15", "1980-02-30").contains("employee.born")
+    expect message_for(`"averaging_weeks": 4`, `"averaging_weeks": 0`).contains("averaging_weeks")
+    expect message_for("6.5", `6.5, "days_per_week": 0`).contains("employee.days_per_week")
+    expect message_for(`"min_weeks": 1`, `"min_weeks": 13`).contains("min_weeks is above max_weeks")
   })
 }
 
