@@ -1,34 +1,97 @@
 # severance
 
-A library, with a small command, that works out a departing employee's severance, notice pay and
-unused leave, and explains them line by line. It applies a statutory formula and the employer's own,
-pays the higher for each item, and splits the package into exempt and taxable portions. No country's
-law is built in: you supply the formulas, and the example's are only an illustration.
+When a job is eliminated, a personnel officer has to make the employee an offer and explain it line
+by line. This program does the sums. The officer supplies a *case*, which has the employee's dates
+and pay, the statutory formula and, if there is one, the employer's own. The program prints a
+*statement* of the severance, notice pay and unused leave that are due, and of how much is taxable.
 
-## The command
+It's a small command for the officer, and a library for programmers who want the same figures. No
+country's law is built in. You supply the formulas, and those on this page are only illustrations.
+
+## A first offer
+This case is for someone who worked for ten years at 500 a week. The formula gives a week's pay for
+each year, or a week and a half from age 41, and four weeks' notice. Save it as case.json:
+
+```json
+{
+  "employee": {
+    "born": "1980-06-15",
+    "last_day": "2026-12-31",
+    "periods": [{"from": "2017-01-01"}],
+    "pay": {"weekly_salary": 500},
+    "unused_leave_days": 3
+  },
+  "statutory": {
+    "averaging_weeks": 12,
+    "severance": {"bands": [{"from_age": 0, "weeks": 1}, {"from_age": 41, "weeks": 1.5}]},
+    "notice": {"min_weeks": 4}
+  },
+  "tax": {"exempt_limit": 30000}
+}
+```
+
+Then build the command in this folder, and run it:
 
     stet build
-    tmp/main examples/redundancy.json           # the statement, as in examples/redundancy.txt
-    tmp/main --json < examples/redundancy.json  # every figure, as JSON
+    tmp/main case.json
 
-The statement shows each formula's working, and ends:
+It prints this statement:
 
-    OFFER
-      Severance, by the employer's formula                  32,786.25
-      Notice pay, by the statutory formula                   7,371.52
-      Unused leave, by the employer's formula                1,217.78
-    Package                                                 41,375.55
-      Exempt: severance up to 30,000.00                     30,000.00
-      Taxable                                               11,375.55
+```text
+Severance offer: born 1980-06-15, last day 2026-12-31
 
-It exits with 1 if the case is refused, 2 for a wrong option or a file that it can't read, and 3 if
-the output was lost.
+STATUTORY FORMULA
+Continuous service
+  Employed since 2017-01-01, overlaps counted once     3,652 days
+  Whole years from 2017-01-01                            10 years
+A week's pay
+  Salary                                                   500.00
+  Total                                                    500.00
+Severance
+  Aged 36 to 40, from 2017-01-01: 5 years x 1 week        5 weeks
+  Aged 41 to 45, from 2022-01-01: 5 years x 1.5 weeks   7.5 weeks
+  12.5 weeks x 500.00                                    6,250.00
+Notice pay
+  Due: a fixed period                                     4 weeks
+  Worked                                                  0 weeks
+  4 weeks x 500.00                                       2,000.00
+Unused leave
+  3 days / 5 a week x 500.00                               300.00
+
+OFFER
+  Severance, by the statutory formula                    6,250.00
+  Notice pay, by the statutory formula                   2,000.00
+  Unused leave, by the statutory formula                   300.00
+Package                                                  8,550.00
+  Exempt: severance up to 30,000.00                      6,250.00
+  Taxable                                                2,300.00
+```
+
+With `--json`, the command prints every figure as JSON instead. With no file, it reads the case from
+standard input. It exits with 1 if the case is refused, 2 for a wrong option or a file that it can't
+read, and 3 if the output was lost.
+
+[examples/redundancy.json](examples/redundancy.json) is a fuller case, with several jobs, variable
+pay and an employer's formula. Its statement is [beside it](examples/redundancy.txt).
+
+## How an offer is worked out
+Each formula goes through the first three steps by itself.
+
+1. **Continuous service** reaches back from the last day to the latest break that's too long for the
+   formula. A day with two jobs counts once.
+2. **A week's pay** is the salary, plus average variable pay, plus the average bonus if the formula
+   counts it. Variable pay is the mean of the latest working weeks, or comes from payslips.
+3. **There are three items.** Severance gives weeks of pay for each whole year of service, by age
+   and within the caps. Notice pay is for the weeks of notice that were due and weren't worked.
+   Unused leave is paid by the employee's own working week.
+4. **The package** has each item at the higher of the two formulas, less anything that a package
+   limit takes off. What's paid for the exempt items is exempt up to the tax limit, and the rest is
+   taxable.
 
 ## A case
-Start from [examples/redundancy.json](examples/redundancy.json). Dates are YYYY-MM-DD. A range needs
-`from` and `to`, and both ends of a range or a period are included. Lists come in any order. Money
-has up to two decimal places, and weeks and days of pay up to four. Nothing may be negative, and an
-unknown field is refused. Part of a cent is rounded up.
+Dates are YYYY-MM-DD. A range needs `from` and `to`, and both ends of a range or a period are
+included. Lists come in any order. Money has up to two decimal places, and weeks and days of pay up
+to four. Nothing may be negative, and an unknown field is refused. Part of a cent is rounded up.
 
 | Field | Meaning | Default |
 |-|-|-|
@@ -78,7 +141,7 @@ break moves the earlier years back by its days. For someone born 1984-02-29, wit
 ## The package limit
 Where the package would be over `package_limit`, the excess comes off severance, then notice pay,
 then unused leave. The exempt and taxable portions are worked out from what's left. With a limit of
-40,000, the example ends:
+40,000, the statement for examples/redundancy.json ends:
 
     OFFER
       Severance, by the employer's formula                  32,786.25
@@ -118,7 +181,7 @@ with overlaps counted once, if either formula counts them, unless they have none
 
 **Someone who was hired too lately to have those earning days is refused.** In place of the
 payslips, enter what they paid as one pay week that ends on the last day, or give a salary alone.
-Leave the bonuses out.
+Leave the bonuses out of the case.
 
 **A bonus that adds days can still lower the average,** so supply every bonus for the whole time
 that they cover. One of 5,200 for 2026 averages 99.73 a week, and with one of 500 for 2025 it's
@@ -171,78 +234,36 @@ pay weeks or payslips alike. These parts of `weeks_pay` are there only if they a
 | `bonuses` | bonuses were given, and the formula counts them | `entries`, `total`, `earning_days` and `per_week`. Each entry has its `bonus` and `is_counted` |
 
 ## What's proved, and what's tested
-The proofs start at a `Case` and stop at its `Offer`. The rules below hold for every offer that's
-made. A rule that compares two cases is proved where both get an offer, and one of them may be
-refused: for example, a case whose only pay week has no job.
+The proofs start at a `Case` and stop at its `Offer`. They show that the figures follow the four
+steps above, the order in which the package limit takes its excess, and the rules for averaging
+payslips and bonuses. They also show these things of every offer:
 
-**The package**
-- The employee gets at least what the statutory formula works out to, for each item and in total,
-  whatever the package limit. Each item is paid once, at the higher of the two formulas less its
-  reduction. It's credited to the employer's formula only if that gives more before the reduction.
-- The package limit never takes away more than the package was over it, and the items less their
-  reductions add up to the package. An item is reduced only once those before it are down to their
-  statutory amounts, and the package stays over the limit only if all three are.
-- The offer has `over_limit` exactly when the package is over its limit, and it's the excess. That
-  the statement then ends with it is only tested.
-- The taxable and exempt portions add up to the package exactly. The exempt portion is what's paid
-  for the exempt items, up to `tax.exempt_limit`.
-
-**Service, under each formula**
-- A day counts once however many of the given periods cover it, and continuous service reaches back
-  to the latest break that's too long. Shorter breaks count only if the formula says so, and
-  otherwise move the start later by their days. Years of service are the anniversaries of that start
-  that have come by the morning after the last day.
-- Every day of employment through the last day is either in continuous service or counted as left
-  out, and never both. What's left out has the right last day, and the right length for the break
-  that followed, which was longer than the formula allows.
-
-**A week's pay, under each formula**
-- A week's pay is a 52nd of a year's salary, rounded up, plus variable pay, plus the average bonus
-  if the formula counts it. It's 0.00 only if a working week or a payslip with an earning day paid
-  nothing.
-- From pay weeks, variable pay is the mean of the latest working weeks, each used once, rounded up.
-  It's never below the worst of them.
+- The employee gets at least the statutory amount for each item, whatever the package limit. The
+  limit takes no more than the package was over it, and `over_limit` is exactly any excess that's
+  left.
+- The items add up to the package to the cent, and so do the taxable and exempt portions.
+- Each day of employment is either in continuous service or counted as left out, and never both. In
+  unbroken service, each year is paid at the next age.
+- No week or day is averaged twice, and payslips or bonuses never give more for a week than all that
+  they paid. Payslips that paid the same for each earning day average exactly seven times that, if
+  it's a whole number of cents.
 - Adding leave weeks to the pay weeks never changes variable pay. Nor does it lower a week's pay, so
   long as each bonus that counted keeps an earning day.
-- Marking a pay week as leave gives the same amounts as giving its seven days in `leave`. That the
-  two cases are refused alike is only tested.
-- Weeks with no job make no difference to any amount that's offered. Each is listed once, oldest
-  first, unless it counts as leave, and no other week is listed as having no job.
-- Payslips and bonuses are averaged as "Payslips, leave and bonuses" describes. Neither average uses
-  a day twice, and no payslip's share is more than it paid.
-- A week's average from payslips is never more than all that they paid, and one from bonuses is
-  never more than a quarter of all that they paid, rounded up.
-- If the payslips paid the same for each earning day, average variable pay is exactly seven times
-  that, however they were cut and whatever leave was taken. That's for any rate at which seven days
-  come to a whole number of cents.
-- Payslips and bonuses with no earning day make no difference to any amount that's offered.
+- Weeks with no job, and payslips and bonuses with no earning day, change no amount. Marking a week
+  as leave gives the same amounts as giving its days in `leave`.
 
-**Each formula's items, before the package limit takes anything off**
-- Each year that counts earns the weeks of the band for the employee's age on the day it began, and
-  the caps take away no more than they must. Years are counted back from the last day. Unless breaks
-  count as service, no year is paid at an age at which the employee had no job.
-- If continuous service has no break, or breaks count as service, each year is paid at an age one
-  more than the year before.
-- The notice that's due is the rate for every year of service, within the formula's limits. Each
-  week of it is worked or paid, and never both.
-- Notice and unused leave are paid at the uncapped week's pay, and leave goes by the employee's own
-  working week. Rounding either of them adds less than a cent.
+The last two compare two cases, and are proved where both get an offer. It's also proved that
+`calculate` never panics, that it refuses every case with one of the mistakes in its periods, pay or
+age bands that this page or NOTES.md gives, and that it refuses any other only as too large.
 
-It's also proved that `calculate` never panics, and which cases it refuses: those with one of the
-mistakes in their periods, pay or age bands that this page or NOTES.md lists.
-The only other refusal is that a figure is too large. That a case gets this refusal only when a
-figure doesn't fit in 64 bits is only tested.
+The rest is only tested:
 
-These are only tested:
-- **The statement.** On generated cases, every line is compared with a separate, slow model, which
-  also checks the offer's amounts and the date on each "Aged" line. Its people serve up to 51 years,
-  and may work part days. The layout of the columns is checked on the example and the cases in
-  src/cases/ alone.
-- **JSON.** Each field's name, default and range, and that `--json` prints the whole offer.
-- **The package.** Another project can add the library and call it.
-- **The command.** Which mistake a refusal names, each exit code, the warning for a package over its
-  limit, and 9,999-year careers: one unbroken, also with bonuses and a limit, one with a break in
-  every month, and two with a payslip, leave and a bonus for every month.
+- Every line of the statement is compared with a separate, slow model, on generated cases of up to
+  51 years. The layout of its columns is checked only on fixed cases, including the one above.
+- Tests cover the JSON's names, defaults and ranges, and the command's exit codes and warning.
+- They cover which mistake a refusal names, that "too large" means over 64 bits, and that a marked
+  week and its days in `leave` are refused alike.
+- Scripts run careers of 9,999 years, and call the library from another project.
 
-These are checked at run time: the range of each field as a case is read, and that each figure fits
-in 64 bits.
+Each field's range is checked as a case is read, and each figure's size as it's worked out. To run
+all of this, use `stet prove` and `stet test --scripts`.
