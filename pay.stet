@@ -195,17 +195,18 @@ fn Pay.check(self, last_day: Date) {
 
 // The one calendar that pay weeks, payslips and bonuses all go by.
 fn Pay.calendar(self, periods: [Period], last_day: Date) -> Calendar {
-  proved require pay_week.has_good_dates(@weeks, last_day), bonus.have_good_dates(@bonuses)
+  spec has_good_dates =
+    pay_week.has_good_dates(@weeks, last_day) and bonus.have_good_dates(@bonuses)
 
   // It gives the same answers as a search of the periods, leave and weeks would.
-  claim if succeeds {
+  claim if succeeds and has_good_dates {
     every week in @weeks {
       week.falls_in(result.jobs) == week.had_job(periods)
         and week.counts_as_leave(result.leave) == week.was_leave(@leave)
     }
   }
 
-  claim if succeeds {
+  claim if succeeds and has_good_dates {
     @weeks.filter(week => week.counts_as_worked(result))
       == @weeks.filter(week => week.was_worked(periods, @leave))
   } by {
@@ -230,7 +231,7 @@ fn Pay.calendar(self, periods: [Period], last_day: Date) -> Calendar {
     payslip_days_agree(self, periods, last_day, result)
   }
 
-  claim if succeeds and not @bonuses.is_empty() {
+  claim if succeeds and has_good_dates and not @bonuses.is_empty() {
     result.list_earning_days(@bonuses.map(paid => paid.range())).size
       == @bonus_days(periods, last_day)
   } by {

@@ -95,3 +95,27 @@ stet run > out
   echo 8719.40 over
   echo no employment period includes the last day
 } | diff - out
+
+# A caller may also use a week's pay by itself, and prove claims of its own in the library's terms.
+cat > src/main.stet <<'END'
+import acme/severance/calendar { Range }
+import acme/severance/pay { Average, Pay, Week, WeekCount }
+import acme/severance/service { Period }
+import time { Date }
+
+pub proof fn work_needs_a_job(week: Week, periods: [Period], leave: [Range], last: Date, day: Int) {
+  claim if week.was_worked(periods, leave) { week.had_job(periods) }
+  claim if calendar.is_earning_day(periods, leave, last, day) { service.has_job(periods, day) }
+}
+
+fn main() {
+  day = Date { year: 2026, month: 12, day: 31 }
+  count: WeekCount = 12
+  supplied = Pay { weeks: [Week { ending: day, variable: 90 }] }
+  average: Average = pay.weeks_pay(supplied, [Period { from: day }], day, count).variable
+  Console.print("{average.per_week}")
+}
+END
+
+stet prove
+[ "$(stet run)" = 90.00 ]
