@@ -112,6 +112,7 @@ proof fn earned_ones_give_the_totals(all: [Payslip], days: Calendar, wanted: Int
     == earned.sum(payslip => payslip.earning_days(days))
   claim total_due(all, days, wanted) == total_due(earned, days, wanted)
 
+  // A payslip with no earning day takes no days from those before it, and no pay is due for it.
   prove every payslip in earned {
     payslip.days_later(all, days) == payslip.days_later(earned, days)
   } by {
@@ -122,6 +123,7 @@ proof fn earned_ones_give_the_totals(all: [Payslip], days: Calendar, wanted: Int
     )
   }
 
+  // So leaving it out changes neither total.
   filter_sum(
     all,
     payslip => days.count_earning_days(payslip.range()) > 0,
@@ -157,6 +159,8 @@ internal proof fn steady_pay_is_its_average(
     payslip => payslip.cents_for(payslip.days_due(all, days, 7 * weeks), days),
     payslip => weekly.units * payslip.days_due(all, days, 7 * weeks),
   )
+
+  // Both sides then add up to the steady rate for the days that were taken.
   sum_scaled(
     all,
     weekly.units,
@@ -190,6 +194,8 @@ proof fn steady_share_is_exact(
     other => if other.from > payslip.to { other.earning_days(days) } else { 0 },
     other => 7 * other.paid_after(payslip, days),
   )
+
+  // The later payslips paid the steady rate for all of their days.
   prove 7 * paid_later == weekly.units * payslip.days_later(all, days)
   cents = if taken == 0 {
     0
