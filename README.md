@@ -246,7 +246,7 @@ payslips and bonuses. They also show these things of every offer:
   unbroken service, each year is paid at the next age.
 - No week or day is averaged twice, and payslips or bonuses never give more for a week than all that
   they paid. Payslips that paid the same for each earning day average exactly seven times that, if
-  it's a whole number of cents.
+  seven days come to a whole number of cents.
 - Adding leave weeks to the pay weeks never changes variable pay. Nor does it lower a week's pay, so
   long as each bonus that counted keeps an earning day.
 - Weeks with no job, and payslips and bonuses with no earning day, change no amount. Marking a week
