@@ -202,11 +202,6 @@ proof fn bonus_days_agree(pay: Pay, periods: [Period], last_day: Date, days: Cal
 
   claim found.size == pay.bonus_days(periods, last_day)
 
-  // Without this, the search for the lemma's last requirement takes half a minute.
-  prove every day: Int {
-    found.has(day) == (bonus.cover(pay.bonuses, day) and pay.earns(periods, last_day, day))
-  }
-
   calendar.each_day_is_counted_once(
     found,
     timeline.calendar_start,
